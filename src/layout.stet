@@ -1,0 +1,43 @@
+// A layout as its author describes it: boxes that are split into rows and columns.
+
+// A part's proportion of the box that it's in. Parts of 1 and 3 get a quarter and three quarters.
+pub type Weight = Int where it >= 1
+
+pub type Layout =
+  | region(Text)
+  | empty                            // Takes up its share, and shows nothing.
+  | rows(List<(Weight, Layout)>)     // From top to bottom.
+  | columns(List<(Weight, Layout)>)  // From left to right.
+
+pub type LayoutError = repeated_region(Text) | too_deep
+
+LayoutError is Shown {
+  fn text(self) -> Text {
+    match self {
+      :repeated_region(name) => "the region \"{name}\" appears more than once"
+      :too_deep => "boxes are nested more than {max_nesting} deep"
+    }
+  }
+}
+
+// Layouts are walked by recursion, and this keeps one that comes from outside within the stack.
+pub const max_nesting = 1_000
+
+// Fails if the layout can't be made into a grid.
+pub fn check(layout: Layout) fails LayoutError {
+  var seen = Set<Text>()
+  check_names(layout, edit seen) catch TooDeep(_) { fail LayoutError.too_deep }
+}
+
+fn check_names(layout: Layout, edit seen: Set<Text>) {
+  max_depth max_nesting
+
+  match layout {
+    :region(name) => {
+      if seen.has(name) { fail LayoutError.repeated_region(name) }
+      seen.add(name)
+    }
+    :empty => {}
+    :rows(parts) | :columns(parts) => for (_, part) in parts { check_names(part, edit seen) }
+  }
+}
