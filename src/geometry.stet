@@ -1,0 +1,86 @@
+// Gives each region of a layout its rectangle, on a canvas whose size is chosen so that every
+// dividing line falls on a whole number.
+
+import big { Integer }
+import ./layout { Layout, Weight }
+import ./whole
+
+pub type Axis = x | y
+
+pub data Interval { start: Integer, end: Integer }
+pub data Rectangle { x: Interval, y: Interval }
+pub data Tile { name: Text, rectangle: Rectangle }
+
+pub fn Rectangle.along(self, axis: Axis) -> read Interval {
+  match axis {
+    :x => @x
+    :y => @y
+  }
+}
+
+// Returns a rectangle that the layout divides without any remainder.
+pub fn canvas(layout: Layout) -> Rectangle {
+  Rectangle {
+    x: Interval { start: Integer.from_int(0), end: units_needed(layout, :x) },
+    y: Interval { start: Integer.from_int(0), end: units_needed(layout, :y) },
+  }
+}
+
+// Returns a length that the layout divides without any remainder, as it does every multiple of it.
+fn units_needed(layout: Layout, axis: Axis) -> Integer {
+  match layout {
+    :region(_) | :empty => whole.one()
+    :rows(parts) | :columns(parts) => {
+      var units = whole.one()
+      for (_, part) in parts { units = whole.lcm(units, units_needed(part, axis)) }
+      if axis == split_axis(layout) and not parts.is_empty() {
+        units.mul(total_weight(parts))
+      } else {
+        units
+      }
+    }
+  }
+}
+
+fn split_axis(layout: Layout) -> Axis {
+  if layout is :rows(_) { :y } else { :x }
+}
+
+fn total_weight(parts: [(Weight, Layout)]) -> Integer {
+  var total = Integer.from_int(0)
+  for (weight, _) in parts { total = total.add_int(weight) }
+  total
+}
+
+// Returns a tile for each region, in the order that the layout names them. The sides of `bounds`
+// have to be multiples of those of the layout's canvas.
+pub fn tiles(layout: Layout, bounds: Rectangle) -> List<Tile> {
+  match layout {
+    :region(name) => [Tile { name, rectangle: bounds }]
+    :empty => []
+    :rows(parts) => split(parts, bounds, :y)
+    :columns(parts) => split(parts, bounds, :x)
+  }
+}
+
+fn split(parts: [(Weight, Layout)], bounds: Rectangle, axis: Axis) -> List<Tile> {
+  if parts.is_empty() { return [] }
+
+  side = bounds.along(axis)
+  unit = whole.exact_quotient(side.end.sub(side.start), total_weight(parts))
+  var placed = List<Tile>(), start = side.start
+  for (weight, part) in parts {
+    end = start.add(unit.mul_int(weight))
+    placed.append(tiles(part, bounds.narrowed(axis, Interval { start, end })))
+    start = end
+  }
+
+  placed
+}
+
+fn Rectangle.narrowed(self, axis: Axis, take interval: Interval) -> Rectangle {
+  match axis {
+    :x => Rectangle { x: interval, y: @y }
+    :y => Rectangle { x: @x, y: interval }
+  }
+}
