@@ -1,0 +1,101 @@
+import big { Integer }
+import gridstyles { Grid, Layout, Placement, Span, Weight, flatten }
+import ./model { Cut, Seen, Share }
+
+fn described(grid: Grid) -> Text {
+  regions = grid.regions.map(r => {
+    "{r.name} {r.columns.start}-{r.columns.end} {r.rows.start}-{r.rows.end}"
+  })
+
+  "{grid.columns} {grid.rows} {regions.join(", ")}"
+}
+
+test "rows that are split differently share one set of columns" {
+  halves: Layout = :columns([(1, :region("a")), (1, :region("b"))])
+  thirds: Layout = :columns([(1, :region("c")), (2, :region("d"))])
+  expect described(flatten(:rows([(10, halves), (30, thirds)])))
+    == "[2, 1, 3] [1, 3] a 0-2 0-1, b 2-3 0-1, c 0-1 1-2, d 1-3 1-2"
+}
+
+test "lines that coincide are one line, however they're written" {
+  top: Layout = :columns([(1, :region("a")), (2, :region("b"))])
+  bottom: Layout = :columns([(50, :region("c")), (100, :region("d"))])
+  expect described(flatten(:rows([(7, top), (7, bottom)])))
+    == "[1, 2] [1, 1] a 0-1 0-1, b 1-2 0-1, c 0-1 1-2, d 1-2 1-2"
+}
+
+test "a line that no region touches makes no track" {
+  expect described(flatten(:columns([(1, :empty), (3, :empty), (2, :region("a"))])))
+    == "[2, 1] [1] a 1-2 0-1"
+
+  expect described(flatten(each(:empty, :rows([])))) == "[1] [1] "
+}
+
+test "a name that's used twice is refused" {
+  expect flatten(:rows([(1, :region("a")), (1, :region("a"))])) fails :repeated_region("a")
+}
+
+fn share(tracks: [Integer], span: Span) -> Share {
+  sizes = tracks.map(track => model.fraction(track, Integer.from_int(1)))
+  model.share_of(sizes, span.start, span.end)
+}
+
+fn seen(grid: Grid) -> List<Seen> {
+  grid.regions.map(r => {
+    Seen { name: r.name, x: share(grid.columns, r.columns), y: share(grid.rows, r.rows) }
+  })
+}
+
+test "every region is where it was asked to be, at exactly its size" (cuts: List<Cut>) {
+  layout = model.layout_from(cuts, model.numbered(50))
+  expect seen(flatten(layout)) == model.requested(layout)
+}
+
+test "shares stay exact when the common denominator outgrows 64 bits" {
+  layout = Layout.rows(List<(Weight, Layout)>.filled_by(30, i => {
+    (1, :columns([(313, :region("left{i}")), (600 + i, :region("right{i}"))]))
+  }))
+
+  grid = flatten(layout)
+  expect grid.columns.any(track => track.to_int() is none)
+  expect seen(grid) == model.requested(layout)
+}
+
+test "the deepest layout that's allowed is flattened" {
+  var layout = Layout.region("core")
+  for i in 1..1_000 {
+    parts: List<(Weight, Layout)> = [(1, :region("r{i}")), (2, layout)]
+    layout = if i % 2 == 0 { :rows(parts) } else { :columns(parts) }
+  }
+
+  expect flatten(layout).regions.size == 1_000
+}
+
+test "no cell belongs to two regions, and each region has a cell" (cuts: List<Cut>) {
+  var taken = Set<(Int, Int)>()
+  for region in flatten(model.layout_from(cuts, model.numbered(50))).regions {
+    expect region.rows.start < region.rows.end and region.columns.start < region.columns.end
+    for row in region.rows.start..region.rows.end {
+      for column in region.columns.start..region.columns.end {
+        expect not taken.has((row, column))
+        taken.add((row, column))
+      }
+    }
+  }
+}
+
+fn is_minimal(tracks: [Integer], spans: [Span]) -> Bool {
+  var common = big.Nat.zero()
+  for track in tracks { common = common.gcd(track.magnitude) }
+  for line in 1..tracks.size {
+    if not spans.any(span => span.start == line or span.end == line) { return false }
+  }
+
+  common.to_u64() == 1 and tracks.all(track => track.sign() > 0)
+}
+
+test "every line is some region's edge, and proportions are in lowest terms" (cuts: List<Cut>) {
+  grid = flatten(model.layout_from(cuts, model.numbered(50)))
+  expect is_minimal(grid.columns, grid.regions.map(region => region.columns))
+  expect is_minimal(grid.rows, grid.regions.map(region => region.rows))
+}
