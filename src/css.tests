@@ -1,0 +1,46 @@
+fn tracks(numbers: [Str]) -> Text {
+  track_list(numbers.map(number => Integer.parse_decimal(number) else panic("not a number")))
+}
+
+expect tracks(["1", "30"]) == "minmax(0, 1fr) minmax(0, 30fr)"
+
+expect tracks(["1", "1", "1", "2", "1"])
+  == "repeat(3, minmax(0, 1fr)) minmax(0, 2fr) minmax(0, 1fr)"
+
+test "long proportions are all scaled alike, and keep every digit" {
+  expect tracks(["999999999", "1"]) == "minmax(0, 999999999fr) minmax(0, 1fr)"
+  expect tracks(["123456789012", "7", "20000"])
+    == "minmax(0, 123456789.012fr) minmax(0, 0.007fr) minmax(0, 20fr)"
+}
+
+expect line_range(Span { start: 0, end: 2 }) == "1 / 3"
+expect region_selector("home", "café 1") == `[data-grid="home"] > [data-region="café 1"]`
+expect quoted("a\"b\\c\n</style>") == `"a\22 b\5c c\a \3c /style>"`
+
+// Reads the inside of a CSS string whose escapes are all hexadecimal, and end with a space.
+fn unescaped(inside: Str) -> Text {
+  var text = ""
+  for i, piece in inside.split('\\').list() {
+    if i == 0 {
+      text.add(piece)
+      continue
+    }
+
+    (digits, rest) = piece.cut(' ')
+    code = digits.parse_digits(16) else panic("not an escape")
+    text.push_char(Char.of(u32(code)) else panic("not a character"))
+    text.add(rest else panic("the escape doesn't end"))
+  }
+
+  text
+}
+
+test "any name stays inside its quotes, and reads back the same" (before: Text, after: Text) {
+  name = before + each("", "\"", "\\", "\n", "\r", "\u{c}", "<") + after
+  text = quoted(name)
+  expect text.starts_with("\"") and text.ends_with("\"")
+
+  inside = text[1..text.size - 1]
+  expect not inside.bytes.any(byte => byte is '"' | '<' | '\n' | '\r' | 12)
+  expect unescaped(inside) == name
+}
