@@ -1,0 +1,85 @@
+// A page: its regions, and a layout for each range of screen widths.
+
+import ./css
+import ./grid { Grid, Placement }
+import ./layout { Layout, LayoutError }
+
+// A width in CSS pixels. The base layout is the one that starts at 0.
+pub type Width = Int where it >= 1
+
+// A layout that's used from `min_width` up to the next breakpoint.
+pub data Breakpoint { min_width: Width, layout: Layout }
+
+pub data Page {
+  name: Text,  // The container's data-grid attribute.
+  keyboard_order: List<Text>,  // Each region's data-region attribute, in the document's order.
+  base: Layout,  // For the narrowest screens.
+  breakpoints: List<Breakpoint> = [],  // In any order.
+}
+
+// Where a case has a width, it's that of the breakpoint at fault, or 0 for the base layout.
+pub type PageError =
+  | bad_layout(Int, LayoutError)
+  | unlisted_region(Int, Text)
+  | repeated_width(Int)
+  | listed_twice(Text)
+  | nul_in_name(Text)
+
+PageError is Shown {
+  fn text(self) -> Text {
+    match self {
+      :bad_layout(width, problem) => "in the layout from {width}px, {problem}"
+      :unlisted_region(width, name) => {
+        "in the layout from {width}px, the region \"{name}\" isn't in keyboard_order"
+      }
+      :repeated_width(width) => "two layouts start at {width}px"
+      :listed_twice(name) => "keyboard_order lists \"{name}\" more than once"
+      :nul_in_name(name) => "CSS can't match the NUL in \"{name.replace("\u{0}", "\\0")}\""
+    }
+  }
+}
+
+// One of a page's layouts, flattened.
+pub data Screen { min_width: Int, grid: Grid, placements: Map<Text, Placement> }
+
+// Checks a page, and returns its screens from the narrowest to the widest.
+pub fn screens_of(page: Page) -> List<Screen> fails PageError {
+  listed = listed_names(page)
+  var screens: List<Screen> = [screen_of(0, page.base, listed)]
+  for breakpoint in page.breakpoints {
+    screens.push(screen_of(breakpoint.min_width, breakpoint.layout, listed))
+  }
+
+  screens.sort_by_int(screen => screen.min_width)
+  for i in 1..screens.size {
+    width = screens[i].min_width
+    if width == screens[i - 1].min_width { fail PageError.repeated_width(width) }
+  }
+
+  screens
+}
+
+fn listed_names(page: Page) -> Set<Text> {
+  if not css.can_quote(page.name) { fail PageError.nul_in_name(page.name) }
+
+  var listed = Set<Text>()
+  for name in page.keyboard_order {
+    if not css.can_quote(name) { fail PageError.nul_in_name(name) }
+    if listed.has(name) { fail PageError.listed_twice(name) }
+    listed.add(name)
+  }
+
+  listed
+}
+
+fn screen_of(min_width: Int, layout: Layout, listed: Set<Text>) -> Screen {
+  flat = grid.flatten(layout) catch problem { fail PageError.bad_layout(min_width, problem) }
+
+  // This is most likely a misspelling, which would otherwise hide the region that was meant.
+  if flat.regions.first_where(region => not listed.has(region.name)) is some(unlisted) {
+    fail PageError.unlisted_region(min_width, unlisted.name)
+  }
+
+  placements = Map.of(flat.regions, region => (region.name, region))
+  Screen { min_width, grid: flat, placements }
+}
