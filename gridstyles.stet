@@ -4,14 +4,29 @@ pub module
 
 import ./src/grid
 import ./src/layout as layouts
+import ./src/page as pages
+import ./src/stylesheet
 
 pub type Layout = layouts.Layout
 pub type Weight = layouts.Weight
 pub type LayoutError = layouts.LayoutError
 
+pub type Page = pages.Page
+pub type Breakpoint = pages.Breakpoint
+pub type Width = pages.Width
+pub type PageError = pages.PageError
+
 pub type Grid = grid.Grid
 pub type Placement = grid.Placement
 pub type Span = grid.Span
+
+pub data Styles { css: Text }
+
+// Returns the stylesheet for a page: its base styles, and what changes at each breakpoint.
+pub fn styles(page: Page) -> Styles fails PageError {
+  screens = pages.screens_of(page)
+  Styles { css: stylesheet.write(page, screens) }
+}
 
 // Returns the grid with the fewest tracks that gives every region exactly its share.
 pub fn flatten(layout: Layout) -> Grid fails LayoutError { grid.flatten(layout) }
