@@ -1,0 +1,57 @@
+// Checks generated pages by what a browser would make of their CSS.
+
+import gridstyles { Breakpoint, Layout, Page, Weight, styles }
+import ./browser
+import ./model { Cut }
+
+// With few names and widths, regions often come and go, and breakpoints are often neighbors.
+const names: List<Text> = ["a", "b", "c", "d", "e"]
+
+type Narrow = Int where 1 <= it <= 6
+type Cuts = List<Cut> where it.size <= 8
+
+fn page_from(base: Cuts, wider: [(Narrow, Cuts)]) -> Page {
+  var breakpoints = List<Breakpoint>()
+  for (min_width, cuts) in wider {
+    if breakpoints.any(breakpoint => breakpoint.min_width == min_width) { continue }
+    breakpoints.push(Breakpoint { min_width, layout: model.layout_from(cuts, names) })
+  }
+
+  Page { name: "p", keyboard_order: names, base: model.layout_from(base, names), breakpoints }
+}
+
+fn layout_at(page: Page, width: F64) -> Layout {
+  reached = page.breakpoints.filter(breakpoint => F64(breakpoint.min_width) <= width)
+  reached.max_by(breakpoint => breakpoint.min_width)?.layout else page.base
+}
+
+// Every breakpoint, and the fractional widths between them.
+fn widths() -> List<F64> { List.filled_by(15, halves => F64(halves) / 2.0) }
+
+test "each width shows exactly its own layout" (base: Cuts, wider: List<(Narrow, Cuts)>) {
+  page = page_from(base, wider)
+  declarations = browser.parse(styles(page).css)
+  for width in widths() {
+    expect browser.render(declarations, "p", names, width)
+      == model.requested(layout_at(page, width)).sorted_by(region => region.name[..])
+  }
+}
+
+test "no declaration could be left out" (base: Cuts, wider: List<(Narrow, Cuts)>) {
+  declarations = browser.parse(styles(page_from(base, wider)).css)
+  for i in 0..declarations.size {
+    var others = copy declarations
+    _ = others.remove(i)
+    expect widths().any(w => browser.cascade(others, w) != browser.cascade(declarations, w))
+  }
+}
+
+test "shares stay exact in the CSS when the proportions are too long for a float" {
+  base = Layout.rows(List<(Weight, Layout)>.filled_by(40, i => {
+    (1, :columns([(1, :region("r{i}")), (1_000 + i, :empty)]))
+  }))
+
+  keyboard_order = model.numbered(40)
+  css = styles(Page { name: "p", keyboard_order, base }).css
+  expect browser.render(browser.parse(css), "p", keyboard_order, 0.0) == model.requested(base)
+}
