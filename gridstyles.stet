@@ -6,6 +6,7 @@ import ./src/grid
 import ./src/layout as layouts
 import ./src/page as pages
 import ./src/stylesheet
+import ./src/warnings
 
 pub type Layout = layouts.Layout
 pub type Weight = layouts.Weight
@@ -14,18 +15,28 @@ pub type LayoutError = layouts.LayoutError
 pub type Page = pages.Page
 pub type Breakpoint = pages.Breakpoint
 pub type Width = pages.Width
+pub type Reading = pages.Reading
 pub type PageError = pages.PageError
+
+pub type Warning = warnings.Warning
+pub type OrderMismatch = warnings.OrderMismatch
 
 pub type Grid = grid.Grid
 pub type Placement = grid.Placement
 pub type Span = grid.Span
 
-pub data Styles { css: Text }
+pub data Styles {
+  css: Text,
+  warnings: List<Warning>,  // From the narrowest layout to the widest.
+}
 
 // Returns the stylesheet for a page: its base styles, and what changes at each breakpoint.
 pub fn styles(page: Page) -> Styles fails PageError {
   screens = pages.screens_of(page)
-  Styles { css: stylesheet.write(page, screens) }
+  Styles {
+    css: stylesheet.write(page, screens),
+    warnings: screens.flat_map(screen => warnings.warnings_for(page, screen)),
+  }
 }
 
 // Returns the grid with the fewest tracks that gives every region exactly its share.

@@ -10,11 +10,17 @@ pub type Width = Int where it >= 1
 // A layout that's used from `min_width` up to the next breakpoint.
 pub data Breakpoint { min_width: Width, layout: Layout }
 
+// The order in which a reader's eye takes in the regions.
+pub type Reading =
+  | by_rows     // By their top edges, and then by their left edges.
+  | by_nesting  // All of one box before the next, as the layout names them.
+
 pub data Page {
   name: Text,  // The container's data-grid attribute.
   keyboard_order: List<Text>,  // Each region's data-region attribute, in the document's order.
   base: Layout,  // For the narrowest screens.
   breakpoints: List<Breakpoint> = [],  // In any order.
+  reading: Reading = :by_rows,
 }
 
 // Where a case has a width, it's that of the breakpoint at fault, or 0 for the base layout.
