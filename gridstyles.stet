@@ -40,4 +40,8 @@ pub fn styles(page: Page) -> Styles fails PageError {
 }
 
 // Returns the grid with the fewest tracks that gives every region exactly its share.
-pub fn flatten(layout: Layout) -> Grid fails LayoutError { grid.flatten(layout) }
+pub fn flatten(layout: Layout) -> Grid fails LayoutError {
+  claim if succeeds { result.has_separate_regions() }
+
+  grid.flatten(layout)
+}

@@ -18,8 +18,35 @@ pub fn Rectangle.along(self, axis: Axis) -> read Interval {
   }
 }
 
+pub spec fn Interval.length(self) -> Int { @end.value() - @start.value() }
+
+pub spec fn Interval.is_within(self, outer: Interval) -> Bool {
+  outer.start.value() <= @start.value() < @end.value() <= outer.end.value()
+}
+
+pub spec fn Interval.is_apart_from(self, other: Interval) -> Bool {
+  @end.value() <= other.start.value() or other.end.value() <= @start.value()
+}
+
+pub spec fn Rectangle.has_area(self) -> Bool { @x.length() > 0 and @y.length() > 0 }
+
+// Each tile has some area and is inside the bounds, and no two overlap.
+pub spec fn are_packed(tiles: [Tile], bounds: Rectangle) -> Bool {
+  every tile in tiles {
+    tile.rectangle.x.is_within(bounds.x) and tile.rectangle.y.is_within(bounds.y)
+  }
+    and every j in 0..tiles.size {
+      every i in 0..j {
+        tiles[i].rectangle.x.is_apart_from(tiles[j].rectangle.x)
+          or tiles[i].rectangle.y.is_apart_from(tiles[j].rectangle.y)
+      }
+    }
+}
+
 // Returns a rectangle that the layout divides without any remainder.
 pub fn canvas(layout: Layout) -> Rectangle {
+  claim result.has_area()
+
   Rectangle {
     x: Interval { start: Integer.from_int(0), end: units_needed(layout, :x) },
     y: Interval { start: Integer.from_int(0), end: units_needed(layout, :y) },
@@ -28,6 +55,8 @@ pub fn canvas(layout: Layout) -> Rectangle {
 
 // Returns a length that the layout divides without any remainder, as it does every multiple of it.
 fn units_needed(layout: Layout, axis: Axis) -> Integer {
+  claim result.value() > 0
+
   match layout {
     :region(_) | :empty => whole.one()
     :rows(parts) | :columns(parts) => {
@@ -47,6 +76,9 @@ fn split_axis(layout: Layout) -> Axis {
 }
 
 fn total_weight(parts: [(Weight, Layout)]) -> Integer {
+  claim result.value() == parts.sum(part => part.0)
+  claim result.value() >= parts.size
+
   var total = Integer.from_int(0)
   for (weight, _) in parts { total = total.add_int(weight) }
   total
@@ -55,6 +87,9 @@ fn total_weight(parts: [(Weight, Layout)]) -> Integer {
 // Returns a tile for each region, in the order that the layout names them. The sides of `bounds`
 // have to be multiples of those of the layout's canvas.
 pub fn tiles(layout: Layout, bounds: Rectangle) -> List<Tile> {
+  proved require bounds.has_area()
+  claim are_packed(result, bounds)
+
   match layout {
     :region(name) => [Tile { name, rectangle: bounds }]
     :empty => []
@@ -64,13 +99,23 @@ pub fn tiles(layout: Layout, bounds: Rectangle) -> List<Tile> {
 }
 
 fn split(parts: [(Weight, Layout)], bounds: Rectangle, axis: Axis) -> List<Tile> {
+  proved require bounds.has_area()
+  claim are_packed(result, bounds)
+
   if parts.is_empty() { return [] }
 
   side = bounds.along(axis)
   unit = whole.exact_quotient(side.end.sub(side.start), total_weight(parts))
   var placed = List<Tile>(), start = side.start
-  for (weight, part) in parts {
+  for at, (weight, part) in parts {
+    invariant start.value() == side.start.value() + unit.value() * parts[..at].sum(each => each.0)
+    invariant are_packed(placed, bounds)
+    invariant every tile in placed { tile.rectangle.along(axis).end.value() <= start.value() }
+
     end = start.add(unit.mul_int(weight))
+    prove 0 <= parts[..at].sum(each => each.0)
+    prove parts[..at].sum(each => each.0) + weight <= parts.sum(each => each.0)
+    prove side.start.value() <= start.value() < end.value() <= side.end.value()
     placed.append(tiles(part, bounds.narrowed(axis, Interval { start, end })))
     start = end
   }
