@@ -3,6 +3,7 @@
 
 import big { Integer }
 import ./layout { Layout, Weight }
+import ./requests { Portion, Request, portion_of, requested, requested_by_first }
 import ./whole
 
 pub type Axis = x | y
@@ -41,6 +42,44 @@ pub spec fn are_packed(tiles: [Tile], bounds: Rectangle) -> Bool {
           or tiles[i].rectangle.y.is_apart_from(tiles[j].rectangle.y)
       }
     }
+}
+
+pub spec fn Interval.is_portion(self, portion: Portion, side: Interval) -> Bool {
+  origin = side.start.value()
+  portion.is_met_by(@start.value() - origin, @end.value() - origin, side.length())
+}
+
+pub spec fn Tile.meets(self, request: Request, bounds: Rectangle) -> Bool {
+  @name == request.name
+    and @rectangle.x.is_portion(request.x, bounds.x)
+    and @rectangle.y.is_portion(request.y, bounds.y)
+}
+
+pub spec fn all_meet(tiles: [Tile], asked: [Request], bounds: Rectangle) -> Bool {
+  tiles.size == asked.size and every i in 0..tiles.size { tiles[i].meets(asked[i], bounds) }
+}
+
+proof fn portions_nest(
+  inner: Interval,
+  of_middle: Portion,
+  middle: Interval,
+  of_side: Portion,
+  side: Interval,
+) {
+  require inner.is_portion(of_middle, middle), middle.is_portion(of_side, side)
+  claim inner.is_portion(of_middle.inside(of_side), side)
+
+  origin = side.start.value()
+  from = middle.start.value()
+  requests.portions_nest(
+    of_side,
+    from - origin,
+    middle.end.value() - origin,
+    side.length(),
+    of_middle,
+    inner.start.value() - from,
+    inner.end.value() - from,
+  )
 }
 
 // Returns a rectangle that the layout divides without any remainder.
@@ -89,6 +128,7 @@ fn total_weight(parts: [(Weight, Layout)]) -> Integer {
 pub fn tiles(layout: Layout, bounds: Rectangle) -> List<Tile> {
   proved require bounds.has_area()
   claim are_packed(result, bounds)
+  claim all_meet(result, requested(layout), bounds)
 
   match layout {
     :region(name) => [Tile { name, rectangle: bounds }]
@@ -101,6 +141,7 @@ pub fn tiles(layout: Layout, bounds: Rectangle) -> List<Tile> {
 fn split(parts: [(Weight, Layout)], bounds: Rectangle, axis: Axis) -> List<Tile> {
   proved require bounds.has_area()
   claim are_packed(result, bounds)
+  claim all_meet(result, requested_by_first(parts.size, parts, axis is :y), bounds)
 
   if parts.is_empty() { return [] }
 
@@ -110,13 +151,31 @@ fn split(parts: [(Weight, Layout)], bounds: Rectangle, axis: Axis) -> List<Tile>
   for at, (weight, part) in parts {
     invariant start.value() == side.start.value() + unit.value() * parts[..at].sum(each => each.0)
     invariant are_packed(placed, bounds)
+    invariant all_meet(placed, requested_by_first(at, parts, axis is :y), bounds)
     invariant every tile in placed { tile.rectangle.along(axis).end.value() <= start.value() }
 
     end = start.add(unit.mul_int(weight))
     prove 0 <= parts[..at].sum(each => each.0)
     prove parts[..at].sum(each => each.0) + weight <= parts.sum(each => each.0)
     prove side.start.value() <= start.value() < end.value() <= side.end.value()
-    placed.append(tiles(part, bounds.narrowed(axis, Interval { start, end })))
+    inner = bounds.narrowed(axis, Interval { start, end })
+    added = tiles(part, inner)
+    spec portion = portion_of(parts, at)
+    spec asked = requested(part)
+    prove inner.along(axis).is_portion(portion, side)
+    prove every i in 0..added.size {
+      added[i].meets(asked[i].inside(portion, axis is :y), bounds)
+    } by {
+      portions_nest(
+        added[i].rectangle.along(axis),
+        if axis is :y { asked[i].y } else { asked[i].x },
+        inner.along(axis),
+        portion,
+        side,
+      )
+    }
+
+    placed.append(added)
     start = end
   }
 

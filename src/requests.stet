@@ -1,0 +1,86 @@
+// What a layout asks for, as exact fractions. It's only used by claims, and shares no code with
+// what they judge.
+
+import big { multiply_both_sides }
+import ./layout { Layout, Weight }
+
+// The stretch of a side that runs from start/whole to end/whole of the way along it.
+pub spec data Portion { start: Int, end: Int, whole: Int }
+
+pub spec data Request { name: Text, x: Portion, y: Portion }
+
+// Returns the portion of the width and height that each region asks for, in the layout's order.
+pub spec fn requested(layout: Layout) -> [Request] {
+  claim every request in result { request.x.whole > 0 and request.y.whole > 0 }
+
+  all = Portion { start: 0, end: 1, whole: 1 }
+  match layout {
+    :region(name) => [Request { name, x: all, y: all }]
+    :empty => []
+    :rows(parts) => requested_by_first(parts.size, parts, true)
+    :columns(parts) => requested_by_first(parts.size, parts, false)
+  }
+}
+
+// Returns what's asked for by the first `count` parts of a split.
+pub spec fn requested_by_first(count: Int, parts: [(Weight, Layout)], are_rows: Bool) -> [Request] {
+  claim every request in result { request.x.whole > 0 and request.y.whole > 0 }
+
+  if count <= 0 or count > parts.size { return [] }
+
+  portion = portion_of(parts, count - 1)
+  requested_by_first(count - 1, parts, are_rows)
+    + requested(parts[count - 1].1).map(request => request.inside(portion, are_rows))
+}
+
+// A part follows the ones before it, and gets its weight's share of all the weights.
+pub spec fn portion_of(parts: [(Weight, Layout)], at: Int) -> Portion {
+  require 0 <= at < parts.size
+  claim 0 <= result.start < result.end <= result.whole
+
+  start = parts[..at].sum(part => part.0)
+  Portion { start, end: start + parts[at].0, whole: parts.sum(part => part.0) }
+}
+
+pub spec fn Request.inside(self, outer: Portion, is_row: Bool) -> Request {
+  if is_row {
+    Request { ..self, y: @y.inside(outer) }
+  } else {
+    Request { ..self, x: @x.inside(outer) }
+  }
+}
+
+// Turns a portion of `outer` into a portion of the side that `outer` is part of.
+pub spec fn Portion.inside(self, outer: Portion) -> Portion {
+  Portion {
+    start: outer.start * @whole + (outer.end - outer.start) * @start,
+    end: outer.start * @whole + (outer.end - outer.start) * @end,
+    whole: outer.whole * @whole,
+  }
+}
+
+// The stretch from `start` to `end` is exactly this portion of a side that's `length` long.
+pub spec fn Portion.is_met_by(self, start: Int, end: Int, length: Int) -> Bool {
+  start * @whole == @start * length and end * @whole == @end * length
+}
+
+// If the stretch from `from` to `to` is the portion `outer` of a side, and a stretch within that is
+// its portion `inner`, then the second is the portion `inner.inside(outer)` of the side.
+pub proof fn portions_nest(
+  outer: Portion,
+  from: Int,
+  to: Int,
+  length: Int,
+  inner: Portion,
+  start: Int,
+  end: Int,
+) {
+  require outer.is_met_by(from, to, length), inner.is_met_by(start, end, to - from)
+  claim inner.inside(outer).is_met_by(from + start, from + end, length)
+
+  multiply_both_sides(inner.whole, from * outer.whole, outer.start * length)
+  multiply_both_sides(outer.whole, start * inner.whole, inner.start * (to - from))
+  multiply_both_sides(outer.whole, end * inner.whole, inner.end * (to - from))
+  multiply_both_sides(inner.start, (to - from) * outer.whole, (outer.end - outer.start) * length)
+  multiply_both_sides(inner.end, (to - from) * outer.whole, (outer.end - outer.start) * length)
+}
