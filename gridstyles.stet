@@ -42,6 +42,7 @@ pub fn styles(page: Page) -> Styles fails PageError {
 // Returns the grid with the fewest tracks that gives every region exactly its share.
 pub fn flatten(layout: Layout) -> Grid fails LayoutError {
   claim if succeeds { result.has_separate_regions() }
+  claim if succeeds { result.is_exactly(layout) }
 
   grid.flatten(layout)
 }

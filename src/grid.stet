@@ -1,8 +1,11 @@
 // Gathers all the dividing lines of a nested layout into one grid.
 
+part proofs/grid
+
 import big { Integer }
 import ./geometry { Axis, Interval, Tile }
 import ./layout { Layout, LayoutError, check }
+import ./requests { Portion, requested }
 import ./whole
 
 // Tracks are counted from 0, and `end` is the first that isn't included.
@@ -32,31 +35,32 @@ pub spec fn Grid.has_separate_regions(self) -> Bool {
     }
 }
 
-spec fn are_rising(lines: [Integer]) -> Bool {
-  every j in 0..lines.size {
-    every i in 0..j { lines[i].value() < lines[j].value() }
-  }
+spec fn total(tracks: [Integer]) -> Int { tracks.sum(track => track.value()) }
+
+spec fn Span.is_portion(self, portion: Portion, tracks: [Integer]) -> Bool {
+  @start <= @end <= tracks.size
+    and portion.is_met_by(total(tracks[..@start]), total(tracks[..@end]), total(tracks))
 }
 
-spec fn has_line(lines: [Integer], position: Integer) -> Bool {
-  any line in lines { line.value() == position.value() }
-}
-
-spec fn has_edges(lines: [Integer], interval: Interval) -> Bool {
-  has_line(lines, interval.start) and has_line(lines, interval.end)
-}
-
-// The span runs from the line at the interval's start to the line at its end.
-spec fn Span.matches(self, interval: Interval, lines: [Integer]) -> Bool {
-  @start < lines.size
-    and lines[@start].value() == interval.start.value()
-    and @end < lines.size
-    and lines[@end].value() == interval.end.value()
+// The grid has just the layout's regions, and each one's edges are exactly where it asked for them.
+pub spec fn Grid.is_exactly(self, layout: Layout) -> Bool {
+  asked = requested(layout)
+  (every track in @columns { track.value() > 0 })
+    and @columns.size > 0
+    and (every track in @rows { track.value() > 0 })
+    and @rows.size > 0
+    and @regions.size == asked.size
+    and every i in 0..asked.size {
+      @regions[i].name == asked[i].name
+        and @regions[i].columns.is_portion(asked[i].x, @columns)
+        and @regions[i].rows.is_portion(asked[i].y, @rows)
+    }
 }
 
 // Returns the grid with the fewest tracks that gives every region exactly its share.
 pub fn flatten(layout: Layout) -> Grid fails LayoutError {
   claim if succeeds { result.has_separate_regions() }
+  claim if succeeds { result.is_exactly(layout) }
 
   check(layout)
   canvas = geometry.canvas(layout)
@@ -69,17 +73,45 @@ pub fn flatten(layout: Layout) -> Grid fails LayoutError {
     rows: span_of(tile.rectangle.y, horizontals),
   })
 
-  Grid { columns: tracks_between(verticals), rows: tracks_between(horizontals), regions }
+  columns = tracks_between(verticals)
+  rows = tracks_between(horizontals)
+  spec asked = requested(layout)
+  prove every i in 0..regions.size { regions[i].columns.is_portion(asked[i].x, columns) } by {
+    span_keeps_portion(
+      regions[i].columns,
+      columns,
+      tiles[i].rectangle.x,
+      verticals,
+      canvas.x,
+      asked[i].x,
+    )
+  }
+
+  prove every i in 0..regions.size { regions[i].rows.is_portion(asked[i].y, rows) } by {
+    span_keeps_portion(
+      regions[i].rows,
+      rows,
+      tiles[i].rectangle.y,
+      horizontals,
+      canvas.y,
+      asked[i].y,
+    )
+  }
+
+  Grid { columns, rows, regions }
 }
 
 // Returns the edges of the canvas and of every tile, in order and without repeats.
 fn dividing_lines(side: Interval, tiles: [Tile], axis: Axis) -> List<Integer> {
-  claim are_rising(result) and has_edges(result, side)
+  proved require side.length() > 0,
+    every tile in tiles { tile.rectangle.along(axis).is_within(side) }
+  claim are_rising(result) and run_across(result, side)
   claim every tile in tiles { has_edges(result, tile.rectangle.along(axis)) }
 
   var lines: List<Integer> = [side.start, side.end]
   for at, tile in tiles {
     invariant has_edges(lines, side)
+    invariant every line in lines { side.start.value() <= line.value() <= side.end.value() }
     invariant every done in tiles[..at] { has_edges(lines, done.rectangle.along(axis)) }
 
     lines.push(tile.rectangle.along(axis).start)
@@ -92,6 +124,7 @@ fn dividing_lines(side: Interval, tiles: [Tile], axis: Axis) -> List<Integer> {
 fn sorted_without_repeats(take positions: List<Integer>) -> List<Integer> {
   claim are_rising(result)
   claim every position in old positions { has_line(result, position) }
+  claim every line in result { has_line(old positions, line) }
 
   positions.sort_with((a, b) => a.compare(b) < 0)
   prove every j in 0..positions.size {
@@ -101,6 +134,7 @@ fn sorted_without_repeats(take positions: List<Integer>) -> List<Integer> {
   var lines = List<Integer>()
   for at, position in positions {
     invariant are_rising(lines)
+    invariant every line in lines { has_line(positions, line) }
     invariant every line in lines { at > 0 and line.value() <= positions[at - 1].value() }
     invariant every i in 0..at { has_line(lines, positions[i]) }
 
@@ -127,10 +161,14 @@ fn line_at(position: Integer, lines: [Integer]) -> Size {
 
 // Returns the distances between neighboring lines, in lowest terms.
 fn tracks_between(lines: [Integer]) -> List<Integer> {
-  claim result.size == lines.size - 1
+  proved require lines.size >= 2, are_rising(lines)
+  claim every track in result { track.value() > 0 }
+  claim are_to_scale(result, lines)
 
   distances = List.filled_by(lines.size - 1, i => lines[i + 1].sub(lines[i]))
   var factor = Integer.from_int(0)
   for distance in distances { factor = whole.gcd(factor, distance) }
-  distances.map(distance => whole.exact_quotient(distance, factor))
+  tracks = distances.map(distance => whole.exact_quotient(distance, factor))
+  proof scaled_distances(tracks, factor.value(), lines)
+  tracks
 }
