@@ -26,13 +26,6 @@ pub fn overrides(needed: [Text?]) -> List<Text?> {
   var declared = List<Text?>(), current: Text? = none
   for at, value in needed {
     invariant declared.size == at and current == in_force(declared)
-    invariant every i in 0..at {
-      needed[i] is none or in_force(declared[..i + 1]) == needed[i]
-    }
-
-    invariant every i in 0..at {
-      declared[i] is none or (declared[i] == needed[i] and declared[i] != in_force(declared[..i]))
-    }
 
     if value is none or value == current {
       declared.push(none)
@@ -59,10 +52,6 @@ pub fn hidden_stretches(is_hidden: [Bool]) -> List<Screens> {
   var stretches = List<Screens>(), start: Size = 0
   for screen, hidden in is_hidden {
     invariant start <= screen and every i in start..screen { is_hidden[i] }
-    invariant every stretch in stretches { stretch.start < stretch.end <= screen }
-    invariant every stretch in stretches {
-      every i in stretch.start..stretch.end { is_hidden[i] }
-    }
 
     invariant if screen < is_hidden.size and is_hidden[screen] {
       every stretch in stretches { stretch.end < start }
@@ -73,8 +62,6 @@ pub fn hidden_stretches(is_hidden: [Bool]) -> List<Screens> {
         any stretch in stretches { stretch.start <= i < stretch.end }
       }
     }
-
-    invariant every i in 1..stretches.size { stretches[i - 1].end < stretches[i].start }
 
     if not hidden {
       start = screen + 1

@@ -59,6 +59,7 @@ pub spec fn all_meet(tiles: [Tile], asked: [Request], bounds: Rectangle) -> Bool
   tiles.size == asked.size and every i in 0..tiles.size { tiles[i].meets(asked[i], bounds) }
 }
 
+// A portion of a portion of a side is a portion of that side.
 proof fn portions_nest(
   inner: Interval,
   of_middle: Portion,
@@ -150,12 +151,13 @@ fn split(parts: [(Weight, Layout)], bounds: Rectangle, axis: Axis) -> List<Tile>
   var placed = List<Tile>(), start = side.start
   for at, (weight, part) in parts {
     invariant start.value() == side.start.value() + unit.value() * parts[..at].sum(each => each.0)
+
+    // The parts so far are done, and lie wholly before the next one, so it can't overlap them.
     invariant are_packed(placed, bounds)
     invariant all_meet(placed, requested_by_first(at, parts, axis is :y), bounds)
     invariant every tile in placed { tile.rectangle.along(axis).end.value() <= start.value() }
 
     end = start.add(unit.mul_int(weight))
-    prove 0 <= parts[..at].sum(each => each.0)
     prove parts[..at].sum(each => each.0) + weight <= parts.sum(each => each.0)
     prove side.start.value() <= start.value() < end.value() <= side.end.value()
     inner = bounds.narrowed(axis, Interval { start, end })

@@ -110,7 +110,6 @@ fn dividing_lines(side: Interval, tiles: [Tile], axis: Axis) -> List<Integer> {
 
   var lines: List<Integer> = [side.start, side.end]
   for at, tile in tiles {
-    invariant has_edges(lines, side)
     invariant every line in lines { side.start.value() <= line.value() <= side.end.value() }
     invariant every done in tiles[..at] { has_edges(lines, done.rectangle.along(axis)) }
 
@@ -133,8 +132,6 @@ fn sorted_without_repeats(take positions: List<Integer>) -> List<Integer> {
 
   var lines = List<Integer>()
   for at, position in positions {
-    invariant are_rising(lines)
-    invariant every line in lines { has_line(positions, line) }
     invariant every line in lines { at > 0 and line.value() <= positions[at - 1].value() }
     invariant every i in 0..at { has_line(lines, positions[i]) }
 

@@ -78,6 +78,7 @@ pub proof fn portions_nest(
   require outer.is_met_by(from, to, length), inner.is_met_by(start, end, to - from)
   claim inner.inside(outer).is_met_by(from + start, from + end, length)
 
+  // Bring each equation to the common denominator, outer.whole * inner.whole.
   multiply_both_sides(inner.whole, from * outer.whole, outer.start * length)
   multiply_both_sides(outer.whole, start * inner.whole, inner.start * (to - from))
   multiply_both_sides(outer.whole, end * inner.whole, inner.end * (to - from))

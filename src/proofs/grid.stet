@@ -52,6 +52,7 @@ proof fn span_keeps_portion(
   require are_to_scale(tracks, lines), run_across(lines, side), interval.is_portion(portion, side)
   claim span.is_portion(portion, tracks)
 
+  // Each edge is the same fraction of the side as it is of the tracks.
   origin = side.start.value()
   rescaled(
     interval.start.value() - origin,
@@ -89,6 +90,4 @@ proof fn scaled_distances(tracks: [Integer], factor: Int, lines: [Integer]) {
 proof fn rescaled(a: Int, b: Int, c: Int, d: Int, e: Int, f: Int) {
   require b > 0, a * d == c * b, e * b == a * f
   claim e * d == c * f
-
-  prove (e * d - c * f) * b == 0
 }
