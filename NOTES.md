@@ -18,3 +18,15 @@
    override that repeats what's already in force.
 5. I'm warned about each layout whose visual order isn't the keyboard's order, and about no other.
 6. No name that I choose can break the stylesheet, or style some other element.
+
+## Other rules
+- A split with no parts is blank space, like `:empty`.
+- A line that no region touches, such as one between two blanks, makes no track.
+- A region that's in `keyboard_order` and in no layout is hidden at every width.
+- Hiding is `!important`, so a page's own `display` for a region can't defeat it.
+- Tracks are `minmax(0, Nfr)`, so content that's too large overflows and doesn't stretch its track.
+- If a proportion has more than nine digits, all of that axis's are written with the decimal point
+  moved by the same amount. No digit is dropped.
+- Media queries use the range syntax, as in `(width >= 720px)`.
+- Names are compared exactly, so `Nav` and `nav` are two regions.
+- Each layout gets at most one warning about order, and hidden regions don't count toward it.
