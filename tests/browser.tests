@@ -1,34 +1,71 @@
 // Reads the CSS that the package writes, and lays it out as a browser would. It panics on anything
-// that it doesn't know. Names have to be ones that need no escaping.
+// that it doesn't know.
 
 import big { Integer }
 import ./model { Fraction, Seen, Share }
 
-pub data Declaration { query: Text?, selector: Text, property: Text, value: Text }
+// What a selector matches: a grid's container, or one of its regions.
+pub data Element { grid: Text, region: Text? }
+
+pub data Declaration { query: Text?, element: Element, property: Text, value: Text }
 
 pub fn parse(css: Str) -> List<Declaration> {
-  var declarations = List<Declaration>(), query: Text? = none, selector: Text? = none
+  if css.lower_ascii().contains("</style") { panic("the <style> element ends early") }
+
+  var declarations = List<Declaration>(), query: Text? = none, element: Element? = none
   for line in css.lines().map(line => line.trim()).filter(line => line != "") {
     if line.starts_with("@media") and query is none {
       query = between("@media (", line, ") \{")
-    } else if line.ends_with("\{") and selector is none {
-      selector = between("", line, " \{")
+    } else if line.ends_with("\{") and element is none {
+      element = selected(between("", line, " \{"))
     } else if line == "}" {
-      if selector.take() is none and query.take() is none { panic("a stray brace") }
+      if element.take() is none and query.take() is none { panic("a stray brace") }
     } else {
       (property, value) = line.cut(':')
       declarations.push(Declaration {
         query,
-        selector: selector else panic("a declaration outside a rule"),
+        element: element else panic("a declaration outside a rule"),
         property,
         value: between(" ", value else "", ";"),
       })
     }
   }
 
-  if query is not none or selector is not none { panic("an open brace") }
+  if query is not none or element is not none { panic("an open brace") }
   declarations
 }
+
+fn selected(selector: Str) -> Element {
+  (grid, rest) = string(between("[data-grid=", selector, "]"))
+  if rest == "" { return Element { grid, region: none } }
+
+  (region, extra) = string(between("] > [data-region=", rest, ""))
+  if extra != "" { panic("{extra} follows a name in {selector}") }
+  Element { grid, region }
+}
+
+// Reads a string by the rules of CSS Syntax Level 3, and returns it and the text that follows it.
+fn string(text: Str) -> (Text, Text) {
+  var rest = between("\"", text, ""), value = ""
+  loop {
+    (char, size) = rest.bytes.decode_char(0) else panic("a string doesn't end: {text}")
+    rest = rest[size..]
+    match char {
+      '"' => return (value, rest)
+      '\n' | '\r' | '\u{c}' => panic("a line ends inside a string: {text}")
+      '\\' => {
+        // An escape has up to six digits, and swallows one space after them.
+        digits = min(rest.skip(0, hexadecimal), 6)
+        code = rest[..digits].parse_digits(16) else panic("an unknown escape: {text}")
+        value.push_char(Char.of(u32(code)) else panic("not a character: {text}"))
+        rest = rest[digits..].trim_prefix(" ")
+      }
+      else => value.push_char(char)
+    }
+  }
+}
+
+const hexadecimal = ascii_set("0123456789abcdefABCDEF")
 
 fn between(prefix: Str, text: Str, suffix: Str) -> Text {
   rest = text.strip_prefix(prefix) else panic("no {prefix} in {text}")
@@ -47,12 +84,12 @@ fn applies(query: Str, width: F64) -> Bool {
   }
 }
 
-// Each selector's properties at a width. Of two declarations, the later wins.
-pub fn cascade(declarations: [Declaration], width: F64) -> Map<(Text, Text), Text> {
-  var values = Map<(Text, Text), Text>()
+// Each element's properties at a width. Of two declarations, the later wins.
+pub fn cascade(declarations: [Declaration], width: F64) -> Map<(Element, Text), Text> {
+  var values = Map<(Element, Text), Text>()
   for declaration in declarations {
     if declaration.query is some(query) and not applies(query, width) { continue }
-    values[(declaration.selector, declaration.property)] = declaration.value
+    values[(declaration.element, declaration.property)] = declaration.value
   }
 
   values
@@ -88,14 +125,14 @@ fn share(sizes: [Fraction], lines: Str) -> Share {
 // Returns the regions that are shown at a width, in the order of `names`.
 pub fn render(declarations: [Declaration], grid: Str, names: [Text], width: F64) -> List<Seen> {
   values = cascade(declarations, width)
-  container = "[data-grid=\"{grid}\"]"
+  container = Element { grid, region: none }
   if values[(container, "display")] != "grid" { panic("not a grid") }
   columns = tracks(values[(container, "grid-template-columns")])
   rows = tracks(values[(container, "grid-template-rows")])
 
   var shown = List<Seen>()
   for name in names {
-    region = "{container} > [data-region=\"{name}\"]"
+    region = Element { grid, region: name }
     if values.get((region, "display")) is some(display) {
       if display == "none !important" { continue }
       panic("the region's own display was replaced")

@@ -1,0 +1,60 @@
+// Checks that no name can break the stylesheet, or style some other element.
+
+import gridstyles { Breakpoint, Layout, Page, styles }
+import ./browser { Element }
+import ./model
+
+// The page has base styles, overrides and a hidden region, so a name is written in each of them.
+fn expect_only_its_own_elements(grid: Text, first: Text, second: Text) {
+  keyboard_order: List<Text> = [first, second]
+  base = Layout.region(first)
+  wide: Layout = :columns([(1, :region(first)), (2, :region(second))])
+  breakpoints = [Breakpoint { min_width: 600, layout: wide }]
+  declarations = browser.parse(styles(Page { name: grid, keyboard_order, base, breakpoints }).css)
+
+  expect Set.of(declarations.map(declaration => declaration.element)) == Set.of([
+    Element { grid, region: none },
+    Element { grid, region: first },
+    Element { grid, region: second },
+  ])
+
+  expect browser.render(declarations, grid, keyboard_order, 0.0) == model.requested(base)
+  expect browser.render(declarations, grid, keyboard_order, 600.0) == model.requested(wide)
+}
+
+test "a name that's written to attack the stylesheet is only a name" {
+  name = each(
+    "",
+    " padded ",
+    `"], body, [x="`,
+    `"] { } body { display: none } [x="`,
+    `ends in \`,
+    `\62 `,  // Unescaped, this would be the other region's name.
+    `"abc`,  // These letters are digits too, and mustn't become part of the escape.
+    `" a`,
+    "two\nlines",
+    "</STYLE><script>",
+    "/* open",
+    "\u{202e}\u{2028}\u{10ffff}",
+  )
+
+  expect_only_its_own_elements(name, "a", "b")
+  expect_only_its_own_elements("p", name, "b")
+  expect_only_its_own_elements(name, "b", name)
+}
+
+test "every ASCII character but NUL may be in a name" {
+  name = "{Char(u8(each(1..128)))}0"
+  expect_only_its_own_elements(name, name, "b")
+}
+
+test "names that look alike are different regions" {
+  (first, second) = each(("Nav", "nav"), ("nav", "nav "), ("\u{e9}", "e\u{301}"), ("\r", "\n"))
+  expect_only_its_own_elements("p", first, second)
+}
+
+type Name = Text where not it.has(0)
+
+test "any names style their own elements, and no others" (grid: Name, first: Name, second: Name) {
+  if first != second { expect_only_its_own_elements(grid, first, second) }
+}
