@@ -1,8 +1,8 @@
 // What a layout asks for, worked out from the spec's words with plain fractions, and a way to
-// generate layouts. It calls none of the package's functions.
+// generate layouts and pages. It calls none of the package's functions.
 
 import big { Integer }
-import gridstyles { Layout, Weight }
+import gridstyles { Breakpoint, Layout, Page, Weight }
 
 // Always in lowest terms, so that == compares values.
 pub data Fraction { top: Integer, bottom: Integer }
@@ -125,3 +125,19 @@ fn split(is_row: Bool, take parts: List<(Weight, Layout)>) -> Layout {
 }
 
 pub fn numbered(count: Size) -> List<Text> { List.filled_by(count, i => "r{i}") }
+
+// With few names and widths, regions often come and go, and breakpoints are often neighbors.
+pub const few_names: List<Text> = ["a", "b", "c", "d", "e"]
+
+pub type Narrow = Int where 1 <= it <= 6
+pub type Cuts = List<Cut> where it.size <= 8
+
+pub fn page_from(base: Cuts, wider: [(Narrow, Cuts)]) -> Page {
+  var breakpoints = List<Breakpoint>()
+  for (min_width, cuts) in wider {
+    if breakpoints.any(breakpoint => breakpoint.min_width == min_width) { continue }
+    breakpoints.push(Breakpoint { min_width, layout: layout_from(cuts, few_names) })
+  }
+
+  Page { name: "p", keyboard_order: few_names, base: layout_from(base, few_names), breakpoints }
+}

@@ -1,5 +1,6 @@
-import gridstyles { Breakpoint, Layout, Page, Weight, styles }
-import ./model { Cut, Seen }
+import gridstyles { Breakpoint, Layout, OrderMismatch, Page, Reading, Warning, Weight, styles }
+import random
+import ./model { Cut, Cuts, Narrow, Seen }
 
 fn messages(page: Page) -> List<Text> { styles(page).warnings.map(warning => "{warning}") }
 
@@ -51,6 +52,63 @@ test "there's a warning exactly when the keyboard jumps back" (cuts: List<Cut>) 
 
   warnings = styles(Page { name: "p", keyboard_order, base }).warnings
   expect warnings.size == if jumps_back { 1 } else { 0 }
+}
+
+// The warning that one of a page's layouts deserves, if any.
+fn order_warning(page: Page, min_width: Int, layout: Layout) -> Warning? {
+  var shown = model.requested(layout)
+  if page.reading == :by_rows { shown.sort_with(is_read_before) }
+  visual = shown.map(region => region.name)
+  keyboard = page.keyboard_order.filter(name => visual.has(name))
+  if visual == keyboard { return none }
+  :out_of_order(OrderMismatch { min_width, visual, keyboard })
+}
+
+test "each layout that's out of order has its own warning, from the narrowest to the widest" (
+  base: Cuts,
+  wider: List<(Narrow, Cuts)>,
+  reading: Reading,
+  seed: u64,
+) {
+  var page = Page { ..model.page_from(base, wider), reading }, rng = random.new(seed)
+  rng.shuffle(edit page.keyboard_order)
+
+  layouts: List<(Int, Layout)> = [(0, page.base)]
+    + page.breakpoints
+      .sorted_by(later => later.min_width)
+      .map(later => (Int(later.min_width), later.layout))
+
+  expect styles(page).warnings
+    == layouts.filter_map(((min_width, layout)) => order_warning(page, min_width, layout))
+}
+
+fn in_a_row(names: [Text]) -> Layout {
+  :columns(List<(Weight, Layout)>.filled_by(names.size, i => (1, :region(names[i]))))
+}
+
+test "a layout can earn both warnings, and each names that layout's width" {
+  keyboard_order = model.numbered(10_000)
+  backward = keyboard_order.reversed()
+  page = Page {
+    name: "p",
+    keyboard_order,
+    base: in_a_row(["r1", "r0"]),
+    breakpoints: [
+      Breakpoint { min_width: 1200, layout: in_a_row(keyboard_order) },
+      Breakpoint { min_width: 900, layout: in_a_row(["r0", "r1"]) },
+      Breakpoint { min_width: 600, layout: in_a_row(backward) },
+    ],
+  }
+
+  warnings = styles(page).warnings
+  expect warnings == [
+    :out_of_order(OrderMismatch { min_width: 0, visual: ["r1", "r0"], keyboard: ["r0", "r1"] }),
+    :out_of_order(OrderMismatch { min_width: 600, visual: backward, keyboard: keyboard_order }),
+    :too_many_tracks(600),
+    :too_many_tracks(1200),
+  ]
+
+  expect "{warnings[3]}".starts_with("the layout from 1200px has more")
 }
 
 test "a grid with more lines than a browser has to handle is warned about" {

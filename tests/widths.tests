@@ -2,23 +2,7 @@
 
 import gridstyles { Breakpoint, Layout, Page, Weight, styles }
 import ./browser
-import ./model { Cut }
-
-// With few names and widths, regions often come and go, and breakpoints are often neighbors.
-const names: List<Text> = ["a", "b", "c", "d", "e"]
-
-type Narrow = Int where 1 <= it <= 6
-type Cuts = List<Cut> where it.size <= 8
-
-fn page_from(base: Cuts, wider: [(Narrow, Cuts)]) -> Page {
-  var breakpoints = List<Breakpoint>()
-  for (min_width, cuts) in wider {
-    if breakpoints.any(breakpoint => breakpoint.min_width == min_width) { continue }
-    breakpoints.push(Breakpoint { min_width, layout: model.layout_from(cuts, names) })
-  }
-
-  Page { name: "p", keyboard_order: names, base: model.layout_from(base, names), breakpoints }
-}
+import ./model { Cuts, Narrow, page_from }
 
 fn layout_at(page: Page, width: F64) -> Layout {
   reached = page.breakpoints.filter(breakpoint => F64(breakpoint.min_width) <= width)
@@ -32,7 +16,7 @@ test "each width shows exactly its own layout" (base: Cuts, wider: List<(Narrow,
   page = page_from(base, wider)
   declarations = browser.parse(styles(page).css)
   for width in widths() {
-    expect browser.render(declarations, "p", names, width)
+    expect browser.render(declarations, "p", page.keyboard_order, width)
       == model.requested(layout_at(page, width)).sorted_by(region => region.name[..])
   }
 }
