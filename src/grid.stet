@@ -57,10 +57,23 @@ pub spec fn Grid.is_exactly(self, layout: Layout) -> Bool {
     }
 }
 
+// Each line between two tracks is the edge of some region.
+pub spec fn Grid.has_no_spare_tracks(self) -> Bool {
+  (every line in 1..@columns.size {
+    any region in @regions { region.columns.has_edge(line) }
+  })
+    and every line in 1..@rows.size {
+      any region in @regions { region.rows.has_edge(line) }
+    }
+}
+
+spec fn Span.has_edge(self, line: Int) -> Bool { @start == line or @end == line }
+
 // Returns the grid with the fewest tracks that gives every region exactly its share.
 pub fn flatten(layout: Layout) -> Grid fails LayoutError {
   claim if succeeds { result.has_separate_regions() }
   claim if succeeds { result.is_exactly(layout) }
+  claim if succeeds { result.has_no_spare_tracks() }
 
   check(layout)
   canvas = geometry.canvas(layout)
@@ -107,6 +120,9 @@ fn dividing_lines(side: Interval, tiles: [Tile], axis: Axis) -> List<Integer> {
     every tile in tiles { tile.rectangle.along(axis).is_within(side) }
   claim are_rising(result) and run_across(result, side)
   claim every tile in tiles { has_edges(result, tile.rectangle.along(axis)) }
+  claim every line in result {
+    is_edge(line, side) or any tile in tiles { is_edge(line, tile.rectangle.along(axis)) }
+  }
 
   var lines: List<Integer> = [side.start, side.end]
   for at, tile in tiles {

@@ -16,6 +16,10 @@ spec fn has_edges(lines: [Integer], interval: Interval) -> Bool {
   has_line(lines, interval.start) and has_line(lines, interval.end)
 }
 
+spec fn is_edge(line: Integer, interval: Interval) -> Bool {
+  line.value() == interval.start.value() or line.value() == interval.end.value()
+}
+
 // The span runs from the line at the interval's start to the line at its end.
 spec fn Span.matches(self, interval: Interval, lines: [Integer]) -> Bool {
   @start < lines.size
