@@ -43,7 +43,7 @@ pub fn styles(page: Page) -> Styles fails PageError {
 pub fn flatten(layout: Layout) -> Grid fails LayoutError {
   claim if succeeds { result.has_separate_regions() }
   claim if succeeds { result.is_exactly(layout) }
-  claim if succeeds { result.has_no_spare_tracks() }
+  claim if succeeds { result.has_no_spare_tracks() and result.is_in_lowest_terms() }
 
   grid.flatten(layout)
 }

@@ -69,11 +69,15 @@ pub spec fn Grid.has_no_spare_tracks(self) -> Bool {
 
 spec fn Span.has_edge(self, line: Int) -> Bool { @start == line or @end == line }
 
+pub spec fn Grid.is_in_lowest_terms(self) -> Bool {
+  whole.are_in_lowest_terms(@columns) and whole.are_in_lowest_terms(@rows)
+}
+
 // Returns the grid with the fewest tracks that gives every region exactly its share.
 pub fn flatten(layout: Layout) -> Grid fails LayoutError {
   claim if succeeds { result.has_separate_regions() }
   claim if succeeds { result.is_exactly(layout) }
-  claim if succeeds { result.has_no_spare_tracks() }
+  claim if succeeds { result.has_no_spare_tracks() and result.is_in_lowest_terms() }
 
   check(layout)
   canvas = geometry.canvas(layout)
@@ -176,12 +180,12 @@ fn line_at(position: Integer, lines: [Integer]) -> Size {
 fn tracks_between(lines: [Integer]) -> List<Integer> {
   proved require lines.size >= 2, are_rising(lines)
   claim every track in result { track.value() > 0 }
-  claim are_to_scale(result, lines)
+  claim are_to_scale(result, lines) and whole.are_in_lowest_terms(result)
 
   distances = List.filled_by(lines.size - 1, i => lines[i + 1].sub(lines[i]))
-  var factor = Integer.from_int(0)
-  for distance in distances { factor = whole.gcd(factor, distance) }
+  factor = whole.common_factor(distances)
   tracks = distances.map(distance => whole.exact_quotient(distance, factor))
   proof scaled_distances(tracks, factor.value(), lines)
+  proof whole.quotients_are_in_lowest_terms(tracks, factor.value(), distances)
   tracks
 }

@@ -3,16 +3,143 @@
 
 import big { Integer }
 
+pub spec fn divides(factor: Int, number: Int) -> Bool { factor > 0 and number % factor == 0 }
+
+// It lets a claim range over numbers of any size, where a plain Int would only have 64 bits.
+pub spec data Factor { value: Int }
+
 pub fn one() -> Integer { Integer.from_int(1) }
 
+// This is Euclid's algorithm. `big` has one too, but nothing is proved about its result.
 pub fn gcd(a: Integer, b: Integer) -> Integer {
-  claim result.value() >= 0
+  proved require a.value() >= 0, b.value() > 0
+  claim divides(result.value(), a.value()) and divides(result.value(), b.value())
+  claim every factor: Factor {
+    if divides(factor.value, a.value()) and divides(factor.value, b.value()) {
+      divides(factor.value, result.value())
+    }
+  }
 
-  a.magnitude.gcd(b.magnitude).to_integer()
+  // Most layouts only need small numbers, which are quicker as Ints.
+  if a.to_int() is some(first) and b.to_int() is some(second) {
+    return Integer.from_int(first.gcd(second))
+  }
+
+  var larger = copy b.magnitude, smaller = copy a.magnitude
+  while larger.div_rem(smaller) is some(division) {
+    invariant larger.value() > 0
+    invariant have_same_factors(larger.value(), smaller.value(), a.value(), b.value())
+    decreases smaller.value()
+
+    proof euclid_step(larger.value(), smaller.value())
+    larger = replace(edit smaller, division.remainder)
+  }
+
+  spec found = Factor { value: larger.value() }
+  prove divides(found.value, larger.value()) and divides(found.value, smaller.value())
+  larger.to_integer()
+}
+
+spec fn have_same_factors(a: Int, b: Int, c: Int, d: Int) -> Bool {
+  every factor: Factor {
+    (divides(factor.value, a) and divides(factor.value, b))
+      == (divides(factor.value, c) and divides(factor.value, d))
+  }
+}
+
+proof fn euclid_step(a: Int, b: Int) {
+  require a >= 0, b > 0
+  claim have_same_factors(a, b, b, a % b)
+
+  prove every factor: Factor {
+    if divides(factor.value, b) { divides(factor.value, a) == divides(factor.value, a % b) }
+  } by {
+    remainder_keeps_factor(factor.value, a, b)
+  }
+}
+
+proof fn remainder_keeps_factor(factor: Int, a: Int, b: Int) {
+  require a >= 0, b > 0, divides(factor, b)
+  claim divides(factor, a) == divides(factor, a % b)
+
+  division_is_unique(a, factor, a / b * (b / factor) + a % b / factor, a % b % factor)
+}
+
+pub proof fn divides_through(a: Int, b: Int, c: Int) {
+  require divides(a, b), divides(b, c), c >= 0
+  claim divides(a, c)
+
+  remainder_keeps_factor(a, c, b)
+}
+
+// No number above 1 divides them all.
+pub spec fn are_in_lowest_terms(numbers: [Integer]) -> Bool {
+  every factor: Factor {
+    if divides_all(factor.value, numbers) { factor.value == 1 }
+  }
+}
+
+spec fn divides_all(factor: Int, numbers: [Integer]) -> Bool {
+  factor > 0 and every number in numbers { divides(factor, number.value()) }
+}
+
+// Returns the greatest number that divides them all.
+pub fn common_factor(numbers: [Integer]) -> Integer {
+  proved require numbers.size > 0, every number in numbers { number.value() > 0 }
+  claim is_greatest_factor(result.value(), numbers)
+
+  var common = copy numbers[0]
+  for at, number in numbers {
+    invariant is_greatest_factor(common.value(), numbers[..max(at, 1)])
+
+    spec before = common.value()
+    common = gcd(common, number)
+    prove every i in 0..max(at, 1) { divides(common.value(), numbers[i].value()) } by {
+      divides_through(common.value(), before, numbers[i].value())
+    }
+  }
+
+  common
+}
+
+pub spec fn is_greatest_factor(common: Int, numbers: [Integer]) -> Bool {
+  divides_all(common, numbers) and every factor: Factor {
+    if divides_all(factor.value, numbers) { divides(factor.value, common) }
+  }
+}
+
+// Dividing numbers by their greatest common factor leaves them with no other.
+pub proof fn quotients_are_in_lowest_terms(quotients: [Integer], common: Int, numbers: [Integer]) {
+  require is_greatest_factor(common, numbers), quotients.size == numbers.size
+  require every i in 0..numbers.size {
+    quotients[i].value() > 0 and quotients[i].value() * common == numbers[i].value()
+  }
+
+  claim are_in_lowest_terms(quotients)
+
+  prove every factor: Factor {
+    if divides_all(factor.value, quotients) { factor.value == 1 }
+  } by {
+    spec greater = Factor { value: factor.value * common }
+    prove every i in 0..numbers.size { divides(greater.value, numbers[i].value()) } by {
+      scaled_factor(factor.value, quotients[i].value(), common)
+    }
+
+    prove divides_all(greater.value, numbers)
+    prove divides(greater.value, common)
+  }
+}
+
+pub proof fn scaled_factor(factor: Int, number: Int, scale: Int) {
+  require divides(factor, number), number >= 0, scale > 0
+  claim divides(factor * scale, number * scale)
+
+  division_is_unique(number * scale, factor * scale, number / factor, 0)
 }
 
 pub fn lcm(a: Integer, b: Integer) -> Integer {
-  claim if a.value() > 0 and b.value() > 0 { result.value() > 0 }
+  proved require a.value() > 0, b.value() > 0
+  claim result.value() > 0
 
   a.mul(exact_quotient(b, gcd(a, b)))
 }
