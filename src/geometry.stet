@@ -4,7 +4,7 @@
 import big { Integer }
 import ./layout { Layout, Weight }
 import ./requests { Portion, Request, portion_of, requested, requested_by_first }
-import ./whole
+import ./whole { divides }
 
 pub type Axis = x | y
 
@@ -83,9 +83,53 @@ proof fn portions_nest(
   )
 }
 
+// Each of the layout's splits along the axis leaves no remainder, on a side of this length.
+spec fn divides_evenly(layout: Layout, axis: Axis, length: Int) -> Bool {
+  match layout {
+    :region(_) | :empty => true
+    :rows(parts) => parts_divide_evenly(parts, axis is :y, axis, length)
+    :columns(parts) => parts_divide_evenly(parts, axis is :x, axis, length)
+  }
+}
+
+spec fn parts_divide_evenly(
+  parts: [(Weight, Layout)],
+  is_split: Bool,
+  axis: Axis,
+  length: Int,
+) -> Bool {
+  shares = share_count(parts, is_split)
+  divides(shares, length) and every part in parts { divides_evenly(part.1, axis, length / shares) }
+}
+
+// How many equal shares a side is cut into. Across a split, each part has the whole side.
+spec fn share_count(parts: [(Weight, Layout)], is_split: Bool) -> Int {
+  claim result >= 1
+
+  if is_split and parts.size > 0 { parts.sum(part => part.0) } else { 1 }
+}
+
+pub spec fn Rectangle.suits(self, layout: Layout) -> Bool {
+  divides_evenly(layout, :x, @x.length()) and divides_evenly(layout, :y, @y.length())
+}
+
+proof fn divides_multiple_evenly(layout: Layout, axis: Axis, length: Int, multiple: Int) {
+  require divides_evenly(layout, axis, length), divides(length, multiple), multiple > 0
+  claim divides_evenly(layout, axis, multiple)
+
+  if layout is :rows(parts) | :columns(parts) {
+    shares = share_count(parts, axis == split_axis(layout))
+    whole.divides_through(shares, length, multiple)
+    whole.quotients_divide(shares, length, multiple)
+    prove every part in parts { divides_evenly(part.1, axis, multiple / shares) } by {
+      divides_multiple_evenly(part.1, axis, length / shares, multiple / shares)
+    }
+  }
+}
+
 // Returns a rectangle that the layout divides without any remainder.
 pub fn canvas(layout: Layout) -> Rectangle {
-  claim result.has_area()
+  claim result.has_area() and result.suits(layout)
 
   Rectangle {
     x: Interval { start: Integer.from_int(0), end: units_needed(layout, :x) },
@@ -95,14 +139,27 @@ pub fn canvas(layout: Layout) -> Rectangle {
 
 // Returns a length that the layout divides without any remainder, as it does every multiple of it.
 fn units_needed(layout: Layout, axis: Axis) -> Integer {
-  claim result.value() > 0
+  claim result.value() > 0 and divides_evenly(layout, axis, result.value())
 
   match layout {
     :region(_) | :empty => whole.one()
     :rows(parts) | :columns(parts) => {
       var units = whole.one()
-      for (_, part) in parts { units = whole.lcm(units, units_needed(part, axis)) }
+      for at, (_, part) in parts {
+        invariant units.value() > 0
+        invariant every i in 0..at { divides_evenly(parts[i].1, axis, units.value()) }
+
+        spec before = units.value()
+        needed = units_needed(part, axis)
+        units = whole.lcm(units, needed)
+        proof divides_multiple_evenly(part, axis, needed.value(), units.value())
+        prove every i in 0..at { divides_evenly(parts[i].1, axis, units.value()) } by {
+          divides_multiple_evenly(parts[i].1, axis, before, units.value())
+        }
+      }
+
       if axis == split_axis(layout) and not parts.is_empty() {
+        proof whole.divides_product(parts.sum(part => part.0), units.value())
         units.mul(total_weight(parts))
       } else {
         units
@@ -124,10 +181,9 @@ fn total_weight(parts: [(Weight, Layout)]) -> Integer {
   total
 }
 
-// Returns a tile for each region, in the order that the layout names them. The sides of `bounds`
-// have to be multiples of those of the layout's canvas.
+// Returns a tile for each region, in the order that the layout names them.
 pub fn tiles(layout: Layout, bounds: Rectangle) -> List<Tile> {
-  proved require bounds.has_area()
+  proved require bounds.has_area(), bounds.suits(layout)
   claim are_packed(result, bounds)
   claim all_meet(result, requested(layout), bounds)
 
@@ -141,6 +197,8 @@ pub fn tiles(layout: Layout, bounds: Rectangle) -> List<Tile> {
 
 fn split(parts: [(Weight, Layout)], bounds: Rectangle, axis: Axis) -> List<Tile> {
   proved require bounds.has_area()
+  proved require parts_divide_evenly(parts, axis is :x, :x, bounds.x.length())
+  proved require parts_divide_evenly(parts, axis is :y, :y, bounds.y.length())
   claim are_packed(result, bounds)
   claim all_meet(result, requested_by_first(parts.size, parts, axis is :y), bounds)
 
@@ -148,6 +206,7 @@ fn split(parts: [(Weight, Layout)], bounds: Rectangle, axis: Axis) -> List<Tile>
 
   side = bounds.along(axis)
   unit = whole.exact_quotient(side.end.sub(side.start), total_weight(parts))
+  proof whole.divides_product(parts.sum(each => each.0), unit.value())
   var placed = List<Tile>(), start = side.start
   for at, (weight, part) in parts {
     invariant start.value() == side.start.value() + unit.value() * parts[..at].sum(each => each.0)
@@ -161,6 +220,8 @@ fn split(parts: [(Weight, Layout)], bounds: Rectangle, axis: Axis) -> List<Tile>
     prove parts[..at].sum(each => each.0) + weight <= parts.sum(each => each.0)
     prove side.start.value() <= start.value() < end.value() <= side.end.value()
     inner = bounds.narrowed(axis, Interval { start, end })
+    proof whole.divides_product(unit.value(), weight)
+    proof divides_multiple_evenly(part, axis, unit.value(), unit.value() * weight)
     added = tiles(part, inner)
     spec portion = portion_of(parts, at)
     spec asked = requested(part)

@@ -140,16 +140,43 @@ pub proof fn scaled_factor(factor: Int, number: Int, scale: Int) {
 pub fn lcm(a: Integer, b: Integer) -> Integer {
   proved require a.value() > 0, b.value() > 0
   claim result.value() > 0
+  claim divides(a.value(), result.value()) and divides(b.value(), result.value())
 
-  a.mul(exact_quotient(b, gcd(a, b)))
+  common = gcd(a, b)
+  rest = exact_quotient(b, common)
+  proof divides_product(a.value(), rest.value())
+  proof scaled_factor(common.value(), a.value(), rest.value())
+  a.mul(rest)
 }
 
-// Divides by a number that's known to be a factor. It panics if it would have to round.
+pub proof fn divides_product(a: Int, b: Int) {
+  require a > 0, b > 0
+  claim divides(a, a * b) and a * b / a == b
+
+  division_is_unique(a * b, a, b, 0)
+}
+
+// Divides by a number that every caller has proved to be a factor, so it never has to round.
 pub fn exact_quotient(number: Integer, factor: Integer) -> Integer {
-  claim factor.value() != 0 and result.value() * factor.value() == number.value()
-  claim if number.value() > 0 and factor.value() >= 0 { result.value() > 0 }
+  proved require number.value() > 0, divides(factor.value(), number.value())
+  claim never panics except ["deep recursion"]
+  claim result.value() > 0 and result.value() * factor.value() == number.value()
 
   division = number.div_rem_floor(factor) else panic("a factor is never 0")
+  proof division_is_unique(
+    number.value(),
+    factor.value(),
+    division.quotient.value(),
+    division.remainder.value(),
+  )
   if not division.remainder.is_zero() { panic("a factor leaves no remainder") }
   division.quotient
+}
+
+pub proof fn quotients_divide(factor: Int, a: Int, b: Int) {
+  require divides(factor, a), divides(a, b), b > 0
+  claim divides(a / factor, b / factor) and b / factor > 0
+
+  division_is_unique(b, factor, a / factor * (b / a), 0)
+  divides_product(a / factor, b / a)
 }
