@@ -1,6 +1,8 @@
 // Gives each region of a layout its rectangle, on a canvas whose size is chosen so that every
 // dividing line falls on a whole number.
 
+part proofs/geometry
+
 import big { Integer }
 import ./layout { Layout, Weight }
 import ./requests { Portion, Request, portion_of, requested, requested_by_first }
@@ -59,30 +61,6 @@ pub spec fn all_meet(tiles: [Tile], asked: [Request], bounds: Rectangle) -> Bool
   tiles.size == asked.size and every i in 0..tiles.size { tiles[i].meets(asked[i], bounds) }
 }
 
-// A portion of a portion of a side is a portion of that side.
-proof fn portions_nest(
-  inner: Interval,
-  of_middle: Portion,
-  middle: Interval,
-  of_side: Portion,
-  side: Interval,
-) {
-  require inner.is_portion(of_middle, middle), middle.is_portion(of_side, side)
-  claim inner.is_portion(of_middle.inside(of_side), side)
-
-  origin = side.start.value()
-  from = middle.start.value()
-  requests.portions_nest(
-    of_side,
-    from - origin,
-    middle.end.value() - origin,
-    side.length(),
-    of_middle,
-    inner.start.value() - from,
-    inner.end.value() - from,
-  )
-}
-
 // Each of the layout's splits along the axis leaves no remainder, on a side of this length.
 spec fn divides_evenly(layout: Layout, axis: Axis, length: Int) -> Bool {
   match layout {
@@ -111,20 +89,6 @@ spec fn share_count(parts: [(Weight, Layout)], is_split: Bool) -> Int {
 
 pub spec fn Rectangle.suits(self, layout: Layout) -> Bool {
   divides_evenly(layout, :x, @x.length()) and divides_evenly(layout, :y, @y.length())
-}
-
-proof fn divides_multiple_evenly(layout: Layout, axis: Axis, length: Int, multiple: Int) {
-  require divides_evenly(layout, axis, length), divides(length, multiple), multiple > 0
-  claim divides_evenly(layout, axis, multiple)
-
-  if layout is :rows(parts) | :columns(parts) {
-    shares = share_count(parts, axis == split_axis(layout))
-    whole.divides_through(shares, length, multiple)
-    whole.quotients_divide(shares, length, multiple)
-    prove every part in parts { divides_evenly(part.1, axis, multiple / shares) } by {
-      divides_multiple_evenly(part.1, axis, length / shares, multiple / shares)
-    }
-  }
 }
 
 // Returns a rectangle that the layout divides without any remainder.

@@ -1,6 +1,8 @@
 // Arithmetic on whole numbers of any size. A handful of rows that are each split in their own way
 // is enough for their common denominator to outgrow 64 bits.
 
+part proofs/whole
+
 import big { Integer }
 
 pub spec fn divides(factor: Int, number: Int) -> Bool { factor > 0 and number % factor == 0 }
@@ -40,38 +42,6 @@ pub fn gcd(a: Integer, b: Integer) -> Integer {
   larger.to_integer()
 }
 
-spec fn have_same_factors(a: Int, b: Int, c: Int, d: Int) -> Bool {
-  every factor: Factor {
-    (divides(factor.value, a) and divides(factor.value, b))
-      == (divides(factor.value, c) and divides(factor.value, d))
-  }
-}
-
-proof fn euclid_step(a: Int, b: Int) {
-  require a >= 0, b > 0
-  claim have_same_factors(a, b, b, a % b)
-
-  prove every factor: Factor {
-    if divides(factor.value, b) { divides(factor.value, a) == divides(factor.value, a % b) }
-  } by {
-    remainder_keeps_factor(factor.value, a, b)
-  }
-}
-
-proof fn remainder_keeps_factor(factor: Int, a: Int, b: Int) {
-  require a >= 0, b > 0, divides(factor, b)
-  claim divides(factor, a) == divides(factor, a % b)
-
-  division_is_unique(a, factor, a / b * (b / factor) + a % b / factor, a % b % factor)
-}
-
-pub proof fn divides_through(a: Int, b: Int, c: Int) {
-  require divides(a, b), divides(b, c), c >= 0
-  claim divides(a, c)
-
-  remainder_keeps_factor(a, c, b)
-}
-
 // No number above 1 divides them all.
 pub spec fn are_in_lowest_terms(numbers: [Integer]) -> Bool {
   every factor: Factor {
@@ -108,35 +78,6 @@ pub spec fn is_greatest_factor(common: Int, numbers: [Integer]) -> Bool {
   }
 }
 
-// Dividing numbers by their greatest common factor leaves them with no other.
-pub proof fn quotients_are_in_lowest_terms(quotients: [Integer], common: Int, numbers: [Integer]) {
-  require is_greatest_factor(common, numbers), quotients.size == numbers.size
-  require every i in 0..numbers.size {
-    quotients[i].value() > 0 and quotients[i].value() * common == numbers[i].value()
-  }
-
-  claim are_in_lowest_terms(quotients)
-
-  prove every factor: Factor {
-    if divides_all(factor.value, quotients) { factor.value == 1 }
-  } by {
-    spec greater = Factor { value: factor.value * common }
-    prove every i in 0..numbers.size { divides(greater.value, numbers[i].value()) } by {
-      scaled_factor(factor.value, quotients[i].value(), common)
-    }
-
-    prove divides_all(greater.value, numbers)
-    prove divides(greater.value, common)
-  }
-}
-
-pub proof fn scaled_factor(factor: Int, number: Int, scale: Int) {
-  require divides(factor, number), number >= 0, scale > 0
-  claim divides(factor * scale, number * scale)
-
-  division_is_unique(number * scale, factor * scale, number / factor, 0)
-}
-
 pub fn lcm(a: Integer, b: Integer) -> Integer {
   proved require a.value() > 0, b.value() > 0
   claim result.value() > 0
@@ -147,13 +88,6 @@ pub fn lcm(a: Integer, b: Integer) -> Integer {
   proof divides_product(a.value(), rest.value())
   proof scaled_factor(common.value(), a.value(), rest.value())
   a.mul(rest)
-}
-
-pub proof fn divides_product(a: Int, b: Int) {
-  require a > 0, b > 0
-  claim divides(a, a * b) and a * b / a == b
-
-  division_is_unique(a * b, a, b, 0)
 }
 
 // Divides by a number that every caller has proved to be a factor, so it never has to round.
@@ -171,12 +105,4 @@ pub fn exact_quotient(number: Integer, factor: Integer) -> Integer {
   )
   if not division.remainder.is_zero() { panic("a factor leaves no remainder") }
   division.quotient
-}
-
-pub proof fn quotients_divide(factor: Int, a: Int, b: Int) {
-  require divides(factor, a), divides(a, b), b > 0
-  claim divides(a / factor, b / factor) and b / factor > 0
-
-  division_is_unique(b, factor, a / factor * (b / a), 0)
-  divides_product(a / factor, b / a)
 }
