@@ -41,7 +41,10 @@ pub fn styles(page: Page) -> Styles fails PageError {
 
 // Returns the grid with the fewest tracks that gives every region exactly its share.
 pub fn flatten(layout: Layout) -> Grid fails LayoutError {
-  claim if succeeds { result.has_separate_regions() }
+  claim if succeeds {
+    result.has_distinct_names() and result.has_separate_regions()
+  }
+
   claim if succeeds { result.is_exactly(layout) }
   claim if succeeds { result.has_no_spare_tracks() and result.is_in_lowest_terms() }
 

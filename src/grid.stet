@@ -73,9 +73,27 @@ pub spec fn Grid.is_in_lowest_terms(self) -> Bool {
   whole.are_in_lowest_terms(@columns) and whole.are_in_lowest_terms(@rows)
 }
 
+pub spec fn Grid.has_distinct_names(self) -> Bool {
+  every j in 0..@regions.size {
+    every i in 0..j { @regions[i].name != @regions[j].name }
+  }
+}
+
+// All that `flatten` promises.
+pub spec fn Grid.is_flattened(self, layout: Layout) -> Bool {
+  @has_distinct_names()
+    and @has_separate_regions()
+    and @is_exactly(layout)
+    and @has_no_spare_tracks()
+    and @is_in_lowest_terms()
+}
+
 // Returns the grid with the fewest tracks that gives every region exactly its share.
 pub fn flatten(layout: Layout) -> Grid fails LayoutError {
-  claim if succeeds { result.has_separate_regions() }
+  claim if succeeds {
+    result.has_distinct_names() and result.has_separate_regions()
+  }
+
   claim if succeeds { result.is_exactly(layout) }
   claim if succeeds { result.has_no_spare_tracks() and result.is_in_lowest_terms() }
 

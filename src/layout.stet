@@ -1,5 +1,7 @@
 // A layout as its author describes it: boxes that are split into rows and columns.
 
+import ./requests { Request, have_distinct_names, requested, requested_by_first }
+
 // A part's proportion of the box that it's in. Parts of 1 and 3 get a quarter and three quarters.
 pub type Weight = Int where it >= 1
 
@@ -25,12 +27,15 @@ pub const max_nesting = 1_000
 
 // Fails if the layout can't be made into a grid.
 pub fn check(layout: Layout) fails LayoutError {
+  claim if succeeds { have_distinct_names(requested(layout)) }
+
   var seen = Set<Text>()
   check_names(layout, edit seen) catch TooDeep(_) { fail LayoutError.too_deep }
 }
 
 fn check_names(layout: Layout, edit seen: Set<Text>) {
   max_depth max_nesting
+  claim if succeeds { are_new(requested(layout), old seen, seen) }
 
   match layout {
     :region(name) => {
@@ -38,6 +43,17 @@ fn check_names(layout: Layout, edit seen: Set<Text>) {
       seen.add(name)
     }
     :empty => {}
-    :rows(parts) | :columns(parts) => for (_, part) in parts { check_names(part, edit seen) }
+    :rows(parts) | :columns(parts) => for at, (_, part) in parts {
+      invariant are_new(requested_by_first(at, parts, layout is :rows(_)), old seen, seen)
+
+      check_names(part, edit seen)
+    }
   }
+}
+
+// The names all differ, and have joined those that had been seen before.
+spec fn are_new(asked: [Request], before: Set<Text>, after: Set<Text>) -> Bool {
+  have_distinct_names(asked)
+    and (every request in asked { after.has(request.name) and not before.has(request.name) })
+    and every name in before { after.has(name) }
 }

@@ -46,13 +46,60 @@ PageError is Shown {
 }
 
 // One of a page's layouts, flattened.
-pub data Screen { min_width: Int, grid: Grid, placements: Map<Text, Placement> }
+pub type Screen {
+  pub readonly min_width: Int,
+  pub readonly grid: Grid,
+  pub readonly placements: Map<Text, Placement>,
+}
+  // `placements` finds the grid's regions by name, and nothing else.
+  claim every region in @grid.regions { @placements.get(region.name) == region }
+  claim every name, _ in @placements {
+    any region in @grid.regions { region.name == name }
+  }
+
+// The first screen starts at 0, and each of the others is wider than those before it.
+pub spec fn are_in_order(screens: [Screen]) -> Bool {
+  screens.size > 0 and screens[0].min_width == 0 and every j in 0..screens.size {
+    every i in 0..j { screens[i].min_width < screens[j].min_width }
+  }
+}
+
+// Each of the page's layouts has a screen at its own width, and there are no other screens.
+pub spec fn are_screens_of(screens: [Screen], page: Page) -> Bool {
+  (any screen in screens { screen.is_of(0, page.base) })
+    and (every breakpoint in page.breakpoints {
+      any screen in screens { screen.is_of(breakpoint.min_width, breakpoint.layout) }
+    })
+    and every screen in screens {
+      screen.is_of(0, page.base) or any breakpoint in page.breakpoints {
+        screen.is_of(breakpoint.min_width, breakpoint.layout)
+      }
+    }
+}
+
+pub spec fn Screen.is_of(self, min_width: Int, layout: Layout) -> Bool {
+  @min_width == min_width and @grid.is_flattened(layout)
+}
+
+// The names include each region of each screen, and have no repeats.
+pub spec fn are_listed(screens: [Screen], names: [Text]) -> Bool {
+  names.all_distinct(name => name) and every screen in screens {
+    every region in screen.grid.regions { names.has(region.name) }
+  }
+}
 
 // Checks a page, and returns its screens from the narrowest to the widest.
 pub fn screens_of(page: Page) -> List<Screen> fails PageError {
+  claim if succeeds { are_in_order(result) }
+  claim if succeeds {
+    are_screens_of(result, page) and are_listed(result, page.keyboard_order)
+  }
+
   listed = listed_names(page)
   var screens: List<Screen> = [screen_of(0, page.base, listed)]
   for breakpoint in page.breakpoints {
+    invariant are_listed(screens, page.keyboard_order)
+
     screens.push(screen_of(breakpoint.min_width, breakpoint.layout, listed))
   }
 
@@ -66,6 +113,11 @@ pub fn screens_of(page: Page) -> List<Screen> fails PageError {
 }
 
 fn listed_names(page: Page) -> Set<Text> {
+  claim if succeeds { page.keyboard_order.all_distinct(name => name) }
+  claim if succeeds {
+    every name in result { page.keyboard_order.has(name) }
+  }
+
   if not css.can_quote(page.name) { fail PageError.nul_in_name(page.name) }
 
   var listed = Set<Text>()
@@ -79,6 +131,11 @@ fn listed_names(page: Page) -> Set<Text> {
 }
 
 fn screen_of(min_width: Int, layout: Layout, listed: Set<Text>) -> Screen {
+  claim if succeeds { result.is_of(min_width, layout) }
+  claim if succeeds {
+    every region in result.grid.regions { listed.has(region.name) }
+  }
+
   flat = grid.flatten(layout) catch problem { fail PageError.bad_layout(min_width, problem) }
 
   // This is most likely a misspelling, which would otherwise hide the region that was meant.

@@ -33,6 +33,12 @@ pub spec fn requested_by_first(count: Int, parts: [(Weight, Layout)], are_rows: 
     + requested(parts[count - 1].1).map(request => request.inside(portion, are_rows))
 }
 
+pub spec fn have_distinct_names(asked: [Request]) -> Bool {
+  every j in 0..asked.size {
+    every i in 0..j { asked[i].name != asked[j].name }
+  }
+}
+
 // A part follows the ones before it, and gets its weight's share of all the weights.
 pub spec fn portion_of(parts: [(Weight, Layout)], at: Int) -> Portion {
   require 0 <= at < parts.size
