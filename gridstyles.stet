@@ -2,6 +2,7 @@
 
 pub module
 
+import ./src/declarations
 import ./src/grid
 import ./src/layout as layouts
 import ./src/page as pages
@@ -34,7 +35,7 @@ pub data Styles {
 pub fn styles(page: Page) -> Styles fails PageError {
   screens = pages.screens_of(page)
   Styles {
-    css: stylesheet.write(page, screens),
+    css: stylesheet.write(page.name, declarations.declare(page.keyboard_order, screens)),
     warnings: screens.flat_map(screen => warnings.warnings_for(page, screen)),
   }
 }

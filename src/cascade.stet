@@ -5,14 +5,14 @@
 pub data Screens { start: Size, end: Size }
 
 // The value that these declarations leave in force, which is the last one.
-spec fn in_force(declared: [Text?]) -> Text? {
+spec fn in_force<T: Exact>(declared: [T?]) -> T? {
   last = declared.last() else return none
   if last is none { in_force(declared[..declared.size - 1]) } else { last }
 }
 
 // Given the value that each screen needs, or none where any will do, returns the value that each
 // screen has to declare, if any.
-pub fn overrides(needed: [Text?]) -> List<Text?> {
+pub fn overrides<T: Equal + Copy + Owned>(needed: [T?]) -> List<T?> {
   claim result.size == needed.size
 
   // Every screen ends up with the value that it needs.
@@ -23,7 +23,7 @@ pub fn overrides(needed: [Text?]) -> List<Text?> {
     result[i] is none or (result[i] == needed[i] and result[i] != in_force(result[..i]))
   }
 
-  var declared = List<Text?>(), current: Text? = none
+  var declared = List<T?>(), current: T? = none
   for at, value in needed {
     invariant declared.size == at and current == in_force(declared)
 

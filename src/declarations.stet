@@ -1,0 +1,82 @@
+// Decides what a page's stylesheet declares, and in what order. stylesheet.stet spells it.
+
+import big { Integer }
+import ./cascade
+import ./grid { Span }
+import ./page { Screen }
+
+// From `start` pixels up to, but not including, `end`. Without an end, it covers all wider screens.
+pub data Widths { start: Int, end: Int? }
+
+pub type Element = container | region(Text)
+
+pub table Property | css: Str {
+  display          | "display"
+  template_columns | "grid-template-columns"
+  template_rows    | "grid-template-rows"
+  column           | "grid-column"
+  row              | "grid-row"
+}
+
+pub type Value = grid | hidden | tracks(List<Integer>) | span(Span)
+
+pub data Declaration { widths: Widths, element: Element, property: Property, value: Value }
+
+// Returns the base styles and the overrides for a page whose regions have these names.
+pub fn declare(names: [Text], screens: [Screen]) -> List<Declaration> {
+  var sheet = container_declarations(screens)
+  for name in names { sheet.append(region_declarations(name, screens)) }
+
+  // A wider screen's overrides have to come later in order to win. The sort is stable, so each
+  // element's declarations stay together.
+  sheet.sort_by(declaration => declaration.widths.rank())
+  sheet
+}
+
+// Of two ranges that start together, the longer comes first.
+fn Widths.rank(self) -> (Int, Bool, Int) { (@start, @end is not none, -(@end else 0)) }
+
+fn container_declarations(screens: [Screen]) -> List<Declaration> {
+  columns = screens.map(screen => some(Value.tracks(screen.grid.columns)))
+  rows = screens.map(screen => some(Value.tracks(screen.grid.rows)))
+  changes(:container, :display, screens.map(_ => some(Value.grid)), screens)
+    + changes(:container, :template_columns, columns, screens)
+    + changes(:container, :template_rows, rows, screens)
+}
+
+fn region_declarations(name: Text, screens: [Screen]) -> List<Declaration> {
+  element = Element.region(name)
+  placements = screens.map(screen => screen.placements.get(name))
+  columns = placements.map(placement => placement.map(at => Value.span(at.columns)))
+  rows = placements.map(placement => placement.map(at => Value.span(at.rows)))
+  changes(element, :column, columns, screens)
+    + changes(element, :row, rows, screens)
+    + hidings(element, placements.map(placement => placement is none), screens)
+}
+
+// Declares a property at each screen that needs it to change.
+fn changes(
+  element: Element,
+  property: Property,
+  needed: [Value?],
+  screens: [Screen],
+) -> List<Declaration> {
+  var sheet = List<Declaration>()
+  for at, change in cascade.overrides(needed) {
+    value = change else continue
+    widths = Widths { start: screens[at].min_width, end: none }
+    sheet.push(Declaration { widths, element, property, value })
+  }
+
+  sheet
+}
+
+// Hiding is limited to the widths where it applies, so nothing has to undo it, and the region comes
+// back with whatever `display` its own styles give it.
+fn hidings(element: Element, is_hidden: [Bool], screens: [Screen]) -> List<Declaration> {
+  cascade.hidden_stretches(is_hidden).map(stretch => {
+    start = screens[stretch.start].min_width
+    widths = Widths { start, end: screens.get(stretch.end)?.min_width }
+    Declaration { widths, element, property: :display, value: :hidden }
+  })
+}
