@@ -2,10 +2,11 @@
 
 pub module
 
-import ./src/declarations
+import ./src/declarations { Declaration }
 import ./src/grid
 import ./src/layout as layouts
 import ./src/page as pages
+import ./src/rendering
 import ./src/stylesheet
 import ./src/warnings
 
@@ -33,9 +34,19 @@ pub data Styles {
 
 // Returns the stylesheet for a page: its base styles, and what changes at each breakpoint.
 pub fn styles(page: Page) -> Styles fails PageError {
+  // The CSS spells some declarations, and at every width those show that width's layout.
+  claim if succeeds {
+    any sheet: List<Declaration> {
+      stylesheet.write(page.name, sheet) returns _
+        and result.css == stylesheet.write(page.name, sheet)
+        and rendering.shows_each_layout(sheet, page)
+    }
+  }
+
   screens = pages.screens_of(page)
+  sheet = declarations.declare(page.keyboard_order, screens)
   Styles {
-    css: stylesheet.write(page.name, declarations.declare(page.keyboard_order, screens)),
+    css: stylesheet.write(page.name, sheet),
     warnings: screens.flat_map(screen => warnings.warnings_for(page, screen)),
   }
 }

@@ -5,7 +5,7 @@
 pub data Screens { start: Size, end: Size }
 
 // The value that these declarations leave in force, which is the last one.
-spec fn in_force<T: Exact>(declared: [T?]) -> T? {
+pub spec fn in_force<T: Exact>(declared: [T?]) -> T? {
   last = declared.last() else return none
   if last is none { in_force(declared[..declared.size - 1]) } else { last }
 }
@@ -23,9 +23,16 @@ pub fn overrides<T: Equal + Copy + Owned>(needed: [T?]) -> List<T?> {
     result[i] is none or (result[i] == needed[i] and result[i] != in_force(result[..i]))
   }
 
+  // It follows that a screen declares a value exactly when the last one that was needed is
+  // different.
+  claim every i in 0..needed.size {
+    result[i] == if needed[i] == in_force(needed[..i]) { none } else { needed[i] }
+  }
+
   var declared = List<T?>(), current: T? = none
   for at, value in needed {
     invariant declared.size == at and current == in_force(declared)
+    invariant current == in_force(needed[..at])
 
     if value is none or value == current {
       declared.push(none)

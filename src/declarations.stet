@@ -1,9 +1,12 @@
 // Decides what a page's stylesheet declares, and in what order. stylesheet.stet spells it.
 
+part proofs/declarations
+
 import big { Integer }
 import ./cascade
 import ./grid { Span }
-import ./page { Screen }
+import ./page { Screen, are_in_order, are_listed, has_reached }
+import ./rendering { draws, sets, value_at }
 
 // From `start` pixels up to, but not including, `end`. Without an end, it covers all wider screens.
 pub data Widths { start: Int, end: Int? }
@@ -24,12 +27,34 @@ pub data Declaration { widths: Widths, element: Element, property: Property, val
 
 // Returns the base styles and the overrides for a page whose regions have these names.
 pub fn declare(names: [Text], screens: [Screen]) -> List<Declaration> {
+  proved require are_in_order(screens), are_listed(screens, names)
+  claim every width: Int {
+    every at in 0..screens.size {
+      if has_reached(width, at + 1, screens) { draws(result, width, screens[at].grid, names) }
+    }
+  }
+
   var sheet = container_declarations(screens)
-  for name in names { sheet.append(region_declarations(name, screens)) }
+  for at, name in names {
+    invariant are_called_for(sheet, screens) and is_complete(sheet, screens, names[..at])
+
+    sheet.append(region_declarations(name, screens))
+  }
 
   // A wider screen's overrides have to come later in order to win. The sort is stable, so each
   // element's declarations stay together.
   sheet.sort_by(declaration => declaration.widths.rank())
+  prove are_narrowest_first(sheet)
+  prove are_called_for(sheet, screens)
+  prove is_complete(sheet, screens, names)
+  prove every width: Int {
+    every at in 0..screens.size {
+      if has_reached(width, at + 1, screens) { draws(sheet, width, screens[at].grid, names) }
+    }
+  } by {
+    draws_screen(width, at, sheet, screens, names)
+  }
+
   sheet
 }
 
@@ -37,6 +62,8 @@ pub fn declare(names: [Text], screens: [Screen]) -> List<Declaration> {
 fn Widths.rank(self) -> (Int, Bool, Int) { (@start, @end is not none, -(@end else 0)) }
 
 fn container_declarations(screens: [Screen]) -> List<Declaration> {
+  claim are_called_for(result, screens) and covers_container(result, screens)
+
   columns = screens.map(screen => some(Value.tracks(screen.grid.columns)))
   rows = screens.map(screen => some(Value.tracks(screen.grid.rows)))
   changes(:container, :display, screens.map(_ => some(Value.grid)), screens)
@@ -45,13 +72,16 @@ fn container_declarations(screens: [Screen]) -> List<Declaration> {
 }
 
 fn region_declarations(name: Text, screens: [Screen]) -> List<Declaration> {
+  proved require are_in_order(screens)
+  claim are_called_for(result, screens) and covers_region(result, screens, name)
+
   element = Element.region(name)
   placements = screens.map(screen => screen.placements.get(name))
   columns = placements.map(placement => placement.map(at => Value.span(at.columns)))
   rows = placements.map(placement => placement.map(at => Value.span(at.rows)))
   changes(element, :column, columns, screens)
     + changes(element, :row, rows, screens)
-    + hidings(element, placements.map(placement => placement is none), screens)
+    + hidings(name, placements.map(placement => placement is none), screens)
 }
 
 // Declares a property at each screen that needs it to change.
@@ -61,6 +91,15 @@ fn changes(
   needed: [Value?],
   screens: [Screen],
 ) -> List<Declaration> {
+  proved require needed.size == screens.size
+  proved require every at in 0..screens.size { needed[at] == need(screens[at], element, property) }
+  claim every declaration in result { declaration.is_change(screens) }
+  claim has_changes(result, screens, element, property)
+
+  prove every count in 0..=screens.size {
+    cascade.in_force(needed[..count]) == last_need(count, screens, element, property)
+  }
+
   var sheet = List<Declaration>()
   for at, change in cascade.overrides(needed) {
     value = change else continue
@@ -73,10 +112,15 @@ fn changes(
 
 // Hiding is limited to the widths where it applies, so nothing has to undo it, and the region comes
 // back with whatever `display` its own styles give it.
-fn hidings(element: Element, is_hidden: [Bool], screens: [Screen]) -> List<Declaration> {
+fn hidings(name: Text, is_hidden: [Bool], screens: [Screen]) -> List<Declaration> {
+  proved require are_in_order(screens), is_hidden.size == screens.size
+  proved require every at in 0..screens.size { is_hidden[at] != screens[at].placements.has(name) }
+  claim every declaration in result { declaration.is_hiding(screens) }
+  claim has_hidings(result, screens, name)
+
   cascade.hidden_stretches(is_hidden).map(stretch => {
     start = screens[stretch.start].min_width
     widths = Widths { start, end: screens.get(stretch.end)?.min_width }
-    Declaration { widths, element, property: :display, value: :hidden }
+    Declaration { widths, element: :region(name), property: :display, value: :hidden }
   })
 }

@@ -64,6 +64,12 @@ pub spec fn are_in_order(screens: [Screen]) -> Bool {
   }
 }
 
+// Just the first `count` screens start at or below this width.
+pub spec fn has_reached(width: Int, count: Int, screens: [Screen]) -> Bool {
+  0 <= count <= screens.size
+    and every at in 0..screens.size { (screens[at].min_width <= width) == (at < count) }
+}
+
 // Each of the page's layouts has a screen at its own width, and there are no other screens.
 pub spec fn are_screens_of(screens: [Screen], page: Page) -> Bool {
   (any screen in screens { screen.is_of(0, page.base) })

@@ -1,0 +1,73 @@
+// What a browser makes of a list of declarations. It's only used by claims, and shares no code with
+// what they judge.
+
+import ./declarations { Declaration, Element, Property, Value }
+import ./grid { Grid }
+import ./layout { Layout }
+import ./page { Page }
+
+pub spec fn sets(
+  declaration: Declaration,
+  element: Element,
+  property: Property,
+  width: Int,
+) -> Bool {
+  declaration.element == element
+    and declaration.property == property
+    and declaration.widths.start <= width
+    and if declaration.widths.end is some(end) { width < end }
+}
+
+// Of the declarations that apply at a width, the last one wins.
+pub spec fn value_at(
+  width: Int,
+  sheet: [Declaration],
+  element: Element,
+  property: Property,
+) -> Value? {
+  last = sheet.last() else return none
+  if sets(last, element, property, width) { return last.value }
+  value_at(width, sheet[..sheet.size - 1], element, property)
+}
+
+// The container has this grid's tracks. The grid's regions are in their places, with their own
+// `display`, and the page's other regions are hidden.
+pub spec fn draws(sheet: [Declaration], width: Int, grid: Grid, names: [Text]) -> Bool {
+  value_at(width, sheet, :container, :display) == :grid
+    and value_at(width, sheet, :container, :template_columns) == :tracks(grid.columns)
+    and value_at(width, sheet, :container, :template_rows) == :tracks(grid.rows)
+    and (every region in grid.regions {
+      value_at(width, sheet, :region(region.name), :display) is none
+        and value_at(width, sheet, :region(region.name), :column) == :span(region.columns)
+        and value_at(width, sheet, :region(region.name), :row) == :span(region.rows)
+    })
+    and every name in names {
+      if not (any region in grid.regions { region.name == name }) {
+        value_at(width, sheet, :region(name), :display) == :hidden
+      }
+    }
+}
+
+pub spec fn shows(sheet: [Declaration], width: Int, layout: Layout, names: [Text]) -> Bool {
+  any grid: Grid {
+    grid.is_flattened(layout) and draws(sheet, width, grid, names)
+  }
+}
+
+// A layout that starts at `start` lasts until the next breakpoint.
+pub spec fn lasts(page: Page, start: Int, width: Int) -> Bool {
+  start <= width and every next in page.breakpoints { not (start < next.min_width <= width) }
+}
+
+// Every width shows its own layout. Breakpoints are whole numbers, so a fractional width is like
+// the whole one below it.
+pub spec fn shows_each_layout(sheet: [Declaration], page: Page) -> Bool {
+  every width: Int {
+    (if lasts(page, 0, width) { shows(sheet, width, page.base, page.keyboard_order) })
+      and every breakpoint in page.breakpoints {
+        if lasts(page, breakpoint.min_width, width) {
+          shows(sheet, width, breakpoint.layout, page.keyboard_order)
+        }
+      }
+  }
+}
