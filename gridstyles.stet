@@ -34,12 +34,14 @@ pub data Styles {
 
 // Returns the stylesheet for a page: its base styles, and what changes at each breakpoint.
 pub fn styles(page: Page) -> Styles fails PageError {
-  // The CSS spells some declarations, and at every width those show that width's layout.
+  // The CSS spells some declarations, which show each width's layout, and say nothing more.
   claim if succeeds {
     any sheet: List<Declaration> {
       stylesheet.write(page.name, sheet) returns _
         and result.css == stylesheet.write(page.name, sheet)
         and rendering.shows_each_layout(sheet, page)
+        and rendering.has_only_changes(sheet)
+        and rendering.styles_only(sheet, page.keyboard_order)
     }
   }
 

@@ -54,7 +54,9 @@ pub fn hidden_stretches(is_hidden: [Bool]) -> List<Screens> {
 
   // No stretch is empty, and no two could be joined.
   claim every stretch in result { stretch.start < stretch.end <= is_hidden.size }
-  claim every i in 1..result.size { result[i - 1].end < result[i].start }
+  claim every j in 0..result.size {
+    every i in 0..j { result[i].end < result[j].start }
+  }
 
   var stretches = List<Screens>(), start: Size = 0
   for screen, hidden in is_hidden {

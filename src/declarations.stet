@@ -6,7 +6,9 @@ import big { Integer }
 import ./cascade
 import ./grid { Span }
 import ./page { Screen, are_in_order, are_listed, has_reached }
-import ./rendering { draws, sets, value_at }
+import ./rendering {
+  draws, has_only_changes, have_no_repeats, is_news, sets, styles_only, value_at,
+}
 
 // From `start` pixels up to, but not including, `end`. Without an end, it covers all wider screens.
 pub data Widths { start: Int, end: Int? }
@@ -34,9 +36,12 @@ pub fn declare(names: [Text], screens: [Screen]) -> List<Declaration> {
     }
   }
 
+  claim has_only_changes(result) and styles_only(result, names)
+
   var sheet = container_declarations(screens)
   for at, name in names {
     invariant are_called_for(sheet, screens) and is_complete(sheet, screens, names[..at])
+    invariant have_no_repeats(sheet) and styles_only(sheet, names[..at])
 
     sheet.append(region_declarations(name, screens))
   }
@@ -55,6 +60,12 @@ pub fn declare(names: [Text], screens: [Screen]) -> List<Declaration> {
     draws_screen(width, at, sheet, screens, names)
   }
 
+  prove have_no_repeats(sheet)
+  prove styles_only(sheet, names)
+  prove every declaration in sheet { is_news(declaration, sheet) } by {
+    called_for_is_news(declaration, sheet, screens, names)
+  }
+
   sheet
 }
 
@@ -62,7 +73,9 @@ pub fn declare(names: [Text], screens: [Screen]) -> List<Declaration> {
 fn Widths.rank(self) -> (Int, Bool, Int) { (@start, @end is not none, -(@end else 0)) }
 
 fn container_declarations(screens: [Screen]) -> List<Declaration> {
+  proved require are_in_order(screens)
   claim are_called_for(result, screens) and covers_container(result, screens)
+  claim are_for(result, :container)
 
   columns = screens.map(screen => some(Value.tracks(screen.grid.columns)))
   rows = screens.map(screen => some(Value.tracks(screen.grid.rows)))
@@ -74,6 +87,7 @@ fn container_declarations(screens: [Screen]) -> List<Declaration> {
 fn region_declarations(name: Text, screens: [Screen]) -> List<Declaration> {
   proved require are_in_order(screens)
   claim are_called_for(result, screens) and covers_region(result, screens, name)
+  claim are_for(result, :region(name))
 
   element = Element.region(name)
   placements = screens.map(screen => screen.placements.get(name))
@@ -91,10 +105,12 @@ fn changes(
   needed: [Value?],
   screens: [Screen],
 ) -> List<Declaration> {
-  proved require needed.size == screens.size
+  proved require are_in_order(screens), needed.size == screens.size
   proved require every at in 0..screens.size { needed[at] == need(screens[at], element, property) }
   claim every declaration in result { declaration.is_change(screens) }
   claim has_changes(result, screens, element, property)
+  claim are_for(result, element)
+    and every declaration in result { declaration.property == property }
 
   prove every count in 0..=screens.size {
     cascade.in_force(needed[..count]) == last_need(count, screens, element, property)
@@ -116,7 +132,7 @@ fn hidings(name: Text, is_hidden: [Bool], screens: [Screen]) -> List<Declaration
   proved require are_in_order(screens), is_hidden.size == screens.size
   proved require every at in 0..screens.size { is_hidden[at] != screens[at].placements.has(name) }
   claim every declaration in result { declaration.is_hiding(screens) }
-  claim has_hidings(result, screens, name)
+  claim has_hidings(result, screens, name) and are_for(result, :region(name))
 
   cascade.hidden_stretches(is_hidden).map(stretch => {
     start = screens[stretch.start].min_width

@@ -71,3 +71,30 @@ pub spec fn shows_each_layout(sheet: [Declaration], page: Page) -> Bool {
       }
   }
 }
+
+// Each declaration changes something where it starts, none places a hidden region, and no two set
+// the same thing at the same breakpoint.
+pub spec fn has_only_changes(sheet: [Declaration]) -> Bool {
+  (every declaration in sheet { is_news(declaration, sheet) }) and have_no_repeats(sheet)
+}
+
+pub spec fn is_news(declaration: Declaration, sheet: [Declaration]) -> Bool {
+  start = declaration.widths.start
+  value_at(start - 1, sheet, declaration.element, declaration.property) != declaration.value
+    and value_at(start, sheet, declaration.element, declaration.property) == declaration.value
+    and (declaration.value is :hidden
+      or value_at(start, sheet, declaration.element, :display) != :hidden)
+}
+
+pub spec fn have_no_repeats(sheet: [Declaration]) -> Bool {
+  sheet.all_distinct(
+    declaration => (declaration.widths.start, declaration.element, declaration.property)
+  )
+}
+
+// Nothing is styled but the container and the regions with these names.
+pub spec fn styles_only(sheet: [Declaration], names: [Text]) -> Bool {
+  every declaration in sheet {
+    if declaration.element is :region(name) { names.has(name) }
+  }
+}

@@ -218,3 +218,39 @@ proof fn draws_screen(width: Int, at: Int, sheet: [Declaration], screens: [Scree
     last_need_is_in_force(width, at + 1, sheet, screens, :region(name), :row)
   }
 }
+
+proof fn called_for_is_news(
+  declaration: Declaration,
+  sheet: [Declaration],
+  screens: [Screen],
+  names: [Text],
+) {
+  require are_in_order(screens),
+    are_narrowest_first(sheet),
+    are_called_for(sheet, screens),
+    is_complete(sheet, screens, names)
+  require declaration.is_change(screens) or declaration.is_hiding(screens)
+  require if declaration.element is :region(name) { names.has(name) }
+  claim is_news(declaration, sheet)
+
+  start = declaration.widths.start
+  element = declaration.element
+  if screens.find_where(screen => screen.min_width == start) is some(at) {
+    prove has_reached(start - 1, at, screens) and has_reached(start, at + 1, screens)
+    if element is :region(name) { hidden_where_absent(start, at, sheet, screens, name) }
+    if declaration.is_change(screens) {
+      prove has_changes(sheet, screens, element, declaration.property)
+      last_need_is_in_force(start - 1, at, sheet, screens, element, declaration.property)
+      last_need_is_in_force(start, at + 1, sheet, screens, element, declaration.property)
+    } else if at == 0 {
+      winner(start - 1, sheet, element, :display)
+    } else if element is :region(name) {
+      hidden_where_absent(start - 1, at - 1, sheet, screens, name)
+    }
+  }
+}
+
+// They're all about one element, and set no property twice at one breakpoint.
+spec fn are_for(sheet: [Declaration], element: Element) -> Bool {
+  have_no_repeats(sheet) and every declaration in sheet { declaration.element == element }
+}
