@@ -45,12 +45,11 @@ pub fn styles(page: Page) -> Styles fails PageError {
     }
   }
 
+  claim if succeeds { warnings.are_right_for(result.warnings, page) }
+
   screens = pages.screens_of(page)
   sheet = declarations.declare(page.keyboard_order, screens)
-  Styles {
-    css: stylesheet.write(page.name, sheet),
-    warnings: screens.flat_map(screen => warnings.warnings_for(page, screen)),
-  }
+  Styles { css: stylesheet.write(page.name, sheet), warnings: warnings.for_page(page, screens) }
 }
 
 // Returns the grid with the fewest tracks that gives every region exactly its share.

@@ -1,7 +1,10 @@
 // What a page's author should know about a layout that's valid, but may not serve its users.
 
-import ./grid { Placement }
-import ./page { Page, Reading, Screen }
+part proofs/warnings
+
+import ./grid { Grid, Placement }
+import ./layout { Layout }
+import ./page { Page, Screen, are_in_order, are_listed, are_screens_of }
 
 // CSS only asks browsers to handle this many lines, and lets them pile up whatever lies beyond.
 const portable_lines = 10_000
@@ -28,12 +31,95 @@ Warning is Shown {
   }
 }
 
-pub fn warnings_for(page: Page, screen: Screen) -> List<Warning> {
+spec fn width_of(warning: Warning) -> Int {
+  match warning {
+    :out_of_order(mismatch) => mismatch.min_width
+    :too_many_tracks(min_width) => min_width
+  }
+}
+
+// How many of the page's regions come before this one in the document.
+spec fn turn(name: Text, page: Page) -> Int {
+  page.keyboard_order.find_where(other => other == name) else page.keyboard_order.size
+}
+
+spec fn is_above_or_left(a: Placement, b: Placement) -> Bool {
+  a.rows.start < b.rows.start
+    or (a.rows.start == b.rows.start and a.columns.start < b.columns.start)
+}
+
+// The eye reaches one region before another, and a keyboard reaches them the other way around.
+spec fn jumps_back(regions: [Placement], page: Page) -> Bool {
+  any i in 0..regions.size {
+    any j in 0..regions.size {
+      (if page.reading is :by_nesting { i < j } else { is_above_or_left(regions[i], regions[j]) })
+        and turn(regions[j].name, page) < turn(regions[i].name, page)
+    }
+  }
+}
+
+// The grid that starts at this width has each kind of warning exactly if it deserves it.
+spec fn are_right_about(warnings: [Warning], min_width: Int, grid: Grid, page: Page) -> Bool {
+  (any warning in warnings {
+    warning is :out_of_order(mismatch) and mismatch.min_width == min_width
+  }) == jumps_back(grid.regions, page)
+    and (any warning in warnings { warning is :too_many_tracks(at) and at == min_width })
+      == (grid.columns.size >= 10_000 or grid.rows.size >= 10_000)
+}
+
+spec fn cover(warnings: [Warning], min_width: Int, layout: Layout, page: Page) -> Bool {
+  any grid: Grid {
+    grid.is_flattened(layout) and are_right_about(warnings, min_width, grid, page)
+  }
+}
+
+// Each layout has the warnings that it deserves, and there are no others.
+pub spec fn are_right_for(warnings: [Warning], page: Page) -> Bool {
+  cover(warnings, 0, page.base, page)
+    and (every breakpoint in page.breakpoints {
+      cover(warnings, breakpoint.min_width, breakpoint.layout, page)
+    })
+    and every warning in warnings {
+      width_of(warning) == 0
+        or any breakpoint in page.breakpoints { breakpoint.min_width == width_of(warning) }
+    }
+}
+
+pub fn for_page(page: Page, screens: [Screen]) -> List<Warning> {
+  proved require are_in_order(screens),
+    are_screens_of(screens, page),
+    are_listed(screens, page.keyboard_order)
+  claim are_right_for(result, page)
+
   var warnings = List<Warning>()
-  visual = visual_order(screen.grid.regions, page.reading).map(region => region.name)
+  for at, screen in screens {
+    invariant every done in screens[..at] {
+      are_right_about(warnings, done.min_width, done.grid, page)
+    }
+
+    invariant every warning in warnings {
+      any done in screens[..at] { done.min_width == width_of(warning) }
+    }
+
+    warnings.append(for_screen(page, screen))
+  }
+
+  warnings
+}
+
+fn for_screen(page: Page, screen: Screen) -> List<Warning> {
+  proved require screen.grid.has_separate_regions(), screen.grid.has_distinct_names()
+  proved require are_listed([screen], page.keyboard_order)
+  claim every warning in result { width_of(warning) == screen.min_width }
+  claim are_right_about(result, screen.min_width, screen.grid, page)
+
+  var warnings = List<Warning>()
+  visual = visual_order(screen.grid, page)
 
   // A keyboard skips the regions that are hidden.
   keyboard = page.keyboard_order.filter(name => screen.placements.has(name))
+  proof keyboard_keeps_order(page.keyboard_order.size, page, screen)
+  proof orders_agree(visual, keyboard, page)
   if visual != keyboard {
     warnings.push(:out_of_order(OrderMismatch { min_width: screen.min_width, visual, keyboard }))
   }
@@ -45,9 +131,20 @@ pub fn warnings_for(page: Page, screen: Screen) -> List<Warning> {
   warnings
 }
 
-fn visual_order(regions: [Placement], reading: Reading) -> List<Placement> {
-  match reading {
-    :by_rows => regions.sorted_by(region => (region.rows.start, region.columns.start))
-    :by_nesting => copy regions
+fn visual_order(grid: Grid, page: Page) -> List<Text> {
+  proved require grid.has_separate_regions(), grid.has_distinct_names()
+  proved require every region in grid.regions { page.keyboard_order.has(region.name) }
+  claim every region in grid.regions { result.has(region.name) }
+  claim every name in result {
+    any region in grid.regions { region.name == name }
   }
+
+  claim follows_keyboard(result, page) != jumps_back(grid.regions, page)
+
+  regions = match page.reading {
+    :by_rows => grid.regions.sorted_by(region => (region.rows.start, region.columns.start))
+    :by_nesting => copy grid.regions
+  }
+
+  regions.map(region => region.name)
 }
