@@ -1,5 +1,7 @@
 // A layout as its author describes it: boxes that are split into rows and columns.
 
+part proofs/layout
+
 import ./requests { Request, have_distinct_names, requested, requested_by_first }
 
 // A part's proportion of the box that it's in. Parts of 1 and 3 get a quarter and three quarters.
@@ -28,6 +30,7 @@ pub const max_nesting = 1_000
 // Fails if the layout can't be made into a grid.
 pub fn check(layout: Layout) fails LayoutError {
   claim if succeeds { have_distinct_names(requested(layout)) }
+  claim if have_distinct_names(requested(layout)) { succeeds or fails :too_deep }
 
   var seen = Set<Text>()
   check_names(layout, edit seen) catch TooDeep(_) { fail LayoutError.too_deep }
@@ -35,7 +38,11 @@ pub fn check(layout: Layout) fails LayoutError {
 
 fn check_names(layout: Layout, edit seen: Set<Text>) {
   max_depth max_nesting
-  claim if succeeds { are_new(requested(layout), old seen, seen) }
+  claim if succeeds {
+    are_new(requested(layout), old seen) and joins(requested(layout), old seen, seen)
+  }
+
+  claim if are_new(requested(layout), old seen) { never fails LayoutError }
 
   match layout {
     :region(name) => {
@@ -44,16 +51,26 @@ fn check_names(layout: Layout, edit seen: Set<Text>) {
     }
     :empty => {}
     :rows(parts) | :columns(parts) => for at, (_, part) in parts {
-      invariant are_new(requested_by_first(at, parts, layout is :rows(_)), old seen, seen)
+      invariant are_new(requested_by_first(at, parts, layout is :rows(_)), old seen)
+      invariant joins(requested_by_first(at, parts, layout is :rows(_)), old seen, seen)
 
+      proof requests.first_parts_come_first(at + 1, parts.size, parts, layout is :rows(_))
+      spec before = requested_by_first(at, parts, layout is :rows(_))
+      prove every i, request in requested(part) {
+        requested(layout)[before.size + i].name == request.name
+      }
+
+      prove every i, request in before { requested(layout)[i].name == request.name }
+      prove if are_new(requested(layout), old seen) { are_new(requested(part), seen) }
+      prove every request in before { seen.has(request.name) }
+      prove every name in old seen { seen.has(name) }
       check_names(part, edit seen)
+      proof still_new(
+        before,
+        requested(part),
+        requested_by_first(at + 1, parts, layout is :rows(_)),
+        old seen,
+      )
     }
   }
-}
-
-// The names all differ, and have joined those that had been seen before.
-spec fn are_new(asked: [Request], before: Set<Text>, after: Set<Text>) -> Bool {
-  have_distinct_names(asked)
-    and (every request in asked { after.has(request.name) and not before.has(request.name) })
-    and every name in before { after.has(name) }
 }

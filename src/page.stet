@@ -3,6 +3,7 @@
 import ./css
 import ./grid { Grid, Placement }
 import ./layout { Layout, LayoutError }
+import ./requests { have_distinct_names, requested }
 
 // A width in CSS pixels. The base layout is the one that starts at 0.
 pub type Width = Int where it >= 1
@@ -43,6 +44,28 @@ PageError is Shown {
       :nul_in_name(name) => "CSS can't match the NUL in \"{name.replace("\u{0}", "\\0")}\""
     }
   }
+}
+
+// The page has none of the mistakes that a PageError reports, leaving aside how deep it's nested.
+pub spec fn is_valid(page: Page) -> Bool {
+  has_valid_names(page)
+    and has_own_names(page.base, page.keyboard_order)
+    and (every breakpoint in page.breakpoints {
+      has_own_names(breakpoint.layout, page.keyboard_order)
+    })
+    and page.breakpoints.all_distinct(breakpoint => breakpoint.min_width)
+}
+
+spec fn has_valid_names(page: Page) -> Bool {
+  not page.name.has(0)
+    and (every name in page.keyboard_order { not name.has(0) })
+    and page.keyboard_order.all_distinct(name => name)
+}
+
+// Each of the layout's regions has a name of its own, which is one of these.
+spec fn has_own_names(layout: Layout, names: [Text]) -> Bool {
+  have_distinct_names(requested(layout))
+    and every request in requested(layout) { names.has(request.name) }
 }
 
 // One of a page's layouts, flattened.
@@ -96,6 +119,7 @@ pub spec fn are_listed(screens: [Screen], names: [Text]) -> Bool {
 
 // Checks a page, and returns its screens from the narrowest to the widest.
 pub fn screens_of(page: Page) -> List<Screen> fails PageError {
+  claim if is_valid(page) { succeeds or fails :bad_layout(_, :too_deep) } else { fails }
   claim if succeeds { are_in_order(result) }
   claim if succeeds {
     are_screens_of(result, page) and are_listed(result, page.keyboard_order)
@@ -103,13 +127,27 @@ pub fn screens_of(page: Page) -> List<Screen> fails PageError {
 
   listed = listed_names(page)
   var screens: List<Screen> = [screen_of(0, page.base, listed)]
-  for breakpoint in page.breakpoints {
+  for at, breakpoint in page.breakpoints {
+    invariant screens.size == at + 1 and screens[0].is_of(0, page.base)
+    invariant every i in 0..at {
+      screens[i + 1].is_of(page.breakpoints[i].min_width, page.breakpoints[i].layout)
+    }
+
+    invariant every done in page.breakpoints[..at] {
+      has_own_names(done.layout, page.keyboard_order)
+    }
+
     invariant are_listed(screens, page.keyboard_order)
 
     screens.push(screen_of(breakpoint.min_width, breakpoint.layout, listed))
   }
 
+  prove every i, breakpoint in page.breakpoints { screens[i + 1].min_width == breakpoint.min_width }
+  prove every i in 1..screens.size { screens[i].min_width == page.breakpoints[i - 1].min_width }
+  spec are_distinct = page.breakpoints.all_distinct(breakpoint => breakpoint.min_width)
+  prove screens.all_distinct(screen => screen.min_width) == are_distinct
   screens.sort_by_int(screen => screen.min_width)
+  prove screens.all_distinct(screen => screen.min_width) == are_distinct
   for i in 1..screens.size {
     width = screens[i].min_width
     if width == screens[i - 1].min_width { fail PageError.repeated_width(width) }
@@ -119,15 +157,23 @@ pub fn screens_of(page: Page) -> List<Screen> fails PageError {
 }
 
 fn listed_names(page: Page) -> Set<Text> {
-  claim if succeeds { page.keyboard_order.all_distinct(name => name) }
+  claim succeeds == has_valid_names(page)
   claim if succeeds {
     every name in result { page.keyboard_order.has(name) }
+  }
+
+  claim if succeeds {
+    every name in page.keyboard_order { result.has(name) }
   }
 
   if not css.can_quote(page.name) { fail PageError.nul_in_name(page.name) }
 
   var listed = Set<Text>()
-  for name in page.keyboard_order {
+  for at, name in page.keyboard_order {
+    invariant every earlier in listed {
+      any i in 0..at { page.keyboard_order[i] == earlier }
+    }
+
     if not css.can_quote(name) { fail PageError.nul_in_name(name) }
     if listed.has(name) { fail PageError.listed_twice(name) }
     listed.add(name)
@@ -137,6 +183,13 @@ fn listed_names(page: Page) -> Set<Text> {
 }
 
 fn screen_of(min_width: Int, layout: Layout, listed: Set<Text>) -> Screen {
+  claim if have_distinct_names(requested(layout))
+      and every request in requested(layout) { listed.has(request.name) } {
+    succeeds or fails :bad_layout(_, :too_deep)
+  } else {
+    fails
+  }
+
   claim if succeeds { result.is_of(min_width, layout) }
   claim if succeeds {
     every region in result.grid.regions { listed.has(region.name) }

@@ -91,3 +91,17 @@ pub proof fn portions_nest(
   multiply_both_sides(inner.start, (to - from) * outer.whole, (outer.end - outer.start) * length)
   multiply_both_sides(inner.end, (to - from) * outer.whole, (outer.end - outer.start) * length)
 }
+
+pub proof fn first_parts_come_first(
+  fewer: Int,
+  more: Int,
+  parts: [(Weight, Layout)],
+  are_rows: Bool,
+) {
+  require 0 <= fewer <= more <= parts.size
+  claim requested_by_first(fewer, parts, are_rows)
+    .is_prefix_of(requested_by_first(more, parts, are_rows))
+  decreases more
+
+  if fewer < more { first_parts_come_first(fewer, more - 1, parts, are_rows) }
+}
