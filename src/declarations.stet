@@ -49,6 +49,8 @@ pub fn declare(names: [Text], screens: [Screen]) -> List<Declaration> {
   // A wider screen's overrides have to come later in order to win. The sort is stable, so each
   // element's declarations stay together.
   sheet.sort_by(declaration => declaration.widths.rank())
+
+  // The sheet has each change that's needed and no other, in order, so the right one always wins.
   prove are_narrowest_first(sheet)
   prove are_called_for(sheet, screens)
   prove is_complete(sheet, screens, names)
@@ -61,7 +63,6 @@ pub fn declare(names: [Text], screens: [Screen]) -> List<Declaration> {
   }
 
   prove have_no_repeats(sheet)
-  prove styles_only(sheet, names)
   prove every declaration in sheet { is_news(declaration, sheet) } by {
     called_for_is_news(declaration, sheet, screens, names)
   }

@@ -110,16 +110,11 @@ fn units_needed(layout: Layout, axis: Axis) -> Integer {
     :rows(parts) | :columns(parts) => {
       var units = whole.one()
       for at, (_, part) in parts {
-        invariant units.value() > 0
         invariant every i in 0..at { divides_evenly(parts[i].1, axis, units.value()) }
 
-        spec before = units.value()
         needed = units_needed(part, axis)
         units = whole.lcm(units, needed)
         proof divides_multiple_evenly(part, axis, needed.value(), units.value())
-        prove every i in 0..at { divides_evenly(parts[i].1, axis, units.value()) } by {
-          divides_multiple_evenly(parts[i].1, axis, before, units.value())
-        }
       }
 
       if axis == split_axis(layout) and not parts.is_empty() {

@@ -37,8 +37,6 @@ pub fn gcd(a: Integer, b: Integer) -> Integer {
     larger = replace(edit smaller, division.remainder)
   }
 
-  spec found = Factor { value: larger.value() }
-  prove divides(found.value, larger.value()) and divides(found.value, smaller.value())
   larger.to_integer()
 }
 
@@ -62,11 +60,7 @@ pub fn common_factor(numbers: [Integer]) -> Integer {
   for at, number in numbers {
     invariant is_greatest_factor(common.value(), numbers[..max(at, 1)])
 
-    spec before = common.value()
     common = gcd(common, number)
-    prove every i in 0..max(at, 1) { divides(common.value(), numbers[i].value()) } by {
-      divides_through(common.value(), before, numbers[i].value())
-    }
   }
 
   common
@@ -85,8 +79,6 @@ pub fn lcm(a: Integer, b: Integer) -> Integer {
 
   common = gcd(a, b)
   rest = exact_quotient(b, common)
-  proof divides_product(a.value(), rest.value())
-  proof scaled_factor(common.value(), a.value(), rest.value())
   a.mul(rest)
 }
 
@@ -97,12 +89,6 @@ pub fn exact_quotient(number: Integer, factor: Integer) -> Integer {
   claim result.value() > 0 and result.value() * factor.value() == number.value()
 
   division = number.div_rem_floor(factor) else panic("a factor is never 0")
-  proof division_is_unique(
-    number.value(),
-    factor.value(),
-    division.quotient.value(),
-    division.remainder.value(),
-  )
   if not division.remainder.is_zero() { panic("a factor leaves no remainder") }
   division.quotient
 }

@@ -160,6 +160,7 @@ proof fn last_need_is_in_force(
   if count == 0 or needs_change(screens, count - 1, element, property) {
     winner(width, sheet, element, property)
   } else {
+    // Nothing is declared for this screen, so it has what the one below it has.
     narrower = screens[count - 1].min_width - 1
     same_value(width, narrower, sheet, element, property)
     last_need_is_in_force(narrower, count - 1, sheet, screens, element, property)

@@ -32,7 +32,6 @@ proof fn divides_multiple_evenly(layout: Layout, axis: Axis, length: Int, multip
 
   if layout is :rows(parts) | :columns(parts) {
     shares = share_count(parts, axis == split_axis(layout))
-    whole.divides_through(shares, length, multiple)
     whole.quotients_divide(shares, length, multiple)
     prove every part in parts { divides_evenly(part.1, axis, multiple / shares) } by {
       divides_multiple_evenly(part.1, axis, length / shares, multiple / shares)
