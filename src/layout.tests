@@ -14,3 +14,5 @@ test "a layout that's too deep is refused, and doesn't overflow the stack" {
   check(nested(1_000))
   expect check(nested(each(1_001, 200_000))) fails :too_deep
 }
+
+expect "{LayoutError.too_deep}" == "boxes are nested more than 1000 deep"

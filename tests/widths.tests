@@ -39,3 +39,33 @@ test "shares stay exact in the CSS when the proportions are too long for a float
   css = styles(Page { name: "p", keyboard_order, base }).css
   expect browser.render(browser.parse(css), "p", keyboard_order, 0.0) == model.requested(base)
 }
+
+// The model browser holds a width in a float, which has room for these and their halves.
+type Wide = Int where 1 <= it <= 1 << 50
+
+test "a breakpoint of any size takes effect at exactly its width" (first: Wide, gap: Wide) {
+  second = first + gap
+  page = Page {
+    name: "p",
+    keyboard_order: ["a", "b"],
+    base: :region("a"),
+    breakpoints: [
+      Breakpoint { min_width: first, layout: :region("b") },
+      Breakpoint { min_width: second, layout: :columns([(1, :region("a")), (2, :region("b"))]) },
+    ],
+  }
+
+  declarations = browser.parse(styles(page).css)
+  for width in [F64(first) - 0.5, F64(first), F64(second) - 0.5, F64(second)] {
+    expect browser.render(declarations, "p", page.keyboard_order, width)
+      == model.requested(layout_at(page, width))
+  }
+}
+
+test "the last region of a long row is in the last track" {
+  keyboard_order = model.numbered(9_999)
+  parts = List<(Weight, Layout)>.filled_by(9_999, i => (1, :region(keyboard_order[i])))
+  css = styles(Page { name: "p", keyboard_order, base: :columns(parts) }).css
+  expect css.contains("grid-template-columns: repeat(9999, minmax(0, 1fr));")
+  expect css.contains("[data-region=\"r9998\"] \{\n  grid-column: 9999 / 10000;")
+}
