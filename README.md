@@ -118,22 +118,42 @@ its `columns` and `rows`, as `big.Integer`s, and the tracks that each of its `re
 from 0. It fails with a `LayoutError` for a repeated name or too deep a nesting.
 
 ## What's proved
-For every grid that `flatten` returns:
-- Each region covers a rectangle of at least one cell, inside the grid, and no two overlap.
-- The regions are just those of the layout, and each one's four edges are at exactly the fractions
-  of the width and height that the layout asks for. This rests on each division leaving no
-  remainder, which is checked on every call. That the check never fails is only tested.
+The proofs cover every input, for calls that return. They take the claims of Stet's `big` package
+as given.
 
-For the two functions that decide what to say at each breakpoint:
-- Given the value that a property needs on each screen, the overrides leave that value in force, and
-  none repeats what's already in force.
-- Given the screens that a region is absent from, the hidden ranges cover those and no others.
+**Grids.** For every grid that `flatten` returns, or that `styles` uses:
+- Each region covers one rectangle of at least one cell, inside the grid, and no two overlap.
+- The regions are just those of the layout, and each one's four edges are at exactly the fractions
+  of the width and height that the layout asks for.
+- Each line between two tracks is some region's edge, and proportions are in lowest terms.
+- No division on the way has a remainder, so the check for one never panics.
+
+**Styles.** `styles` works out a list of declarations, and then writes that list as CSS. These are
+proved of the list, where the last declaration that applies wins. Writing it is only tested.
+- At every width, the container has the tracks of that width's layout. That layout's regions are in
+  their places and keep their own `display`, and the page's other regions are hidden.
+- No declaration repeats what's already in force, places a hidden region, or sets the same thing as
+  another at the same breakpoint.
+- Nothing is declared but for the container and the regions in `keyboard_order`.
+
+**Warnings.** Each layout has an `:out_of_order` with its width exactly if a keyboard visits some
+two of its regions in the opposite order to the page's `reading`. It has a `:too_many_tracks` exactly
+if it has over 10,000 lines on either axis. No warning has any other width.
+
+**Refusals.** A page or layout with one of the mistakes in the Reference is refused, leaving aside
+nesting. One with none of them can only be refused as too deep.
+
+**Names.** In a selector, each name is one quoted string. Nothing in it can end that string, its
+line or a `<style>` element. That the string reads back as the same name is only tested.
 
 ## What's only tested
-- The CSS text, including what's fed to those two functions. Generated pages are read back by a small
-  model of a browser, and compared with plain fractions at each breakpoint and between them. It
-  hasn't been tried in a real browser, which also rounds to its own pixels.
-- That there are no spare tracks, and that proportions are in lowest terms.
-- That valid pages are accepted and invalid ones refused.
-- The warnings.
-- That a name can't break out of its selector, or out of a `<style>` element.
+- Writing the declarations as text: the media queries, the grouping into rules, which selector each
+  gets, and the spelling of properties and numbers. Generated pages are read back by a small model of
+  a browser, and compared with plain fractions at each breakpoint and between them. The CSS hasn't
+  been tried in a real browser, which also rounds to its own pixels.
+- That a selector matches its own element and no other, with hostile and generated names.
+- The two lists of names in an `:out_of_order`, that no warning comes twice, and the warnings' order.
+- That nesting is refused beyond 1,000 levels and not before, which error a mistake gets, and the
+  wording of errors and warnings.
+- That a call doesn't panic for some other reason. Some indexes and conversions are checked at run
+  time, and the limit on nesting is what keeps the recursion within the stack.
