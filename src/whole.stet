@@ -15,6 +15,7 @@ pub fn one() -> Integer { Integer.from_int(1) }
 // This is Euclid's algorithm. `big` has one too, but nothing is proved about its result.
 pub fn gcd(a: Integer, b: Integer) -> Integer {
   proved require a.value() >= 0, b.value() > 0
+  claim terminates
   claim divides(result.value(), a.value()) and divides(result.value(), b.value())
   claim every factor: Factor {
     if divides(factor.value, a.value()) and divides(factor.value, b.value()) {
