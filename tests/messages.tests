@@ -1,0 +1,34 @@
+// Checks what a person reads when a warning or an error is logged, as the README does, or printed.
+
+import gridstyles { Layout, Page, Weight, styles }
+import system { FakeLog }
+
+fn logged<T: Shown>(message: T) -> Text {
+  with Log = FakeLog.new() {
+    Log.line("{message}")
+    Log.lines.join("\n")
+  }
+}
+
+// The page shows these regions from top to bottom, and its keyboard visits them from the bottom up.
+fn upside_down(names: [Text]) -> Page {
+  parts = List<(Weight, Layout)>.filled_by(names.size, i => (1, :region(names[i])))
+  Page { name: "p", keyboard_order: names.reversed(), base: :rows(parts) }
+}
+
+test "the warning about a large dashboard is logged with both of its orders" {
+  names = List.filled_by(each(80, 9_999), i => "dashboard-tile-{i}")
+  (visual, keyboard) = logged(styles(upside_down(names)).warnings[0]).cut_text("a keyboard visits")
+  expect visual.count("dashboard-tile-") == names.size
+  expect (keyboard else "").count("dashboard-tile-") == names.size
+}
+
+test "an error is logged as a sentence" {
+  expect styles(Page { name: "p", keyboard_order: ["main"], base: :region("mian") }) fails problem
+    and logged(problem) == `in the layout from 0px, the region "mian" isn't in keyboard_order`
+}
+
+test "a name can't add a line of its own to a printed warning" {
+  warning = styles(upside_down(["a", "b\nerror: the disk is full"])).warnings[0]
+  expect "{warning}".lines().size == 1
+}
