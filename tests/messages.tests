@@ -1,6 +1,6 @@
 // Checks what a person reads when a warning or an error is logged, as the README does, or printed.
 
-import gridstyles { Layout, Page, Weight, styles }
+import gridstyles { Layout, LayoutError, Page, PageError, Warning, Weight, styles }
 import system { FakeLog }
 
 fn logged<T: Shown>(message: T) -> Text {
@@ -31,4 +31,20 @@ test "an error is logged as a sentence" {
 test "a name can't add a line of its own to a printed warning" {
   warning = styles(upside_down(["a", "b\nerror: the disk is full"])).warnings[0]
   expect "{warning}".lines().size == 1
+}
+
+fn expect_one_whole_line<T: Shown>(message: T) {
+  printed = "{message}"
+  expect not printed.char_list().any(char => char.is_unsafe_to_print())
+  expect logged(message) == printed
+}
+
+// The cases are drawn from the types, so one that's added later is tested too.
+test "any warning is one line, and a log has all of it" (warning: Warning) {
+  expect_one_whole_line(warning)
+}
+
+test "any error is one line, and a log has all of it" (page: PageError, layout: LayoutError) {
+  expect_one_whole_line(page)
+  expect_one_whole_line(layout)
 }
