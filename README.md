@@ -111,7 +111,8 @@ A `Warning` is `:out_of_order`, with the layout's width and both orders, or `:to
 grid beyond the 10,000 lines that CSS asks browsers to handle. `styles` fails with a `PageError` if
 a layout repeats a name, uses one that isn't in `keyboard_order` or is nested over 1,000 levels deep,
 if `keyboard_order` repeats a name, if two breakpoints have the same width, or if a name has a NUL.
-Warnings and errors print as sentences.
+Warnings and errors print and log as sentences of one line. Each name in them is quoted and escaped,
+and is cut short after 1,000 bytes.
 
 **`flatten(layout)`** returns the `Grid` of one layout, for drawing it yourself: the proportions of
 its `columns` and `rows`, as `big.Integer`s, and the tracks that each of its `regions` spans, counted

@@ -16,13 +16,17 @@ pub type Layout =
 pub type LayoutError = repeated_region(Text) | too_deep
 
 LayoutError is Shown {
-  fn text(self) -> Text {
+  fn text(self) -> LogLine {
     match self {
-      :repeated_region(name) => "the region \"{name}\" appears more than once"
+      :repeated_region(name) => "the region {in_quotes(name)} appears more than once"
       :too_deep => "boxes are nested more than {max_nesting} deep"
     }
   }
 }
+
+// Text that begins a LogLine is always quoted. Further on, a plain word would blend into the
+// sentence.
+pub fn in_quotes(name: Str) -> LogLine { "{name}" }
 
 // Layouts are walked by recursion, and this keeps one that comes from outside within the stack.
 pub const max_nesting = 1_000

@@ -2,7 +2,7 @@
 
 import ./css
 import ./grid { Grid, Placement }
-import ./layout { Layout, LayoutError }
+import ./layout { Layout, LayoutError, in_quotes }
 import ./requests { have_distinct_names, requested }
 
 // A width in CSS pixels. The base layout is the one that starts at 0.
@@ -33,15 +33,15 @@ pub type PageError =
   | nul_in_name(Text)
 
 PageError is Shown {
-  fn text(self) -> Text {
+  fn text(self) -> LogLine {
     match self {
       :bad_layout(width, problem) => "in the layout from {width}px, {problem}"
       :unlisted_region(width, name) => {
-        "in the layout from {width}px, the region \"{name}\" isn't in keyboard_order"
+        "in the layout from {width}px, the region {in_quotes(name)} isn't in keyboard_order"
       }
       :repeated_width(width) => "two layouts start at {width}px"
-      :listed_twice(name) => "keyboard_order lists \"{name}\" more than once"
-      :nul_in_name(name) => "CSS can't match the NUL in \"{name.replace("\u{0}", "\\0")}\""
+      :listed_twice(name) => "keyboard_order lists {in_quotes(name)} more than once"
+      :nul_in_name(name) => "CSS can't match the NUL in {in_quotes(name)}"
     }
   }
 }

@@ -21,7 +21,7 @@ expect complaint(Page { ..page_with([]), keyboard_order: ["b", "a", "b"] })
   == `keyboard_order lists "b" more than once`
 
 test "a name that CSS can't tell from another is refused" {
-  message = `CSS can't match the NUL in "x\0"`
+  message = `CSS can't match the NUL in "x\x00"`
   expect complaint(Page { ..page_with([]), name: "x\u{0}" }) == message
   expect complaint(Page { ..page_with([]), keyboard_order: ["b", "x\u{0}"] }) == message
 }

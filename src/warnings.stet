@@ -17,15 +17,14 @@ pub type Warning =
   | too_many_tracks(Int)  // Holds the layout's min_width.
 
 Warning is Shown {
-  fn text(self) -> Text {
+  fn text(self) -> LogLine {
     match self {
       :out_of_order(OrderMismatch { min_width, visual, keyboard }) => {
-        "the layout from {min_width}px shows {visual.join(", ")}, "
-          + "but a keyboard visits {keyboard.join(", ")}"
+        "the layout from {min_width}px shows {visual}, but a keyboard visits {keyboard}"
       }
       :too_many_tracks(min_width) => {
-        "the layout from {min_width}px has more than the {portable_lines} grid lines "
-          + "that every browser can place"
+        limit: LogLine = "the {portable_lines} grid lines that every browser can place"
+        "the layout from {min_width}px has more than {limit}"
       }
     }
   }

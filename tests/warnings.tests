@@ -16,7 +16,7 @@ test "only the layout that reorders the regions is warned about" {
   }
 
   expect messages(page)
-    == ["the layout from 600px shows nav, main, but a keyboard visits main, nav"]
+    == [`the layout from 600px shows ["nav", "main"], but a keyboard visits ["main", "nav"]`]
 }
 
 test "a stacked sidebar is read by rows, unless the page asks for its nesting" {
@@ -27,12 +27,15 @@ test "a stacked sidebar is read by rows, unless the page asks for its nesting" {
     base: :columns([(1, sidebar), (3, :region("main"))]),
   }
 
-  expect messages(page)
-    == ["the layout from 0px shows nav, main, filters, but a keyboard visits nav, filters, main"]
+  expect messages(page) == [
+    `the layout from 0px shows ["nav", "main", "filters"], but a keyboard visits ["nav", "filters", "main"]`,
+  ]
 
   expect messages(Page { ..page, reading: :by_nesting }) == []
   expect messages(Page { ..page, reading: :by_nesting, keyboard_order: ["nav", "main", "filters"] })
-    == ["the layout from 0px shows nav, filters, main, but a keyboard visits nav, main, filters"]
+    == [
+      `the layout from 0px shows ["nav", "filters", "main"], but a keyboard visits ["nav", "main", "filters"]`,
+    ]
 }
 
 fn is_read_before(a: Seen, b: Seen) -> Bool {
