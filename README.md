@@ -91,6 +91,8 @@ A `Layout` is one of these:
 | `:columns([(weight, layout), …])` | A box that's split from left to right. |
 | `:empty` | Blank space. |
 
+Each of these is one level of nesting, so a region inside one split is two levels deep.
+
 A `Weight` and a breakpoint's `Width` are whole numbers from 1 up, and anything less panics. Convert
 a number from a user with `Weight.of(n)` or `Width.of(n)`, which return none for those.
 
@@ -141,8 +143,8 @@ proved of the list, where the last declaration that applies wins. Writing it is 
 two of its regions in the opposite order to the page's `reading`. It has a `:too_many_tracks` exactly
 if it has over 10,000 lines on either axis. No warning has any other width.
 
-**Refusals.** A page or layout with one of the mistakes in the Reference is refused, leaving aside
-nesting. One with none of them can only be refused as too deep.
+**Refusals.** A page or layout is refused exactly if it has one of the mistakes in the Reference,
+which include nesting beyond 1,000 levels.
 
 **Names.** In a selector, each name is one quoted string. Nothing in it can end that string, its
 line or a `<style>` element. That the string reads back as the same name is only tested.
@@ -154,7 +156,6 @@ line or a `<style>` element. That the string reads back as the same name is only
   been tried in a real browser, which also rounds to its own pixels.
 - That a selector matches its own element and no other, with hostile and generated names.
 - The two lists of names in an `:out_of_order`, that no warning comes twice, and the warnings' order.
-- That nesting is refused beyond 1,000 levels and not before, which error a mistake gets, and the
-  wording of errors and warnings.
+- Which error a mistake gets, and the wording of errors and warnings.
 - That a call doesn't panic for some other reason. Some indexes and conversions are checked at run
   time, and the limit on nesting is what keeps the recursion within the stack.

@@ -7,7 +7,7 @@ import ./src/grid
 import ./src/layout as layouts
 import ./src/page as pages
 import ./src/rendering
-import ./src/requests { have_distinct_names, requested }
+import ./src/requests { have_distinct_names, is_too_deep, requested }
 import ./src/stylesheet
 import ./src/warnings
 
@@ -46,8 +46,9 @@ pub fn styles(page: Page) -> Styles fails PageError {
     }
   }
 
-  // A page with a mistake is refused, and one without is only refused for being too deep.
+  // A page with a mistake is refused, and one without is refused exactly if it's too deep.
   claim if pages.is_valid(page) { succeeds or fails :bad_layout(_, :too_deep) } else { fails }
+  claim if pages.has_too_deep_layout(page) { fails } else { never fails :bad_layout(_, :too_deep) }
 
   claim if succeeds { warnings.are_right_for(result.warnings, page) }
 
@@ -65,6 +66,7 @@ pub fn flatten(layout: Layout) -> Grid fails LayoutError {
   claim if succeeds { result.is_exactly(layout) }
   claim if succeeds { result.has_no_spare_tracks() and result.is_in_lowest_terms() }
   claim if have_distinct_names(requested(layout)) { succeeds or fails :too_deep }
+  claim if is_too_deep(layout) { fails } else { never fails :too_deep }
 
   grid.flatten(layout)
 }

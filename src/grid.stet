@@ -5,7 +5,7 @@ part proofs/grid
 import big { Integer }
 import ./geometry { Axis, Interval, Tile }
 import ./layout { Layout, LayoutError, check }
-import ./requests { Portion, have_distinct_names, requested }
+import ./requests { Portion, have_distinct_names, is_too_deep, requested }
 import ./whole
 
 // Tracks are counted from 0, and `end` is the first that isn't included.
@@ -97,6 +97,7 @@ pub fn flatten(layout: Layout) -> Grid fails LayoutError {
   claim if succeeds { result.is_exactly(layout) }
   claim if succeeds { result.has_no_spare_tracks() and result.is_in_lowest_terms() }
   claim if have_distinct_names(requested(layout)) { succeeds or fails :too_deep }
+  claim if is_too_deep(layout) { fails } else { never fails :too_deep }
 
   check(layout)
   canvas = geometry.canvas(layout)

@@ -2,7 +2,9 @@
 
 part proofs/layout
 
-import ./requests { Request, have_distinct_names, requested, requested_by_first }
+import ./requests {
+  Request, have_distinct_names, is_too_deep, nests_within, requested, requested_by_first,
+}
 
 // A part's proportion of the box that it's in. Parts of 1 and 3 get a quarter and three quarters.
 pub type Weight = Int where it >= 1
@@ -35,18 +37,22 @@ pub const max_nesting = 1_000
 pub fn check(layout: Layout) fails LayoutError {
   claim if succeeds { have_distinct_names(requested(layout)) }
   claim if have_distinct_names(requested(layout)) { succeeds or fails :too_deep }
+  claim if is_too_deep(layout) { fails } else { never fails :too_deep }
 
   var seen = Set<Text>()
-  check_names(layout, edit seen) catch TooDeep(_) { fail LayoutError.too_deep }
+  check_box(layout, max_nesting, edit seen)
 }
 
-fn check_names(layout: Layout, edit seen: Set<Text>) {
-  max_depth max_nesting
+fn check_box(layout: Layout, levels_left: Size, edit seen: Set<Text>) fails LayoutError {
   claim if succeeds {
     are_new(requested(layout), old seen) and joins(requested(layout), old seen, seen)
   }
 
-  claim if are_new(requested(layout), old seen) { never fails LayoutError }
+  claim if are_new(requested(layout), old seen) { succeeds or fails :too_deep }
+  claim if nests_within(levels_left, layout) { never fails :too_deep } else { fails }
+  decreases levels_left
+
+  if levels_left == 0 { fail LayoutError.too_deep }
 
   match layout {
     :region(name) => {
@@ -57,6 +63,7 @@ fn check_names(layout: Layout, edit seen: Set<Text>) {
     :rows(parts) | :columns(parts) => for at, (_, part) in parts {
       invariant are_new(requested_by_first(at, parts, layout is :rows(_)), old seen)
       invariant joins(requested_by_first(at, parts, layout is :rows(_)), old seen, seen)
+      invariant every done in parts[..at] { nests_within(levels_left - 1, done.1) }
 
       proof requests.first_parts_come_first(at + 1, parts.size, parts, layout is :rows(_))
       spec before = requested_by_first(at, parts, layout is :rows(_))
@@ -68,7 +75,7 @@ fn check_names(layout: Layout, edit seen: Set<Text>) {
       prove if are_new(requested(layout), old seen) { are_new(requested(part), seen) }
       prove every request in before { seen.has(request.name) }
       prove every name in old seen { seen.has(name) }
-      check_names(part, edit seen)
+      check_box(part, levels_left - 1, edit seen)
       proof still_new(
         before,
         requested(part),

@@ -3,7 +3,7 @@
 import ./css
 import ./grid { Grid, Placement }
 import ./layout { Layout, LayoutError, in_quotes }
-import ./requests { have_distinct_names, requested }
+import ./requests { have_distinct_names, is_too_deep, requested }
 
 // A width in CSS pixels. The base layout is the one that starts at 0.
 pub type Width = Int where it >= 1
@@ -54,6 +54,10 @@ pub spec fn is_valid(page: Page) -> Bool {
       has_own_names(breakpoint.layout, page.keyboard_order)
     })
     and page.breakpoints.all_distinct(breakpoint => breakpoint.min_width)
+}
+
+pub spec fn has_too_deep_layout(page: Page) -> Bool {
+  is_too_deep(page.base) or any breakpoint in page.breakpoints { is_too_deep(breakpoint.layout) }
 }
 
 spec fn has_valid_names(page: Page) -> Bool {
@@ -120,6 +124,7 @@ pub spec fn are_listed(screens: [Screen], names: [Text]) -> Bool {
 // Checks a page, and returns its screens from the narrowest to the widest.
 pub fn screens_of(page: Page) -> List<Screen> fails PageError {
   claim if is_valid(page) { succeeds or fails :bad_layout(_, :too_deep) } else { fails }
+  claim if has_too_deep_layout(page) { fails } else { never fails :bad_layout(_, :too_deep) }
   claim if succeeds { are_in_order(result) }
   claim if succeeds {
     are_screens_of(result, page) and are_listed(result, page.keyboard_order)
@@ -134,7 +139,7 @@ pub fn screens_of(page: Page) -> List<Screen> fails PageError {
     }
 
     invariant every done in page.breakpoints[..at] {
-      has_own_names(done.layout, page.keyboard_order)
+      has_own_names(done.layout, page.keyboard_order) and not is_too_deep(done.layout)
     }
 
     invariant are_listed(screens, page.keyboard_order)
@@ -158,6 +163,7 @@ pub fn screens_of(page: Page) -> List<Screen> fails PageError {
 
 fn listed_names(page: Page) -> Set<Text> {
   claim succeeds == has_valid_names(page)
+  claim never fails :bad_layout(_, _)
   claim if succeeds {
     every name in result { page.keyboard_order.has(name) }
   }
@@ -190,6 +196,7 @@ fn screen_of(min_width: Int, layout: Layout, listed: Set<Text>) -> Screen {
     fails
   }
 
+  claim if is_too_deep(layout) { fails } else { never fails :bad_layout(_, :too_deep) }
   claim if succeeds { result.is_of(min_width, layout) }
   claim if succeeds {
     every region in result.grid.regions { listed.has(region.name) }

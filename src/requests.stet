@@ -39,6 +39,17 @@ pub spec fn have_distinct_names(asked: [Request]) -> Bool {
   }
 }
 
+// The limit is written out, so that a change to the code's own limit can't go unnoticed.
+pub spec fn is_too_deep(layout: Layout) -> Bool { not nests_within(1_000, layout) }
+
+// The layout is one level, and its parts are on the next.
+pub spec fn nests_within(levels: Int, layout: Layout) -> Bool {
+  levels >= 1 and match layout {
+    :region(_) | :empty => true
+    :rows(parts) | :columns(parts) => every part in parts { nests_within(levels - 1, part.1) }
+  }
+}
+
 // A part follows the ones before it, and gets its weight's share of all the weights.
 pub spec fn portion_of(parts: [(Weight, Layout)], at: Int) -> Portion {
   require 0 <= at < parts.size
