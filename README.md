@@ -137,7 +137,8 @@ proved of the list, where the last declaration that applies wins. Writing it is 
   their places and keep their own `display`, and the page's other regions are hidden.
 - No declaration repeats what's already in force, places a hidden region, or sets the same thing as
   another at the same breakpoint.
-- Nothing is declared but for the container and the regions in `keyboard_order`.
+- Nothing is declared but the container's `display` and tracks, and the `display` and place of the
+  regions in `keyboard_order`.
 
 **Warnings.** Each layout has an `:out_of_order` with its width exactly if a keyboard visits some
 two of its regions in the opposite order to the page's `reading`. It has a `:too_many_tracks` exactly

@@ -92,9 +92,13 @@ pub spec fn have_no_repeats(sheet: [Declaration]) -> Bool {
   )
 }
 
-// Nothing is styled but the container and the regions with these names.
+// Nothing is styled but the container and the regions with these names. One element may be a region
+// of this grid and the container of another, so neither is given the other's properties.
 pub spec fn styles_only(sheet: [Declaration], names: [Text]) -> Bool {
   every declaration in sheet {
-    if declaration.element is :region(name) { names.has(name) }
+    match declaration.element {
+      :container => declaration.property is :display | :template_columns | :template_rows
+      :region(name) => names.has(name) and declaration.property is :display | :column | :row
+    }
   }
 }
