@@ -150,6 +150,8 @@ which include nesting beyond 1,000 levels.
 **Names.** In a selector, each name is one quoted string. Nothing in it can end that string, its
 line or a `<style>` element. That the string reads back as the same name is only tested.
 
+**Panics.** No index, conversion or arithmetic in the package's own code can panic.
+
 ## What's only tested
 - Writing the declarations as text: the media queries, the grouping into rules, which selector each
   gets, and the spelling of properties and numbers. Generated pages are read back by a small model of
@@ -158,5 +160,5 @@ line or a `<style>` element. That the string reads back as the same name is only
 - That a selector matches its own element and no other, with hostile and generated names.
 - The two lists of names in an `:out_of_order`, that no warning comes twice, and the warnings' order.
 - Which error a mistake gets, and the wording of errors and warnings.
-- That a call doesn't panic for some other reason. Some indexes and conversions are checked at run
-  time, and the limit on nesting is what keeps the recursion within the stack.
+- That a call doesn't panic for some other reason. Writing a list of tracks checks at run time that
+  it isn't empty, and the limit on nesting is what keeps the recursion within the stack.

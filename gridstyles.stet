@@ -2,6 +2,8 @@
 
 pub module
 
+must only panic explicitly
+
 import ./src/declarations { Declaration }
 import ./src/grid
 import ./src/layout as layouts

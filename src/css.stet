@@ -24,6 +24,8 @@ pub fn track_list(tracks: [Integer]) -> Text {
 
 // Divides by a power of ten by moving the point, so no digit is lost.
 fn with_decimal_places(digits: Str, places: Size) -> Text {
+  proved require digits.is_ascii()
+
   if places == 0 { return digits }
 
   padded = digits.pad_start(places + 1, '0')

@@ -5,13 +5,13 @@ part proofs/declarations
 import big { Integer }
 import ./cascade
 import ./grid { Span }
-import ./page { Screen, are_in_order, are_listed, has_reached }
+import ./page { Pixels, Screen, are_in_order, are_listed, has_reached }
 import ./rendering {
   draws, has_only_changes, have_no_repeats, is_news, sets, styles_only, value_at,
 }
 
 // From `start` pixels up to, but not including, `end`. Without an end, it covers all wider screens.
-pub data Widths { start: Int, end: Int? }
+pub data Widths { start: Pixels, end: Pixels? }
 
 pub type Element = container | region(Text)
 

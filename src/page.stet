@@ -8,6 +8,9 @@ import ./requests { have_distinct_names, is_too_deep, requested }
 // A width in CSS pixels. The base layout is the one that starts at 0.
 pub type Width = Int where it >= 1
 
+// Where a layout starts, which may be at 0.
+pub type Pixels = Int where it >= 0
+
 // A layout that's used from `min_width` up to the next breakpoint.
 pub data Breakpoint { min_width: Width, layout: Layout }
 
@@ -74,7 +77,7 @@ spec fn has_own_names(layout: Layout, names: [Text]) -> Bool {
 
 // One of a page's layouts, flattened.
 pub type Screen {
-  pub readonly min_width: Int,
+  pub readonly min_width: Pixels,
   pub readonly grid: Grid,
   pub readonly placements: Map<Text, Placement>,
 }
@@ -188,7 +191,7 @@ fn listed_names(page: Page) -> Set<Text> {
   listed
 }
 
-fn screen_of(min_width: Int, layout: Layout, listed: Set<Text>) -> Screen {
+fn screen_of(min_width: Pixels, layout: Layout, listed: Set<Text>) -> Screen {
   claim if have_distinct_names(requested(layout))
       and every request in requested(layout) { listed.has(request.name) } {
     succeeds or fails :bad_layout(_, :too_deep)
