@@ -13,6 +13,15 @@ test "long proportions are all scaled alike, and keep every digit" {
     == "minmax(0, 123456789.012fr) minmax(0, 0.007fr) minmax(0, 20fr)"
 }
 
+test "the longest proportion sets the scale wherever it is, and however long it is" {
+  zeros = "0".repeat(400)
+  expect tracks(["7", "123456789{zeros}1", "3"])
+    == "minmax(0, 0.{zeros}7fr) minmax(0, 123456789.{zeros}1fr) minmax(0, 0.{zeros}3fr)"
+}
+
+// Such a grid gets a warning, but some browsers can place it.
+expect tracks(List<Str>.filled(25_000, "1")) == "repeat(25000, minmax(0, 1fr))"
+
 expect line_range(Span { start: 0, end: 2 }) == "1 / 3"
 expect region_selector("home", "café 1") == `[data-grid="home"] > [data-region="café 1"]`
 expect quoted("a\"b\\c\n</style>") == `"a\22 b\5c c\a \3c /style>"`
@@ -33,6 +42,16 @@ fn unescaped(inside: Str) -> Text {
   }
 
   text
+}
+
+test "every character but NUL reads back the same" {
+  var name = ""
+  for code in 1..=0x10ffff {
+    if Char.of(u32(code)) is some(char) { name.push_char(char) }
+  }
+
+  text = quoted(name)
+  expect unescaped(text[1..text.size - 1]) == name
 }
 
 test "any name stays inside its quotes, and reads back the same" (before: Text, after: Text) {

@@ -62,6 +62,13 @@ test "a breakpoint of any size takes effect at exactly its width" (first: Wide, 
   }
 }
 
+test "the widest breakpoint that an Int holds is spelled in full" {
+  breakpoints = [Breakpoint { min_width: Int.max_value(), layout: :region("a") }]
+  css = styles(Page { name: "p", keyboard_order: ["a"], base: :empty, breakpoints }).css
+  expect css.contains("(width < 9223372036854775807px)")
+  expect css.contains("(width >= 9223372036854775807px)")
+}
+
 test "the last region of a long row is in the last track" {
   keyboard_order = model.numbered(9_999)
   parts = List<(Weight, Layout)>.filled_by(9_999, i => (1, :region(keyboard_order[i])))
