@@ -7,6 +7,9 @@
 - **Is 0 a whole-number proportion?** Here it isn't, since the region would be visible and have no
   rectangle. To hide a region, leave it out of the layout.
 - **May a name appear twice in a layout, if its two boxes touch?** Here it may not.
+- **Should a page that's very costly be refused?** Here only its nesting is limited, since the spec
+  asks for exact shares and gives no sizes. README.md says what that can cost. The alternative is a
+  limit on the digits of a proportion, which would refuse some valid pages.
 
 ## Rules that must always hold
 1. Each region that I put in a layout gets one rectangle, and no two regions overlap.

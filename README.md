@@ -120,6 +120,12 @@ and is cut short after 1,000 bytes.
 its `columns` and `rows`, as `big.Integer`s, and the tracks that each of its `regions` spans, counted
 from 0. It fails with a `LayoutError` for a repeated name or too deep a nesting.
 
+**Cost.** A page of 100,000 plain rows takes under a second. But exact shares need a common
+denominator, and if many splits have large, unrelated totals, then time and memory grow at least as
+the square of their number. With weights of 19 digits, 1,000 such rows can make 16 MB of CSS, and
+4,000 can take 600 MB even if they reduce to two columns. So limit the size of a layout that comes
+from someone you don't trust.
+
 ## What's proved
 The proofs cover every input, for calls that return. They take the claims of Stet's `big` package
 as given.
