@@ -15,6 +15,7 @@ import ./src/warnings
 
 pub type Layout = layouts.Layout
 pub type Weight = layouts.Weight
+pub type Extent = layouts.Extent
 pub type LayoutError = layouts.LayoutError
 
 pub type Page = pages.Page

@@ -4,11 +4,9 @@
 part proofs/geometry
 
 import big { Integer }
-import ./layout { Layout, Weight }
-import ./requests { Portion, Request, portion_of, requested, requested_by_first }
+import ./layout { Axis, Extent, Tree }
+import ./requests { Portion, Request, portion_of, requested_by_first, requested_in, weight_of }
 import ./whole { divides }
-
-pub type Axis = x | y
 
 pub data Interval { start: Integer, end: Integer }
 pub data Rectangle { x: Interval, y: Interval }
@@ -62,16 +60,15 @@ pub spec fn all_meet(tiles: [Tile], asked: [Request], bounds: Rectangle) -> Bool
 }
 
 // Each of the layout's splits along the axis leaves no remainder, on a side of this length.
-spec fn divides_evenly(layout: Layout, axis: Axis, length: Int) -> Bool {
-  match layout {
+spec fn divides_evenly(tree: Tree, axis: Axis, length: Int) -> Bool {
+  match tree {
     :region(_) | :empty => true
-    :rows(parts) => parts_divide_evenly(parts, axis is :y, axis, length)
-    :columns(parts) => parts_divide_evenly(parts, axis is :x, axis, length)
+    :split(along, parts) => parts_divide_evenly(parts, along == axis, axis, length)
   }
 }
 
 spec fn parts_divide_evenly(
-  parts: [(Weight, Layout)],
+  parts: [(Extent, Tree)],
   is_split: Bool,
   axis: Axis,
   length: Int,
@@ -81,33 +78,33 @@ spec fn parts_divide_evenly(
 }
 
 // How many equal shares a side is cut into. Across a split, each part has the whole side.
-spec fn share_count(parts: [(Weight, Layout)], is_split: Bool) -> Int {
+spec fn share_count(parts: [(Extent, Tree)], is_split: Bool) -> Int {
   claim result >= 1
 
-  if is_split and parts.size > 0 { parts.sum(part => part.0) } else { 1 }
+  if is_split and parts.size > 0 { weight_of(parts) } else { 1 }
 }
 
-pub spec fn Rectangle.suits(self, layout: Layout) -> Bool {
-  divides_evenly(layout, :x, @x.length()) and divides_evenly(layout, :y, @y.length())
+pub spec fn Rectangle.suits(self, tree: Tree) -> Bool {
+  divides_evenly(tree, :x, @x.length()) and divides_evenly(tree, :y, @y.length())
 }
 
 // Returns a rectangle that the layout divides without any remainder.
-pub fn canvas(layout: Layout) -> Rectangle {
-  claim result.has_area() and result.suits(layout)
+pub fn canvas(tree: Tree) -> Rectangle {
+  claim result.has_area() and result.suits(tree)
 
   Rectangle {
-    x: Interval { start: Integer.from_int(0), end: units_needed(layout, :x) },
-    y: Interval { start: Integer.from_int(0), end: units_needed(layout, :y) },
+    x: Interval { start: Integer.from_int(0), end: units_needed(tree, :x) },
+    y: Interval { start: Integer.from_int(0), end: units_needed(tree, :y) },
   }
 }
 
 // Returns a length that the layout divides without any remainder, as it does every multiple of it.
-fn units_needed(layout: Layout, axis: Axis) -> Integer {
-  claim result.value() > 0 and divides_evenly(layout, axis, result.value())
+fn units_needed(tree: Tree, axis: Axis) -> Integer {
+  claim result.value() > 0 and divides_evenly(tree, axis, result.value())
 
-  match layout {
+  match tree {
     :region(_) | :empty => whole.one()
-    :rows(parts) | :columns(parts) => {
+    :split(along, parts) => {
       var units = whole.one()
       for at, (_, part) in parts {
         invariant every i in 0..at { divides_evenly(parts[i].1, axis, units.value()) }
@@ -117,8 +114,8 @@ fn units_needed(layout: Layout, axis: Axis) -> Integer {
         proof divides_multiple_evenly(part, axis, needed.value(), units.value())
       }
 
-      if axis == split_axis(layout) and not parts.is_empty() {
-        proof whole.divides_product(parts.sum(part => part.0), units.value())
+      if axis == along and not parts.is_empty() {
+        proof whole.divides_product(weight_of(parts), units.value())
         units.mul(total_weight(parts))
       } else {
         units
@@ -127,67 +124,61 @@ fn units_needed(layout: Layout, axis: Axis) -> Integer {
   }
 }
 
-fn split_axis(layout: Layout) -> Axis {
-  if layout is :rows(_) { :y } else { :x }
-}
-
-fn total_weight(parts: [(Weight, Layout)]) -> Integer {
-  claim result.value() == parts.sum(part => part.0)
+fn total_weight(parts: [(Extent, Tree)]) -> Integer {
+  claim result.value() == weight_of(parts)
   claim result.value() >= parts.size
 
   var total = Integer.from_int(0)
-  for (weight, _) in parts { total = total.add_int(weight) }
+  for (extent, _) in parts { total = total.add_int(extent.weight_or_zero()) }
   total
 }
 
 // Returns a tile for each region, in the order that the layout names them.
-pub fn tiles(layout: Layout, bounds: Rectangle) -> List<Tile> {
-  proved require bounds.has_area(), bounds.suits(layout)
+pub fn tiles(tree: Tree, bounds: Rectangle) -> List<Tile> {
+  proved require bounds.has_area(), bounds.suits(tree)
   claim are_packed(result, bounds)
-  claim all_meet(result, requested(layout), bounds)
+  claim all_meet(result, requested_in(tree), bounds)
 
-  match layout {
+  match tree {
     :region(name) => [Tile { name, rectangle: bounds }]
     :empty => []
-    :rows(parts) => split(parts, bounds, :y)
-    :columns(parts) => split(parts, bounds, :x)
+    :split(axis, parts) => split(parts, bounds, axis)
   }
 }
 
-fn split(parts: [(Weight, Layout)], bounds: Rectangle, axis: Axis) -> List<Tile> {
+fn split(parts: [(Extent, Tree)], bounds: Rectangle, axis: Axis) -> List<Tile> {
   proved require bounds.has_area()
   proved require parts_divide_evenly(parts, axis is :x, :x, bounds.x.length())
   proved require parts_divide_evenly(parts, axis is :y, :y, bounds.y.length())
   claim are_packed(result, bounds)
-  claim all_meet(result, requested_by_first(parts.size, parts, axis is :y), bounds)
+  claim all_meet(result, requested_by_first(parts.size, parts, axis), bounds)
 
   if parts.is_empty() { return [] }
 
   side = bounds.along(axis)
   unit = whole.exact_quotient(side.end.sub(side.start), total_weight(parts))
-  proof whole.divides_product(parts.sum(each => each.0), unit.value())
+  proof whole.divides_product(weight_of(parts), unit.value())
   var placed = List<Tile>(), start = side.start
-  for at, (weight, part) in parts {
-    invariant start.value() == side.start.value() + unit.value() * parts[..at].sum(each => each.0)
+  for at, (extent, part) in parts {
+    invariant start.value() == side.start.value() + unit.value() * weight_of(parts[..at])
 
     // The parts so far are done, and lie wholly before the next one, so it can't overlap them.
     invariant are_packed(placed, bounds)
-    invariant all_meet(placed, requested_by_first(at, parts, axis is :y), bounds)
+    invariant all_meet(placed, requested_by_first(at, parts, axis), bounds)
     invariant every tile in placed { tile.rectangle.along(axis).end.value() <= start.value() }
 
+    weight = extent.weight_or_zero()
     end = start.add(unit.mul_int(weight))
-    prove parts[..at].sum(each => each.0) + weight <= parts.sum(each => each.0)
+    prove weight_of(parts[..at]) + weight <= weight_of(parts)
     prove side.start.value() <= start.value() < end.value() <= side.end.value()
     inner = bounds.narrowed(axis, Interval { start, end })
     proof whole.divides_product(unit.value(), weight)
     proof divides_multiple_evenly(part, axis, unit.value(), unit.value() * weight)
     added = tiles(part, inner)
     spec portion = portion_of(parts, at)
-    spec asked = requested(part)
+    spec asked = requested_in(part)
     prove inner.along(axis).is_portion(portion, side)
-    prove every i in 0..added.size {
-      added[i].meets(asked[i].inside(portion, axis is :y), bounds)
-    } by {
+    prove every i in 0..added.size { added[i].meets(asked[i].inside(portion, axis), bounds) } by {
       portions_nest(
         added[i].rectangle.along(axis),
         if axis is :y { asked[i].y } else { asked[i].x },

@@ -1,5 +1,8 @@
+import ./layout { Layout, check }
+
 fn described(layout: Layout) -> List<Text> {
-  tiles(layout, canvas(layout)).map(tile => {
+  tree = check(layout)
+  tiles(tree, canvas(tree)).map(tile => {
     Rectangle { x, y } = tile.rectangle
     "{tile.name} {x.start}-{x.end} {y.start}-{y.end}"
   })

@@ -3,8 +3,8 @@
 part proofs/grid
 
 import big { Integer }
-import ./geometry { Axis, Interval, Tile }
-import ./layout { Layout, LayoutError, check }
+import ./geometry { Interval, Tile }
+import ./layout { Axis, Layout, LayoutError, check }
 import ./requests { Portion, have_distinct_names, is_too_deep, requested }
 import ./whole
 
@@ -99,9 +99,9 @@ pub fn flatten(layout: Layout) -> Grid fails LayoutError {
   claim if have_distinct_names(requested(layout)) { succeeds or fails :too_deep }
   claim if is_too_deep(layout) { fails } else { never fails :too_deep }
 
-  check(layout)
-  canvas = geometry.canvas(layout)
-  tiles = geometry.tiles(layout, canvas)
+  tree = check(layout)
+  canvas = geometry.canvas(tree)
+  tiles = geometry.tiles(tree, canvas)
   verticals = dividing_lines(canvas.x, tiles, :x)
   horizontals = dividing_lines(canvas.y, tiles, :y)
   regions = tiles.map(tile => Placement {

@@ -3,17 +3,33 @@
 part proofs/layout
 
 import ./requests {
-  Request, have_distinct_names, is_too_deep, nests_within, requested, requested_by_first,
+  Request, have_distinct_names, is_too_deep, nests_within, requested, requested_by_first, tree_of,
 }
 
 // A part's proportion of the box that it's in. Parts of 1 and 3 get a quarter and three quarters.
 pub type Weight = Int where it >= 1
+
+// How much of its box a part takes: a height in rows, and a width in columns.
+pub type Extent = | weight(Weight)
 
 pub type Layout =
   | region(Text)
   | empty                            // Takes up its share, and shows nothing.
   | rows(List<(Weight, Layout)>)     // From top to bottom.
   | columns(List<(Weight, Layout)>)  // From left to right.
+  | sized_rows(List<(Extent, Layout)>)
+  | sized_columns(List<(Extent, Layout)>)
+
+pub type Axis = x | y
+
+// A layout that has been checked, with all of its splits written in one way.
+pub type Tree = region(Text) | empty | split(Axis, List<(Extent, Tree)>)
+
+pub fn Extent.weight_or_zero(self) -> Int {
+  match self {
+    :weight(weight) => weight
+  }
+}
 
 pub type LayoutError = repeated_region(Text) | too_deep
 
@@ -34,7 +50,8 @@ pub fn in_quotes(name: Str) -> LogLine { "{name}" }
 pub const max_nesting = 1_000
 
 // Fails if the layout can't be made into a grid.
-pub fn check(layout: Layout) fails LayoutError {
+pub fn check(layout: Layout) -> Tree fails LayoutError {
+  claim if succeeds { result == tree_of(layout) }
   claim if succeeds { have_distinct_names(requested(layout)) }
   claim if have_distinct_names(requested(layout)) { succeeds or fails :too_deep }
   claim if is_too_deep(layout) { fails } else { never fails :too_deep }
@@ -43,7 +60,8 @@ pub fn check(layout: Layout) fails LayoutError {
   check_box(layout, max_nesting, edit seen)
 }
 
-fn check_box(layout: Layout, levels_left: Size, edit seen: Set<Text>) fails LayoutError {
+fn check_box(layout: Layout, levels_left: Size, edit seen: Set<Text>) -> Tree fails LayoutError {
+  claim if succeeds { result == tree_of(layout) }
   claim if succeeds {
     are_new(requested(layout), old seen) and joins(requested(layout), old seen, seen)
   }
@@ -54,34 +72,54 @@ fn check_box(layout: Layout, levels_left: Size, edit seen: Set<Text>) fails Layo
 
   if levels_left == 0 { fail LayoutError.too_deep }
 
-  match layout {
-    :region(name) => {
-      if seen.has(name) { fail LayoutError.repeated_region(name) }
-      seen.add(name)
-    }
-    :empty => {}
-    :rows(parts) | :columns(parts) => for at, (_, part) in parts {
-      invariant are_new(requested_by_first(at, parts, layout is :rows(_)), old seen)
-      invariant joins(requested_by_first(at, parts, layout is :rows(_)), old seen, seen)
-      invariant every done in parts[..at] { nests_within(levels_left - 1, done.1) }
+  if layout is :empty { return :empty }
+  if layout is :region(name) {
+    if seen.has(name) { fail LayoutError.repeated_region(name) }
+    seen.add(name)
+    return :region(name)
+  }
 
-      proof requests.first_parts_come_first(at + 1, parts.size, parts, layout is :rows(_))
-      spec before = requested_by_first(at, parts, layout is :rows(_))
-      prove every i, request in requested(part) {
-        requested(layout)[before.size + i].name == request.name
-      }
+  axis: Axis = if layout is :rows(_) | :sized_rows(_) { :y } else { :x }
+  spec all = requests.parts_of(layout)
+  var parts = List<(Extent, Tree)>()
+  for at in 0..layout.part_count() {
+    invariant parts == all[..at]
+    invariant are_new(requested_by_first(at, all, axis), old seen)
+    invariant joins(requested_by_first(at, all, axis), old seen, seen)
+    invariant every done in 0..at { nests_within(levels_left - 1, layout.part(done).1) }
 
-      prove every i, request in before { requested(layout)[i].name == request.name }
-      prove if are_new(requested(layout), old seen) { are_new(requested(part), seen) }
-      prove every request in before { seen.has(request.name) }
-      prove every name in old seen { seen.has(name) }
-      check_box(part, levels_left - 1, edit seen)
-      proof still_new(
-        before,
-        requested(part),
-        requested_by_first(at + 1, parts, layout is :rows(_)),
-        old seen,
-      )
+    (extent, part) = layout.part(at)
+    proof requests.first_parts_come_first(at + 1, all.size, all, axis)
+    spec before = requested_by_first(at, all, axis)
+    prove every i, request in requested(part) {
+      requested(layout)[before.size + i].name == request.name
     }
+
+    prove every i, request in before { requested(layout)[i].name == request.name }
+    prove if are_new(requested(layout), old seen) { are_new(requested(part), seen) }
+    prove every request in before { seen.has(request.name) }
+    prove every name in old seen { seen.has(name) }
+    parts.push((extent, check_box(part, levels_left - 1, edit seen)))
+    proof still_new(before, requested(part), requested_by_first(at + 1, all, axis), old seen)
+  }
+
+  :split(axis, parts)
+}
+
+fn Layout.part_count(self) -> Size {
+  match self {
+    :region(_) | :empty => 0
+    :rows(parts) | :columns(parts) => parts.size
+    :sized_rows(parts) | :sized_columns(parts) => parts.size
+  }
+}
+
+fn Layout.part(self, at: Size) -> (Extent, read Layout) {
+  require at < @part_count()
+
+  match self {
+    :region(_) | :empty => panic("only a split has parts")
+    :rows(parts) | :columns(parts) => (:weight(parts[at].0), parts[at].1)
+    :sized_rows(parts) | :sized_columns(parts) => (parts[at].0, parts[at].1)
   }
 }

@@ -2,35 +2,54 @@
 // what they judge.
 
 import big { multiply_both_sides }
-import ./layout { Layout, Weight }
+import ./layout { Axis, Extent, Layout, Tree }
 
 // The stretch of a side that runs from start/whole to end/whole of the way along it.
 pub spec data Portion { start: Int, end: Int, whole: Int }
 
 pub spec data Request { name: Text, x: Portion, y: Portion }
 
+// The sized splits mean the same as the others, where a plain number is a weight.
+pub spec fn tree_of(layout: Layout) -> Tree {
+  match layout {
+    :region(name) => :region(name)
+    :empty => :empty
+    :rows(_) | :sized_rows(_) => :split(:y, parts_of(layout))
+    :columns(_) | :sized_columns(_) => :split(:x, parts_of(layout))
+  }
+}
+
+pub spec fn parts_of(layout: Layout) -> [(Extent, Tree)] {
+  match layout {
+    :region(_) | :empty => []
+    :rows(parts) | :columns(parts) => parts.map(part => (Extent.weight(part.0), tree_of(part.1)))
+    :sized_rows(parts) | :sized_columns(parts) => parts.map(part => (part.0, tree_of(part.1)))
+  }
+}
+
 // Returns the portion of the width and height that each region asks for, in the layout's order.
-pub spec fn requested(layout: Layout) -> [Request] {
+pub spec fn requested(layout: Layout) -> [Request] { requested_in(tree_of(layout)) }
+
+pub spec fn requested_in(tree: Tree) -> [Request] {
   claim every request in result { request.x.whole > 0 and request.y.whole > 0 }
 
   all = Portion { start: 0, end: 1, whole: 1 }
-  match layout {
+  match tree {
     :region(name) => [Request { name, x: all, y: all }]
     :empty => []
-    :rows(parts) => requested_by_first(parts.size, parts, true)
-    :columns(parts) => requested_by_first(parts.size, parts, false)
+    :split(axis, parts) => requested_by_first(parts.size, parts, axis)
   }
 }
 
 // Returns what's asked for by the first `count` parts of a split.
-pub spec fn requested_by_first(count: Int, parts: [(Weight, Layout)], are_rows: Bool) -> [Request] {
+pub spec fn requested_by_first(count: Int, parts: [(Extent, Tree)], axis: Axis) -> [Request] {
   claim every request in result { request.x.whole > 0 and request.y.whole > 0 }
 
   if count <= 0 or count > parts.size { return [] }
 
   portion = portion_of(parts, count - 1)
-  requested_by_first(count - 1, parts, are_rows)
-    + requested(parts[count - 1].1).map(request => request.inside(portion, are_rows))
+  requested_by_first(count - 1, parts, axis)
+    + requested_in(parts[count - 1].1).map(request => request.inside(portion, axis))
 }
 
 pub spec fn have_distinct_names(asked: [Request]) -> Bool {
@@ -47,20 +66,27 @@ pub spec fn nests_within(levels: Int, layout: Layout) -> Bool {
   levels >= 1 and match layout {
     :region(_) | :empty => true
     :rows(parts) | :columns(parts) => every part in parts { nests_within(levels - 1, part.1) }
+    :sized_rows(parts) | :sized_columns(parts) => every part in parts {
+      nests_within(levels - 1, part.1)
+    }
   }
 }
 
+pub spec fn weight_of(parts: [(Extent, Tree)]) -> Int {
+  parts.sum(part => if part.0 is :weight(weight) { weight } else { 0 })
+}
+
 // A part follows the ones before it, and gets its weight's share of all the weights.
-pub spec fn portion_of(parts: [(Weight, Layout)], at: Int) -> Portion {
+pub spec fn portion_of(parts: [(Extent, Tree)], at: Int) -> Portion {
   require 0 <= at < parts.size
   claim 0 <= result.start < result.end <= result.whole
 
-  start = parts[..at].sum(part => part.0)
-  Portion { start, end: start + parts[at].0, whole: parts.sum(part => part.0) }
+  start = weight_of(parts[..at])
+  Portion { start, end: weight_of(parts[..at + 1]), whole: weight_of(parts) }
 }
 
-pub spec fn Request.inside(self, outer: Portion, is_row: Bool) -> Request {
-  if is_row {
+pub spec fn Request.inside(self, outer: Portion, axis: Axis) -> Request {
+  if axis is :y {
     Request { ..self, y: @y.inside(outer) }
   } else {
     Request { ..self, x: @x.inside(outer) }
@@ -103,16 +129,10 @@ pub proof fn portions_nest(
   multiply_both_sides(inner.end, (to - from) * outer.whole, (outer.end - outer.start) * length)
 }
 
-pub proof fn first_parts_come_first(
-  fewer: Int,
-  more: Int,
-  parts: [(Weight, Layout)],
-  are_rows: Bool,
-) {
+pub proof fn first_parts_come_first(fewer: Int, more: Int, parts: [(Extent, Tree)], axis: Axis) {
   require 0 <= fewer <= more <= parts.size
-  claim requested_by_first(fewer, parts, are_rows)
-    .is_prefix_of(requested_by_first(more, parts, are_rows))
+  claim requested_by_first(fewer, parts, axis).is_prefix_of(requested_by_first(more, parts, axis))
   decreases more
 
-  if fewer < more { first_parts_come_first(fewer, more - 1, parts, are_rows) }
+  if fewer < more { first_parts_come_first(fewer, more - 1, parts, axis) }
 }

@@ -75,6 +75,7 @@ pub fn requested(layout: Layout) -> List<Seen> {
 
       shown
     }
+    else => panic("the model has no sized splits")
   }
 }
 
@@ -117,6 +118,7 @@ fn with_cut(layout: Layout, cut: Cut, path: Int, added: Layout) -> Layout {
 
       split(layout is :rows(_), edited)
     }
+    else => panic("cuts make no sized splits")
   }
 }
 

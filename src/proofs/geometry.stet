@@ -26,12 +26,12 @@ proof fn portions_nest(
   )
 }
 
-proof fn divides_multiple_evenly(layout: Layout, axis: Axis, length: Int, multiple: Int) {
-  require divides_evenly(layout, axis, length), divides(length, multiple), multiple > 0
-  claim divides_evenly(layout, axis, multiple)
+proof fn divides_multiple_evenly(tree: Tree, axis: Axis, length: Int, multiple: Int) {
+  require divides_evenly(tree, axis, length), divides(length, multiple), multiple > 0
+  claim divides_evenly(tree, axis, multiple)
 
-  if layout is :rows(parts) | :columns(parts) {
-    shares = share_count(parts, axis == split_axis(layout))
+  if tree is :split(along, parts) {
+    shares = share_count(parts, axis == along)
     whole.quotients_divide(shares, length, multiple)
     prove every part in parts { divides_evenly(part.1, axis, multiple / shares) } by {
       divides_multiple_evenly(part.1, axis, length / shares, multiple / shares)
