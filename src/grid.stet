@@ -203,9 +203,5 @@ fn tracks_between(lines: [Integer]) -> List<Integer> {
   claim are_to_scale(result, lines) and whole.are_in_lowest_terms(result)
 
   distances = List.filled_by(lines.size - 1, i => lines[i + 1].sub(lines[i]))
-  factor = whole.common_factor(distances)
-  tracks = distances.map(distance => whole.exact_quotient(distance, factor))
-  proof scaled_distances(tracks, factor.value(), lines)
-  proof whole.quotients_are_in_lowest_terms(tracks, factor.value(), distances)
-  tracks
+  whole.in_lowest_terms(distances)
 }

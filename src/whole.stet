@@ -10,6 +10,7 @@ pub spec fn divides(factor: Int, number: Int) -> Bool { factor > 0 and number % 
 // It lets a claim range over numbers of any size, where a plain Int would only have 64 bits.
 pub spec data Factor { value: Int }
 
+pub fn zero() -> Integer { Integer.from_int(0) }
 pub fn one() -> Integer { Integer.from_int(1) }
 
 // This is Euclid's algorithm. `big` has one too, but nothing is proved about its result.
@@ -52,22 +53,44 @@ spec fn divides_all(factor: Int, numbers: [Integer]) -> Bool {
   factor > 0 and every number in numbers { divides(factor, number.value()) }
 }
 
+// Divides the numbers by the greatest one that divides them all.
+pub fn in_lowest_terms(numbers: [Integer]) -> List<Integer> {
+  proved require any number in numbers { number.value() != 0 }
+  claim are_in_lowest_terms(result)
+  claim any factor: Factor { are_multiples(numbers, factor.value, result) }
+
+  common = common_factor(numbers)
+  quotients = numbers.map(number => exact_quotient(number, common))
+  proof quotients_are_in_lowest_terms(quotients, common.value(), numbers)
+  quotients
+}
+
+pub spec fn are_multiples(numbers: [Integer], factor: Int, quotients: [Integer]) -> Bool {
+  factor > 0
+    and quotients.size == numbers.size
+    and every i in 0..numbers.size { quotients[i].value() * factor == numbers[i].value() }
+}
+
 // Returns the greatest number that divides them all.
-pub fn common_factor(numbers: [Integer]) -> Integer {
-  proved require numbers.size > 0, every number in numbers { number.value() > 0 }
+fn common_factor(numbers: [Integer]) -> Integer {
+  proved require any number in numbers { number.value() != 0 }
   claim is_greatest_factor(result.value(), numbers)
 
-  var common = copy numbers[0]
+  var common = zero()
   for at, number in numbers {
-    invariant is_greatest_factor(common.value(), numbers[..max(at, 1)])
+    invariant if common.value() == 0 {
+      every done in numbers[..at] { done.value() == 0 }
+    } else {
+      is_greatest_factor(common.value(), numbers[..at])
+    }
 
-    common = gcd(common, number)
+    if not number.is_zero() { common = gcd(common, number.abs()) }
   }
 
   common
 }
 
-pub spec fn is_greatest_factor(common: Int, numbers: [Integer]) -> Bool {
+spec fn is_greatest_factor(common: Int, numbers: [Integer]) -> Bool {
   divides_all(common, numbers) and every factor: Factor {
     if divides_all(factor.value, numbers) { divides(factor.value, common) }
   }
@@ -85,9 +108,13 @@ pub fn lcm(a: Integer, b: Integer) -> Integer {
 
 // Divides by a number that every caller has proved to be a factor, so it never has to round.
 pub fn exact_quotient(number: Integer, factor: Integer) -> Integer {
-  proved require number.value() > 0, divides(factor.value(), number.value())
+  proved require divides(factor.value(), number.value())
   claim never panics except ["deep recursion"]
-  claim result.value() > 0 and result.value() * factor.value() == number.value()
+  claim result.value() * factor.value() == number.value()
+  claim (result.value() > 0) == (number.value() > 0)
+  claim (result.value() < 0) == (number.value() < 0)
+
+  if number.is_zero() { return zero() }
 
   division = number.div_rem_floor(factor) else panic("a factor is never 0")
   if not division.remainder.is_zero() { panic("a factor leaves no remainder") }

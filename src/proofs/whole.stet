@@ -25,12 +25,8 @@ proof fn euclid_step(a: Int, b: Int) {
 }
 
 // Dividing numbers by their greatest common factor leaves them with no other.
-pub proof fn quotients_are_in_lowest_terms(quotients: [Integer], common: Int, numbers: [Integer]) {
-  require is_greatest_factor(common, numbers), quotients.size == numbers.size
-  require every i in 0..numbers.size {
-    quotients[i].value() > 0 and quotients[i].value() * common == numbers[i].value()
-  }
-
+proof fn quotients_are_in_lowest_terms(quotients: [Integer], common: Int, numbers: [Integer]) {
+  require is_greatest_factor(common, numbers), are_multiples(numbers, common, quotients)
   claim are_in_lowest_terms(quotients)
 
   prove every factor: Factor {
