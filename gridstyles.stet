@@ -9,12 +9,13 @@ import ./src/grid
 import ./src/layout as layouts
 import ./src/page as pages
 import ./src/rendering
-import ./src/requests { have_distinct_names, is_too_deep, requested }
+import ./src/requests { have_distinct_names, is_crowded, is_too_deep, requested }
 import ./src/stylesheet
 import ./src/warnings
 
 pub type Layout = layouts.Layout
 pub type Weight = layouts.Weight
+pub type FixedSize = layouts.FixedSize
 pub type Extent = layouts.Extent
 pub type LayoutError = layouts.LayoutError
 
@@ -28,6 +29,7 @@ pub type Warning = warnings.Warning
 pub type OrderMismatch = warnings.OrderMismatch
 
 pub type Grid = grid.Grid
+pub type Offsets = grid.Offsets
 pub type Placement = grid.Placement
 pub type Span = grid.Span
 
@@ -68,8 +70,12 @@ pub fn flatten(layout: Layout) -> Grid fails LayoutError {
 
   claim if succeeds { result.is_exactly(layout) }
   claim if succeeds { result.has_no_spare_tracks() and result.is_in_lowest_terms() }
-  claim if have_distinct_names(requested(layout)) { succeeds or fails :too_deep }
+  claim if have_distinct_names(requested(layout)) and not is_crowded(layout) {
+    succeeds or fails :too_deep
+  }
+
   claim if is_too_deep(layout) { fails } else { never fails :too_deep }
+  claim if is_crowded(layout) { fails } else { never fails :no_room }
 
   grid.flatten(layout)
 }

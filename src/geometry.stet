@@ -1,14 +1,21 @@
-// Gives each region of a layout its rectangle, on a canvas whose size is chosen so that every
-// dividing line falls on a whole number.
+// Gives each region of a layout its rectangle, in units so small that every dividing line falls on
+// a whole number of them.
 
 part proofs/geometry
 
 import big { Integer }
-import ./layout { Axis, Extent, Tree }
-import ./requests { Portion, Request, portion_of, requested_by_first, requested_in, weight_of }
+import ./layout { Axis, Extent, Tree, total_pixels, total_weight }
+import ./length { Length }
+import ./requests {
+  Portion, Request, has_room, portion_of, requested_by_first, requested_in, share_count,
+}
 import ./whole { divides }
 
-pub data Interval { start: Integer, end: Integer }
+// How many units there are in a pixel, and so in a Length's share of the whole container.
+pub data Scale { x: Integer, y: Integer }
+
+// Both ends are measured from the container's start.
+pub data Interval { start: Length, end: Length }
 pub data Rectangle { x: Interval, y: Interval }
 pub data Tile { name: Text, rectangle: Rectangle }
 
@@ -19,7 +26,16 @@ pub fn Rectangle.along(self, axis: Axis) -> read Interval {
   }
 }
 
-pub spec fn Interval.length(self) -> Int { @end.value() - @start.value() }
+fn Scale.along(self, axis: Axis) -> read Integer {
+  match axis {
+    :x => @x
+    :y => @y
+  }
+}
+
+// The two terms of an interval's length.
+pub spec fn Interval.share(self) -> Int { @end.share.value() - @start.share.value() }
+pub spec fn Interval.pixels(self) -> Int { @end.pixels.value() - @start.pixels.value() }
 
 pub spec fn Interval.is_within(self, outer: Interval) -> Bool {
   outer.start.value() <= @start.value() < @end.value() <= outer.end.value()
@@ -29,9 +45,7 @@ pub spec fn Interval.is_apart_from(self, other: Interval) -> Bool {
   @end.value() <= other.start.value() or other.end.value() <= @start.value()
 }
 
-pub spec fn Rectangle.has_area(self) -> Bool { @x.length() > 0 and @y.length() > 0 }
-
-// Each tile has some area and is inside the bounds, and no two overlap.
+// In a very large container, each tile has some area and is inside the bounds, and no two overlap.
 pub spec fn are_packed(tiles: [Tile], bounds: Rectangle) -> Bool {
   every tile in tiles {
     tile.rectangle.x.is_within(bounds.x) and tile.rectangle.y.is_within(bounds.y)
@@ -44,61 +58,70 @@ pub spec fn are_packed(tiles: [Tile], bounds: Rectangle) -> Bool {
     }
 }
 
-pub spec fn Interval.is_portion(self, portion: Portion, side: Interval) -> Bool {
-  origin = side.start.value()
-  portion.is_met_by(@start.value() - origin, @end.value() - origin, side.length())
+// It's that portion in a container of any size, since each term of a Length is right by itself.
+pub spec fn Interval.is_portion(self, portion: Portion, side: Interval, pixel: Int) -> Bool {
+  (share, pixels) = side.start.value()
+  portion.is_met_by(@start.share.value() - share, @end.share.value() - share, side.share(), 0)
+    and portion.is_met_by(
+      @start.pixels.value() - pixels,
+      @end.pixels.value() - pixels,
+      side.pixels(),
+      pixel,
+    )
 }
 
-pub spec fn Tile.meets(self, request: Request, bounds: Rectangle) -> Bool {
+pub spec fn Tile.meets(self, request: Request, bounds: Rectangle, scale: Scale) -> Bool {
   @name == request.name
-    and @rectangle.x.is_portion(request.x, bounds.x)
-    and @rectangle.y.is_portion(request.y, bounds.y)
+    and @rectangle.x.is_portion(request.x, bounds.x, scale.x.value())
+    and @rectangle.y.is_portion(request.y, bounds.y, scale.y.value())
 }
 
-pub spec fn all_meet(tiles: [Tile], asked: [Request], bounds: Rectangle) -> Bool {
-  tiles.size == asked.size and every i in 0..tiles.size { tiles[i].meets(asked[i], bounds) }
+pub spec fn all_meet(tiles: [Tile], asked: [Request], bounds: Rectangle, scale: Scale) -> Bool {
+  tiles.size == asked.size and every i in 0..tiles.size { tiles[i].meets(asked[i], bounds, scale) }
 }
 
-// Each of the layout's splits along the axis leaves no remainder, on a side of this length.
-spec fn divides_evenly(tree: Tree, axis: Axis, length: Int) -> Bool {
-  match tree {
-    :region(_) | :empty => true
-    :split(along, parts) => parts_divide_evenly(parts, along == axis, axis, length)
-  }
+// Each of the layout's splits along the axis leaves no remainder of this number.
+pub spec fn divides_evenly(tree: Tree, axis: Axis, number: Int) -> Bool {
+  :split(along, parts) = tree else return true
+
+  // Across a split, each part has the whole side.
+  shares = if along == axis { share_count(parts) } else { 1 }
+  divides(shares, number) and every part in parts { divides_evenly(part.1, axis, number / shares) }
 }
 
-spec fn parts_divide_evenly(
-  parts: [(Extent, Tree)],
-  is_split: Bool,
-  axis: Axis,
-  length: Int,
-) -> Bool {
-  shares = share_count(parts, is_split)
-  divides(shares, length) and every part in parts { divides_evenly(part.1, axis, length / shares) }
+// The side has room for the layout, which divides it and a pixel without any remainder.
+spec fn Interval.suits(self, tree: Tree, axis: Axis, pixel: Int) -> Bool {
+  @start.value() < @end.value()
+    and pixel > 0
+    and has_room(tree, axis, @share() > 0, @pixels(), pixel)
+    and divides_evenly(tree, axis, @share())
+    and divides_evenly(tree, axis, @pixels())
+    and divides_evenly(tree, axis, pixel)
 }
 
-// How many equal shares a side is cut into. Across a split, each part has the whole side.
-spec fn share_count(parts: [(Extent, Tree)], is_split: Bool) -> Int {
-  claim result >= 1
-
-  if is_split and parts.size > 0 { weight_of(parts) } else { 1 }
+pub spec fn Rectangle.suits(self, tree: Tree, scale: Scale) -> Bool {
+  @x.suits(tree, :x, scale.x.value()) and @y.suits(tree, :y, scale.y.value())
 }
 
-pub spec fn Rectangle.suits(self, tree: Tree) -> Bool {
-  divides_evenly(tree, :x, @x.length()) and divides_evenly(tree, :y, @y.length())
+// Returns the container's rectangle, in a scale that the layout divides without any remainder.
+pub fn canvas(tree: Tree) -> (Rectangle, Scale) {
+  proved require has_room(tree, :x, true, 0, 1), has_room(tree, :y, true, 0, 1)
+  claim result.0.suits(tree, result.1)
+  claim result.0.x.is_whole_side(result.1.x) and result.0.y.is_whole_side(result.1.y)
+
+  scale = Scale { x: units_needed(tree, :x), y: units_needed(tree, :y) }
+  (Rectangle { x: whole_side(scale.x), y: whole_side(scale.y) }, scale)
 }
 
-// Returns a rectangle that the layout divides without any remainder.
-pub fn canvas(tree: Tree) -> Rectangle {
-  claim result.has_area() and result.suits(tree)
-
-  Rectangle {
-    x: Interval { start: Integer.from_int(0), end: units_needed(tree, :x) },
-    y: Interval { start: Integer.from_int(0), end: units_needed(tree, :y) },
-  }
+pub spec fn Interval.is_whole_side(self, pixel: Integer) -> Bool {
+  pixel.value() > 0 and @start.value() == (0, 0) and @end.value() == (pixel.value(), 0)
 }
 
-// Returns a length that the layout divides without any remainder, as it does every multiple of it.
+fn whole_side(pixel: Integer) -> Interval {
+  Interval { start: Length.of_share(whole.zero()), end: Length.of_share(pixel) }
+}
+
+// Returns a number that the layout divides without any remainder, as it does every multiple of it.
 fn units_needed(tree: Tree, axis: Axis) -> Integer {
   claim result.value() > 0 and divides_evenly(tree, axis, result.value())
 
@@ -114,9 +137,9 @@ fn units_needed(tree: Tree, axis: Axis) -> Integer {
         proof divides_multiple_evenly(part, axis, needed.value(), units.value())
       }
 
-      if axis == along and not parts.is_empty() {
-        proof whole.divides_product(weight_of(parts), units.value())
-        units.mul(total_weight(parts))
+      if axis == along {
+        proof whole.divides_product(share_count(parts), units.value())
+        units.mul(shares_in(parts))
       } else {
         units
       }
@@ -124,75 +147,62 @@ fn units_needed(tree: Tree, axis: Axis) -> Integer {
   }
 }
 
-fn total_weight(parts: [(Extent, Tree)]) -> Integer {
-  claim result.value() == weight_of(parts)
-  claim result.value() >= parts.size
+// How many equal shares the fixed parts leave. If there are no weights, they leave one blank.
+fn shares_in(parts: [(Extent, Tree)]) -> Integer {
+  claim result.value() == share_count(parts)
 
-  var total = Integer.from_int(0)
-  for (extent, _) in parts { total = total.add_int(extent.weight_or_zero()) }
-  total
+  weights = total_weight(parts)
+  if weights.is_zero() { whole.one() } else { weights }
 }
 
 // Returns a tile for each region, in the order that the layout names them.
-pub fn tiles(tree: Tree, bounds: Rectangle) -> List<Tile> {
-  proved require bounds.has_area(), bounds.suits(tree)
+pub fn tiles(tree: Tree, bounds: Rectangle, scale: Scale) -> List<Tile> {
+  proved require bounds.suits(tree, scale)
   claim are_packed(result, bounds)
-  claim all_meet(result, requested_in(tree), bounds)
+  claim all_meet(result, requested_in(tree), bounds, scale)
 
   match tree {
     :region(name) => [Tile { name, rectangle: bounds }]
     :empty => []
-    :split(axis, parts) => split(parts, bounds, axis)
+    :split(axis, parts) => split(parts, bounds, axis, scale)
   }
 }
 
-fn split(parts: [(Extent, Tree)], bounds: Rectangle, axis: Axis) -> List<Tile> {
-  proved require bounds.has_area()
-  proved require parts_divide_evenly(parts, axis is :x, :x, bounds.x.length())
-  proved require parts_divide_evenly(parts, axis is :y, :y, bounds.y.length())
+fn split(parts: [(Extent, Tree)], bounds: Rectangle, axis: Axis, scale: Scale) -> List<Tile> {
+  proved require bounds.suits(:split(axis, parts), scale)
   claim are_packed(result, bounds)
-  claim all_meet(result, requested_by_first(parts.size, parts, axis), bounds)
-
-  if parts.is_empty() { return [] }
+  claim all_meet(result, requested_by_first(parts.size, parts, axis), bounds, scale)
 
   side = bounds.along(axis)
-  unit = whole.exact_quotient(side.end.sub(side.start), total_weight(parts))
-  proof whole.divides_product(weight_of(parts), unit.value())
+  pixel = scale.along(axis)
+  unit = one_share(parts, side, pixel)
   var placed = List<Tile>(), start = side.start
   for at, (extent, part) in parts {
-    invariant start.value() == side.start.value() + unit.value() * weight_of(parts[..at])
-
     // The parts so far are done, and lie wholly before the next one, so it can't overlap them.
     invariant are_packed(placed, bounds)
-    invariant all_meet(placed, requested_by_first(at, parts, axis), bounds)
+    invariant all_meet(placed, requested_by_first(at, parts, axis), bounds, scale)
     invariant every tile in placed { tile.rectangle.along(axis).end.value() <= start.value() }
 
-    weight = extent.weight_or_zero()
-    end = start.add(unit.mul_int(weight))
-    prove weight_of(parts[..at]) + weight <= weight_of(parts)
-    prove side.start.value() <= start.value() < end.value() <= side.end.value()
-    inner = bounds.narrowed(axis, Interval { start, end })
-    proof whole.divides_product(unit.value(), weight)
-    proof divides_multiple_evenly(part, axis, unit.value(), unit.value() * weight)
-    added = tiles(part, inner)
-    spec portion = portion_of(parts, at)
-    spec asked = requested_in(part)
-    prove inner.along(axis).is_portion(portion, side)
-    prove every i in 0..added.size { added[i].meets(asked[i].inside(portion, axis), bounds) } by {
-      portions_nest(
-        added[i].rectangle.along(axis),
-        if axis is :y { asked[i].y } else { asked[i].x },
-        inner.along(axis),
-        portion,
-        side,
-      )
-    }
+    end = start.plus(match extent {
+      :pixels(size) => Length.of_pixels(pixel.mul_int(size))
+      :weight(weight) => unit.times(weight)
+    })
 
-    placed.append(added)
+    placed.append(tiles(part, bounds.narrowed(axis, Interval { start, end }), scale))
     start = end
   }
 
   placed
+}
+
+// Returns what a weight of 1 gets, once the fixed parts have taken their pixels.
+fn one_share(parts: [(Extent, Tree)], side: Interval, pixel: Integer) -> Length {
+  left = side.end.minus(side.start).minus(Length.of_pixels(total_pixels(parts).mul(pixel)))
+  shares = shares_in(parts)
+  Length {
+    share: whole.exact_quotient(left.share, shares),
+    pixels: whole.exact_quotient(left.pixels, shares),
+  }
 }
 
 fn Rectangle.narrowed(self, axis: Axis, take interval: Interval) -> Rectangle {

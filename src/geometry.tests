@@ -2,9 +2,10 @@ import ./layout { Layout, check }
 
 fn described(layout: Layout) -> List<Text> {
   tree = check(layout)
-  tiles(tree, canvas(tree)).map(tile => {
+  (bounds, scale) = canvas(tree)
+  tiles(tree, bounds, scale).map(tile => {
     Rectangle { x, y } = tile.rectangle
-    "{tile.name} {x.start}-{x.end} {y.start}-{y.end}"
+    "{tile.name} {x.start.share}-{x.end.share} {y.start.share}-{y.end.share}"
   })
 }
 

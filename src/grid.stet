@@ -3,9 +3,11 @@
 part proofs/grid
 
 import big { Integer }
+import ./fit
 import ./geometry { Interval, Tile }
 import ./layout { Axis, Layout, LayoutError, check }
-import ./requests { Portion, have_distinct_names, is_too_deep, requested }
+import ./length { Length }
+import ./requests { Portion, have_distinct_names, is_crowded, is_too_deep, requested }
 import ./whole
 
 // Tracks are counted from 0, and `end` is the first that isn't included.
@@ -13,9 +15,16 @@ pub data Span { start: Size, end: Size }
 
 pub data Placement { name: Text, columns: Span, rows: Span }
 
+// The pixels that each track has on top of its share of the container, as fractions with the least
+// common denominator. They add up to 0, so they're all 0 if no part is fixed.
+pub data Offsets { numerators: List<Integer>, denominator: Integer }
+
+// A track measures its proportion's share of the container, plus its offset.
 pub data Grid {
-  columns: List<Integer>,  // The tracks' proportions, in lowest terms.
+  columns: List<Integer>,  // The tracks' proportions, in lowest terms. One of 0 doesn't grow.
   rows: List<Integer>,
+  column_offsets: Offsets,
+  row_offsets: Offsets,
   regions: List<Placement>,  // In the order that the layout names them.
 }
 
@@ -37,23 +46,39 @@ pub spec fn Grid.has_separate_regions(self) -> Bool {
 
 spec fn total(tracks: [Integer]) -> Int { tracks.sum(track => track.value()) }
 
-spec fn Span.is_portion(self, portion: Portion, tracks: [Integer]) -> Bool {
-  @start <= @end <= tracks.size
-    and portion.is_met_by(total(tracks[..@start]), total(tracks[..@end]), total(tracks))
+// The tracks add up to the container, and each has some size if that's very large.
+spec fn fill_container(tracks: [Integer], offsets: Offsets) -> Bool {
+  total(tracks) > 0
+    and offsets.numerators.size == tracks.size
+    and offsets.denominator.value() > 0
+    and total(offsets.numerators) == 0
+    and every i in 0..tracks.size { (tracks[i].value(), offsets.numerators[i].value()) > (0, 0) }
+}
+
+// It's that portion in a container of any size, since the proportions give just the share of the
+// container that was asked for, and the offsets give just the pixels.
+spec fn Span.is_portion(self, portion: Portion, tracks: [Integer], offsets: Offsets) -> Bool {
+  pixels = offsets.numerators
+  @start <= @end <= tracks.size == pixels.size
+    and portion.is_met_by(total(tracks[..@start]), total(tracks[..@end]), total(tracks), 0)
+    and portion.is_met_by(
+      total(pixels[..@start]),
+      total(pixels[..@end]),
+      0,
+      offsets.denominator.value(),
+    )
 }
 
 // The grid has just the layout's regions, and each one's edges are exactly where it asked for them.
 pub spec fn Grid.is_exactly(self, layout: Layout) -> Bool {
   asked = requested(layout)
-  (every track in @columns { track.value() > 0 })
-    and @columns.size > 0
-    and (every track in @rows { track.value() > 0 })
-    and @rows.size > 0
+  fill_container(@columns, @column_offsets)
+    and fill_container(@rows, @row_offsets)
     and @regions.size == asked.size
     and every i in 0..asked.size {
       @regions[i].name == asked[i].name
-        and @regions[i].columns.is_portion(asked[i].x, @columns)
-        and @regions[i].rows.is_portion(asked[i].y, @rows)
+        and @regions[i].columns.is_portion(asked[i].x, @columns, @column_offsets)
+        and @regions[i].rows.is_portion(asked[i].y, @rows, @row_offsets)
     }
 }
 
@@ -70,7 +95,10 @@ pub spec fn Grid.has_no_spare_tracks(self) -> Bool {
 spec fn Span.has_edge(self, line: Int) -> Bool { @start == line or @end == line }
 
 pub spec fn Grid.is_in_lowest_terms(self) -> Bool {
-  whole.are_in_lowest_terms(@columns) and whole.are_in_lowest_terms(@rows)
+  whole.are_in_lowest_terms(@columns)
+    and whole.are_in_lowest_terms(@rows)
+    and whole.are_in_lowest_terms(@column_offsets.numerators + [@column_offsets.denominator])
+    and whole.are_in_lowest_terms(@row_offsets.numerators + [@row_offsets.denominator])
 }
 
 pub spec fn Grid.has_distinct_names(self) -> Bool {
@@ -96,12 +124,18 @@ pub fn flatten(layout: Layout) -> Grid fails LayoutError {
 
   claim if succeeds { result.is_exactly(layout) }
   claim if succeeds { result.has_no_spare_tracks() and result.is_in_lowest_terms() }
-  claim if have_distinct_names(requested(layout)) { succeeds or fails :too_deep }
+  claim if have_distinct_names(requested(layout)) and not is_crowded(layout) {
+    succeeds or fails :too_deep
+  }
+
   claim if is_too_deep(layout) { fails } else { never fails :too_deep }
+  claim if is_crowded(layout) { fails } else { never fails :no_room }
 
   tree = check(layout)
-  canvas = geometry.canvas(tree)
-  tiles = geometry.tiles(tree, canvas)
+  fit.check(tree, :x)
+  fit.check(tree, :y)
+  (canvas, scale) = geometry.canvas(tree)
+  tiles = geometry.tiles(tree, canvas, scale)
   verticals = dividing_lines(canvas.x, tiles, :x)
   horizontals = dividing_lines(canvas.y, tiles, :y)
   regions = tiles.map(tile => Placement {
@@ -110,37 +144,14 @@ pub fn flatten(layout: Layout) -> Grid fails LayoutError {
     rows: span_of(tile.rectangle.y, horizontals),
   })
 
-  columns = tracks_between(verticals)
-  rows = tracks_between(horizontals)
-  spec asked = requested(layout)
-  prove every i in 0..regions.size { regions[i].columns.is_portion(asked[i].x, columns) } by {
-    span_keeps_portion(
-      regions[i].columns,
-      columns,
-      tiles[i].rectangle.x,
-      verticals,
-      canvas.x,
-      asked[i].x,
-    )
-  }
-
-  prove every i in 0..regions.size { regions[i].rows.is_portion(asked[i].y, rows) } by {
-    span_keeps_portion(
-      regions[i].rows,
-      rows,
-      tiles[i].rectangle.y,
-      horizontals,
-      canvas.y,
-      asked[i].y,
-    )
-  }
-
-  Grid { columns, rows, regions }
+  (columns, column_offsets) = tracks_between(verticals, scale.x)
+  (rows, row_offsets) = tracks_between(horizontals, scale.y)
+  Grid { columns, rows, column_offsets, row_offsets, regions }
 }
 
 // Returns the edges of the canvas and of every tile, in order and without repeats.
-fn dividing_lines(side: Interval, tiles: [Tile], axis: Axis) -> List<Integer> {
-  proved require side.length() > 0,
+fn dividing_lines(side: Interval, tiles: [Tile], axis: Axis) -> List<Length> {
+  proved require side.start.value() < side.end.value(),
     every tile in tiles { tile.rectangle.along(axis).is_within(side) }
   claim are_rising(result) and run_across(result, side)
   claim every tile in tiles { has_edges(result, tile.rectangle.along(axis)) }
@@ -148,7 +159,7 @@ fn dividing_lines(side: Interval, tiles: [Tile], axis: Axis) -> List<Integer> {
     is_edge(line, side) or any tile in tiles { is_edge(line, tile.rectangle.along(axis)) }
   }
 
-  var lines: List<Integer> = [side.start, side.end]
+  var lines: List<Length> = [side.start, side.end]
   for at, tile in tiles {
     invariant every line in lines { side.start.value() <= line.value() <= side.end.value() }
     invariant every done in tiles[..at] { has_edges(lines, done.rectangle.along(axis)) }
@@ -160,7 +171,7 @@ fn dividing_lines(side: Interval, tiles: [Tile], axis: Axis) -> List<Integer> {
   sorted_without_repeats(lines)
 }
 
-fn sorted_without_repeats(take positions: List<Integer>) -> List<Integer> {
+fn sorted_without_repeats(take positions: List<Length>) -> List<Length> {
   claim are_rising(result)
   claim every position in old positions { has_line(result, position) }
   claim every line in result { has_line(old positions, line) }
@@ -170,7 +181,7 @@ fn sorted_without_repeats(take positions: List<Integer>) -> List<Integer> {
     every i in 0..j { positions[i].value() <= positions[j].value() }
   }
 
-  var lines = List<Integer>()
+  var lines = List<Length>()
   for at, position in positions {
     invariant every line in lines { at > 0 and line.value() <= positions[at - 1].value() }
     invariant every i in 0..at { has_line(lines, positions[i]) }
@@ -182,13 +193,13 @@ fn sorted_without_repeats(take positions: List<Integer>) -> List<Integer> {
   lines
 }
 
-fn span_of(interval: Interval, lines: [Integer]) -> Span {
+fn span_of(interval: Interval, lines: [Length]) -> Span {
   claim if are_rising(lines) and has_edges(lines, interval) { result.matches(interval, lines) }
 
   Span { start: line_at(interval.start, lines), end: line_at(interval.end, lines) }
 }
 
-fn line_at(position: Integer, lines: [Integer]) -> Size {
+fn line_at(position: Length, lines: [Length]) -> Size {
   claim if are_rising(lines) and has_line(lines, position) {
     result < lines.size and lines[result].value() == position.value()
   }
@@ -196,12 +207,11 @@ fn line_at(position: Integer, lines: [Integer]) -> Size {
   lines.partition_point(line => line.compare(position) < 0)
 }
 
-// Returns the distances between neighboring lines, in lowest terms.
-fn tracks_between(lines: [Integer]) -> List<Integer> {
-  proved require lines.size >= 2, are_rising(lines)
-  claim every track in result { track.value() > 0 }
-  claim are_to_scale(result, lines) and whole.are_in_lowest_terms(result)
-
-  distances = List.filled_by(lines.size - 1, i => lines[i + 1].sub(lines[i]))
-  whole.in_lowest_terms(distances)
+// Returns the distances between neighboring lines, as proportions and offsets in lowest terms.
+fn tracks_between(lines: [Length], pixel: Integer) -> (List<Integer>, Offsets) {
+  distances = List.filled_by(lines.size - 1, i => lines[i + 1].minus(lines[i]))
+  tracks = whole.in_lowest_terms(distances.map(distance => distance.share))
+  var numerators = whole.in_lowest_terms(distances.map(distance => distance.pixels) + [pixel])
+  denominator = numerators.remove(distances.size)
+  (tracks, Offsets { numerators, denominator })
 }

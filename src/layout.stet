@@ -2,15 +2,21 @@
 
 part proofs/layout
 
+import big { Integer }
 import ./requests {
   Request, have_distinct_names, is_too_deep, nests_within, requested, requested_by_first, tree_of,
 }
+import ./whole
 
-// A part's proportion of the box that it's in. Parts of 1 and 3 get a quarter and three quarters.
+// A part's proportion of what the fixed parts leave of its box. Parts of 1 and 3 get a quarter and
+// three quarters.
 pub type Weight = Int where it >= 1
 
+// A size in CSS pixels, which a part keeps however large the container is.
+pub type FixedSize = Int where it >= 1
+
 // How much of its box a part takes: a height in rows, and a width in columns.
-pub type Extent = | weight(Weight)
+pub type Extent = pixels(FixedSize) | weight(Weight)
 
 pub type Layout =
   | region(Text)
@@ -25,19 +31,36 @@ pub type Axis = x | y
 // A layout that has been checked, with all of its splits written in one way.
 pub type Tree = region(Text) | empty | split(Axis, List<(Extent, Tree)>)
 
-pub fn Extent.weight_or_zero(self) -> Int {
-  match self {
-    :weight(weight) => weight
+pub fn total_weight(parts: [(Extent, Tree)]) -> Integer {
+  claim result.value() == requests.weight_of(parts)
+
+  var total = whole.zero()
+  for (extent, _) in parts {
+    if extent is :weight(weight) { total = total.add_int(weight) }
   }
+
+  total
 }
 
-pub type LayoutError = repeated_region(Text) | too_deep
+pub fn total_pixels(parts: [(Extent, Tree)]) -> Integer {
+  claim result.value() == requests.pixels_of(parts)
+
+  var total = whole.zero()
+  for (extent, _) in parts {
+    if extent is :pixels(size) { total = total.add_int(size) }
+  }
+
+  total
+}
+
+pub type LayoutError = repeated_region(Text) | too_deep | no_room
 
 LayoutError is Shown {
   fn text(self) -> LogLine {
     match self {
       :repeated_region(name) => "the region {in_quotes(name)} appears more than once"
       :too_deep => "boxes are nested more than {max_nesting} deep"
+      :no_room => "a box that doesn't grow with the container has no room for all of its parts"
     }
   }
 }
@@ -49,11 +72,12 @@ pub fn in_quotes(name: Str) -> LogLine { "{name}" }
 // Layouts are walked by recursion, and this keeps one that comes from outside within the stack.
 pub const max_nesting = 1_000
 
-// Fails if the layout can't be made into a grid.
+// Fails if the layout repeats a name, or is too deep to walk.
 pub fn check(layout: Layout) -> Tree fails LayoutError {
   claim if succeeds { result == tree_of(layout) }
   claim if succeeds { have_distinct_names(requested(layout)) }
   claim if have_distinct_names(requested(layout)) { succeeds or fails :too_deep }
+  claim never fails :no_room
   claim if is_too_deep(layout) { fails } else { never fails :too_deep }
 
   var seen = Set<Text>()
@@ -67,6 +91,7 @@ fn check_box(layout: Layout, levels_left: Size, edit seen: Set<Text>) -> Tree fa
   }
 
   claim if are_new(requested(layout), old seen) { succeeds or fails :too_deep }
+  claim never fails :no_room
   claim if nests_within(levels_left, layout) { never fails :too_deep } else { fails }
   decreases levels_left
 

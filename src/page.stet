@@ -3,7 +3,7 @@
 import ./css
 import ./grid { Grid, Placement }
 import ./layout { Layout, LayoutError, in_quotes }
-import ./requests { have_distinct_names, is_too_deep, requested }
+import ./requests { have_distinct_names, is_crowded, is_too_deep, requested }
 
 // A width in CSS pixels. The base layout is the one that starts at 0.
 pub type Width = Int where it >= 1
@@ -52,9 +52,9 @@ PageError is Shown {
 // The page has none of the mistakes that a PageError reports, leaving aside how deep it's nested.
 pub spec fn is_valid(page: Page) -> Bool {
   has_valid_names(page)
-    and has_own_names(page.base, page.keyboard_order)
+    and is_valid_layout(page.base, page.keyboard_order)
     and (every breakpoint in page.breakpoints {
-      has_own_names(breakpoint.layout, page.keyboard_order)
+      is_valid_layout(breakpoint.layout, page.keyboard_order)
     })
     and page.breakpoints.all_distinct(breakpoint => breakpoint.min_width)
 }
@@ -69,9 +69,11 @@ spec fn has_valid_names(page: Page) -> Bool {
     and page.keyboard_order.all_distinct(name => name)
 }
 
-// Each of the layout's regions has a name of its own, which is one of these.
-spec fn has_own_names(layout: Layout, names: [Text]) -> Bool {
+// Each of the layout's parts has room, and each region has a name of its own, which is one of
+// these.
+spec fn is_valid_layout(layout: Layout, names: [Text]) -> Bool {
   have_distinct_names(requested(layout))
+    and not is_crowded(layout)
     and every request in requested(layout) { names.has(request.name) }
 }
 
@@ -142,7 +144,7 @@ pub fn screens_of(page: Page) -> List<Screen> fails PageError {
     }
 
     invariant every done in page.breakpoints[..at] {
-      has_own_names(done.layout, page.keyboard_order) and not is_too_deep(done.layout)
+      is_valid_layout(done.layout, page.keyboard_order) and not is_too_deep(done.layout)
     }
 
     invariant are_listed(screens, page.keyboard_order)
@@ -193,6 +195,7 @@ fn listed_names(page: Page) -> Set<Text> {
 
 fn screen_of(min_width: Pixels, layout: Layout, listed: Set<Text>) -> Screen {
   claim if have_distinct_names(requested(layout))
+      and not is_crowded(layout)
       and every request in requested(layout) { listed.has(request.name) } {
     succeeds or fails :bad_layout(_, :too_deep)
   } else {

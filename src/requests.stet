@@ -4,8 +4,15 @@
 import big { multiply_both_sides }
 import ./layout { Axis, Extent, Layout, Tree }
 
-// The stretch of a side that runs from start/whole to end/whole of the way along it.
-pub spec data Portion { start: Int, end: Int, whole: Int }
+// A place along a side: `share` times the side's length, plus `pixels`.
+pub spec data Edge { share: Int, pixels: Int }
+
+// The stretch of a side that runs from start/whole to end/whole.
+pub spec data Portion { start: Edge, end: Edge, whole: Int }
+
+// The two terms of a portion's length, times its `whole`.
+spec fn Portion.share(self) -> Int { @end.share - @start.share }
+spec fn Portion.pixels(self) -> Int { @end.pixels - @start.pixels }
 
 pub spec data Request { name: Text, x: Portion, y: Portion }
 
@@ -33,7 +40,7 @@ pub spec fn requested(layout: Layout) -> [Request] { requested_in(tree_of(layout
 pub spec fn requested_in(tree: Tree) -> [Request] {
   claim every request in result { request.x.whole > 0 and request.y.whole > 0 }
 
-  all = Portion { start: 0, end: 1, whole: 1 }
+  all = Portion { start: Edge { share: 0, pixels: 0 }, end: Edge { share: 1, pixels: 0 }, whole: 1 }
   match tree {
     :region(name) => [Request { name, x: all, y: all }]
     :empty => []
@@ -76,13 +83,62 @@ pub spec fn weight_of(parts: [(Extent, Tree)]) -> Int {
   parts.sum(part => if part.0 is :weight(weight) { weight } else { 0 })
 }
 
-// A part follows the ones before it, and gets its weight's share of all the weights.
+pub spec fn pixels_of(parts: [(Extent, Tree)]) -> Int {
+  parts.sum(part => if part.0 is :pixels(size) { size } else { 0 })
+}
+
+// What's left of a box is cut into this many equal shares. With no weights, it's one blank.
+pub spec fn share_count(parts: [(Extent, Tree)]) -> Int { max(weight_of(parts), 1) }
+
+// A part follows the ones before it.
 pub spec fn portion_of(parts: [(Extent, Tree)], at: Int) -> Portion {
   require 0 <= at < parts.size
-  claim 0 <= result.start < result.end <= result.whole
 
-  start = weight_of(parts[..at])
-  Portion { start, end: weight_of(parts[..at + 1]), whole: weight_of(parts) }
+  // A fixed part has just its pixels. A weighted one has its share of the side, less that share of
+  // all the fixed parts.
+  claim match parts[at].0 {
+    :pixels(size) => result.share() == 0 and result.pixels() == size * result.whole
+    :weight(weight) => result.whole == weight_of(parts)
+      and result.share() == weight
+      and result.pixels() == -weight * pixels_of(parts)
+  }
+
+  Portion {
+    start: edge_after(parts[..at], parts),
+    end: edge_after(parts[..at + 1], parts),
+    whole: share_count(parts),
+  }
+}
+
+// The first parts take their own pixels, and their weights' share of what all the fixed parts
+// leave.
+pub spec fn edge_after(first: [(Extent, Tree)], parts: [(Extent, Tree)]) -> Edge {
+  Edge {
+    share: weight_of(first),
+    pixels: pixels_of(first) * share_count(parts) - weight_of(first) * pixels_of(parts),
+  }
+}
+
+// Some box that doesn't grow with the container has no room for its parts.
+pub spec fn is_crowded(layout: Layout) -> Bool {
+  not (has_room(tree_of(layout), :x, true, 0, 1) and has_room(tree_of(layout), :y, true, 0, 1))
+}
+
+// Each box that doesn't grow holds its fixed parts, with something left if it has weighted ones. If
+// this box doesn't grow, it's length/pixel pixels long.
+pub spec fn has_room(tree: Tree, axis: Axis, grows: Bool, length: Int, pixel: Int) -> Bool {
+  :split(along, parts) = tree else return true
+  if along != axis {
+    return every part in parts { has_room(part.1, axis, grows, length, pixel) }
+  }
+
+  left = length - pixels_of(parts) * pixel
+  (grows or left > 0 or (left == 0 and weight_of(parts) == 0)) and every part in parts {
+    match part.0 {
+      :pixels(size) => has_room(part.1, axis, false, size, 1)
+      :weight(weight) => has_room(part.1, axis, grows, left * weight, pixel * weight_of(parts))
+    }
+  }
 }
 
 pub spec fn Request.inside(self, outer: Portion, axis: Axis) -> Request {
@@ -96,15 +152,25 @@ pub spec fn Request.inside(self, outer: Portion, axis: Axis) -> Request {
 // Turns a portion of `outer` into a portion of the side that `outer` is part of.
 pub spec fn Portion.inside(self, outer: Portion) -> Portion {
   Portion {
-    start: outer.start * @whole + (outer.end - outer.start) * @start,
-    end: outer.start * @whole + (outer.end - outer.start) * @end,
+    start: @start.inside(outer, @whole),
+    end: @end.inside(outer, @whole),
     whole: outer.whole * @whole,
   }
 }
 
-// The stretch from `start` to `end` is exactly this portion of a side that's `length` long.
-pub spec fn Portion.is_met_by(self, start: Int, end: Int, length: Int) -> Bool {
-  start * @whole == @start * length and end * @whole == @end * length
+spec fn Edge.inside(self, outer: Portion, whole: Int) -> Edge {
+  Edge {
+    share: outer.start.share * whole + outer.share() * @share,
+    pixels: outer.start.pixels * whole + outer.pixels() * @share + outer.whole * @pixels,
+  }
+}
+
+pub spec fn Edge.along(self, length: Int, pixel: Int) -> Int { @share * length + @pixels * pixel }
+
+// The stretch from `start` to `end` is exactly this portion of a side that's `length` long, where a
+// pixel is `pixel` long.
+pub spec fn Portion.is_met_by(self, start: Int, end: Int, length: Int, pixel: Int) -> Bool {
+  start * @whole == @start.along(length, pixel) and end * @whole == @end.along(length, pixel)
 }
 
 // If the stretch from `from` to `to` is the portion `outer` of a side, and a stretch within that is
@@ -117,16 +183,18 @@ pub proof fn portions_nest(
   inner: Portion,
   start: Int,
   end: Int,
+  pixel: Int,
 ) {
-  require outer.is_met_by(from, to, length), inner.is_met_by(start, end, to - from)
-  claim inner.inside(outer).is_met_by(from + start, from + end, length)
+  require outer.is_met_by(from, to, length, pixel), inner.is_met_by(start, end, to - from, pixel)
+  claim inner.inside(outer).is_met_by(from + start, from + end, length, pixel)
 
   // Bring each equation to the common denominator, outer.whole * inner.whole.
-  multiply_both_sides(inner.whole, from * outer.whole, outer.start * length)
-  multiply_both_sides(outer.whole, start * inner.whole, inner.start * (to - from))
-  multiply_both_sides(outer.whole, end * inner.whole, inner.end * (to - from))
-  multiply_both_sides(inner.start, (to - from) * outer.whole, (outer.end - outer.start) * length)
-  multiply_both_sides(inner.end, (to - from) * outer.whole, (outer.end - outer.start) * length)
+  spec stretch = outer.end.along(length, pixel) - outer.start.along(length, pixel)
+  multiply_both_sides(inner.whole, from * outer.whole, outer.start.along(length, pixel))
+  multiply_both_sides(outer.whole, start * inner.whole, inner.start.along(to - from, pixel))
+  multiply_both_sides(outer.whole, end * inner.whole, inner.end.along(to - from, pixel))
+  multiply_both_sides(inner.start.share, (to - from) * outer.whole, stretch)
+  multiply_both_sides(inner.end.share, (to - from) * outer.whole, stretch)
 }
 
 pub proof fn first_parts_come_first(fewer: Int, more: Int, parts: [(Extent, Tree)], axis: Axis) {

@@ -114,7 +114,8 @@ fn tracks(list: Str) -> List<Fraction> {
     sizes.grow_by(count, decimal(between("minmax(0,", track, "fr)")))
   }
 
-  sizes
+  all = model.total(sizes)
+  sizes.map(size => size.over(all))
 }
 
 fn share(sizes: [Fraction], lines: Str) -> Share {

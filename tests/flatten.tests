@@ -1,6 +1,7 @@
 import big { Integer }
 import gridstyles { Grid, Layout, Placement, Span, Weight, flatten }
-import ./model { Cut, Seen, Share }
+import ./drawn
+import ./model { Cut, Seen }
 
 fn described(grid: Grid) -> Text {
   regions = grid.regions.map(r => {
@@ -35,16 +36,7 @@ test "a name that's used twice is refused" {
   expect flatten(:rows([(1, :region("a")), (1, :region("a"))])) fails :repeated_region("a")
 }
 
-fn share(tracks: [Integer], span: Span) -> Share {
-  sizes = tracks.map(track => model.fraction(track, Integer.from_int(1)))
-  model.share_of(sizes, span.start, span.end)
-}
-
-fn seen(grid: Grid) -> List<Seen> {
-  grid.regions.map(r => {
-    Seen { name: r.name, x: share(grid.columns, r.columns), y: share(grid.rows, r.rows) }
-  })
-}
+fn seen(grid: Grid) -> List<Seen> { drawn.regions(grid, model.sized(1, 1)) }
 
 test "every region is where it was asked to be, at exactly its size" (cuts: List<Cut>) {
   layout = model.layout_from(cuts, model.numbered(50))

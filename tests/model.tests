@@ -2,7 +2,7 @@
 // generate layouts and pages. It calls none of the package's functions.
 
 import big { Integer }
-import gridstyles { Breakpoint, Layout, Page, Weight }
+import gridstyles { Breakpoint, Extent, FixedSize, Layout, Page, Weight }
 
 // Always in lowest terms, so that == compares values.
 pub data Fraction { top: Integer, bottom: Integer }
@@ -16,9 +16,13 @@ pub fn fraction(top: Integer, bottom: Integer) -> Fraction {
 
 pub fn whole(n: Int) -> Fraction { fraction(Integer.from_int(n), Integer.from_int(1)) }
 
+pub fn of(n: Integer) -> Fraction { fraction(n, Integer.from_int(1)) }
+
 pub fn Fraction.plus(self, other: Fraction) -> Fraction {
   fraction(@top.mul(other.bottom).add(other.top.mul(@bottom)), @bottom.mul(other.bottom))
 }
+
+pub fn Fraction.minus(self, other: Fraction) -> Fraction { @plus(other.times(whole(-1))) }
 
 pub fn Fraction.times(self, other: Fraction) -> Fraction {
   fraction(@top.mul(other.top), @bottom.mul(other.bottom))
@@ -32,51 +36,91 @@ pub fn Fraction.is_below(self, other: Fraction) -> Bool {
   @top.mul(other.bottom).compare(other.top.mul(@bottom)) < 0
 }
 
-// A stretch of one side, in fractions of the whole container.
+pub data Container { width: Fraction, height: Fraction }
+
+pub fn sized(width: Int, height: Int) -> Container {
+  Container { width: whole(width), height: whole(height) }
+}
+
+// A stretch of one side, in pixels. In a container of 1 by 1, those are fractions of the whole.
 pub data Share { offset: Fraction, size: Fraction }
 pub data Seen { name: Text, x: Share, y: Share }
 
-fn total(sizes: [Fraction]) -> Fraction {
+pub fn total(sizes: [Fraction]) -> Fraction {
   var sum = whole(0)
   for size in sizes { sum = sum.plus(size) }
   sum
 }
 
-// The share that sizes[start..end] have of all the sizes.
+// Where sizes[start..end] are, if the sizes are laid end to end.
 pub fn share_of(sizes: [Fraction], start: Int, end: Int) -> Share {
-  all = total(sizes)
-  Share { offset: total(sizes[..start]).over(all), size: total(sizes[start..end]).over(all) }
+  Share { offset: total(sizes[..start]), size: total(sizes[start..end]) }
 }
 
-fn Share.inside(self, outer: Share) -> Share {
-  Share { offset: outer.offset.plus(@offset.times(outer.size)), size: @size.times(outer.size) }
-}
+// What a split's box has left once its fixed parts have taken their pixels.
+data Leftover { is_row: Bool, size: Fraction, has_weights: Bool }
 
-pub fn requested(layout: Layout) -> List<Seen> {
-  all = Share { offset: whole(0), size: whole(1) }
+data Drawing { regions: List<Seen> = [], leftovers: List<Leftover> = [] }
+
+fn parts_of(layout: Layout) -> List<(Extent, Layout)> {
   match layout {
-    :region(name) => [Seen { name, x: all, y: all }]
-    :empty => []
-    :rows(parts) | :columns(parts) => {
-      weights = parts.map(part => whole(part.0))
-      var shown = List<Seen>()
-      for i, (_, part) in parts {
-        share = share_of(weights, i, i + 1)
-        for inner in requested(part) {
-          shown.push(
-            if layout is :rows(_) {
-              Seen { ..inner, y: inner.y.inside(share) }
-            } else {
-              Seen { ..inner, x: inner.x.inside(share) }
-            }
-          )
-        }
-      }
-
-      shown
-    }
-    else => panic("the model has no sized splits")
+    :region(_) | :empty => []
+    :rows(parts) | :columns(parts) => parts.map(part => (Extent.weight(part.0), part.1))
+    :sized_rows(parts) | :sized_columns(parts) => parts
   }
+}
+
+fn Drawing.add(edit self, layout: Layout, x: Share, y: Share) {
+  if layout is :region(name) { @regions.push(Seen { name, x, y }) }
+
+  is_row = layout is :rows(_) | :sized_rows(_)
+  side = if is_row { y } else { x }
+  parts = parts_of(layout)
+  var left = side.size, weights = whole(0)
+  for (extent, _) in parts {
+    match extent {
+      :pixels(size) => left = left.minus(whole(size))
+      :weight(weight) => weights = weights.plus(whole(weight))
+    }
+  }
+
+  @leftovers.push(Leftover { is_row, size: left, has_weights: weights != whole(0) })
+  var offset = side.offset
+  for (extent, part) in parts {
+    size = match extent {
+      :pixels(size) => whole(size)
+      :weight(weight) => left.times(whole(weight)).over(weights)
+    }
+
+    share = Share { offset, size }
+    if is_row { @add(part, x, share) } else { @add(part, share, y) }
+    offset = offset.plus(size)
+  }
+}
+
+fn drawing(layout: Layout, container: Container) -> Drawing {
+  var drawn = Drawing {}
+  x = Share { offset: whole(0), size: container.width }
+  drawn.add(layout, x, Share { offset: whole(0), size: container.height })
+  drawn
+}
+
+pub fn requested_in(container: Container, layout: Layout) -> List<Seen> {
+  drawing(layout, container).regions
+}
+
+pub fn requested(layout: Layout) -> List<Seen> { requested_in(sized(1, 1), layout) }
+
+// A box that's the same in two containers is too small for its fixed parts, or they leave nothing
+// for its weighted ones.
+pub fn is_crowded(layout: Layout) -> Bool {
+  larger = drawing(layout, sized(2, 2)).leftovers
+  for i, left in drawing(layout, sized(1, 1)).leftovers {
+    if left != larger[i] { continue }
+    if left.size.is_below(whole(0)) or (left.size == whole(0) and left.has_weights) { return true }
+  }
+
+  false
 }
 
 // Small weights make lines coincide, and large ones make the numbers outgrow an Int.
@@ -124,6 +168,37 @@ fn with_cut(layout: Layout, cut: Cut, path: Int, added: Layout) -> Layout {
 
 fn split(is_row: Bool, take parts: List<(Weight, Layout)>) -> Layout {
   if is_row { :rows(parts) } else { :columns(parts) }
+}
+
+// A few pixels often fill a box exactly, and many make the sizes outgrow an Int.
+pub type Several = Int where 1 <= it <= 12
+pub type Fixing = weighted | few(Few) | several(Several) | many(FixedSize)
+
+// Builds a layout by making each cut, and then fixes the size of some of its parts.
+pub fn fixed_layout_from(cuts: [Cut], fixings: [Fixing], names: [Text]) -> Layout {
+  var turn: Size = 0
+  with_fixings(layout_from(cuts, names), [Fixing.weighted] + fixings, edit turn)
+}
+
+fn with_fixings(layout: Layout, fixings: [Fixing], edit turn: Size) -> Layout {
+  var parts = parts_of(layout)
+  for edit part in parts {
+    turn += 1
+    match fixings[turn % fixings.size] {
+      :weighted => {}
+      :few(n) => part.0 = :pixels(n)
+      :several(n) => part.0 = :pixels(n)
+      :many(n) => part.0 = :pixels(n)
+    }
+
+    part.1 = with_fixings(part.1, fixings, edit turn)
+  }
+
+  match layout {
+    :rows(_) => :sized_rows(parts)
+    :columns(_) => :sized_columns(parts)
+    else => layout
+  }
 }
 
 pub fn numbered(count: Size) -> List<Text> { List.filled_by(count, i => "r{i}") }

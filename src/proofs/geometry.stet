@@ -9,32 +9,42 @@ proof fn portions_nest(
   middle: Interval,
   of_side: Portion,
   side: Interval,
+  pixel: Int,
 ) {
-  require inner.is_portion(of_middle, middle), middle.is_portion(of_side, side)
-  claim inner.is_portion(of_middle.inside(of_side), side)
+  require inner.is_portion(of_middle, middle, pixel), middle.is_portion(of_side, side, pixel)
+  claim inner.is_portion(of_middle.inside(of_side), side, pixel)
 
-  origin = side.start.value()
-  from = middle.start.value()
   requests.portions_nest(
     of_side,
-    from - origin,
-    middle.end.value() - origin,
-    side.length(),
+    middle.start.share.value() - side.start.share.value(),
+    middle.end.share.value() - side.start.share.value(),
+    side.share(),
     of_middle,
-    inner.start.value() - from,
-    inner.end.value() - from,
+    inner.start.share.value() - middle.start.share.value(),
+    inner.end.share.value() - middle.start.share.value(),
+    0,
+  )
+  requests.portions_nest(
+    of_side,
+    middle.start.pixels.value() - side.start.pixels.value(),
+    middle.end.pixels.value() - side.start.pixels.value(),
+    side.pixels(),
+    of_middle,
+    inner.start.pixels.value() - middle.start.pixels.value(),
+    inner.end.pixels.value() - middle.start.pixels.value(),
+    pixel,
   )
 }
 
-proof fn divides_multiple_evenly(tree: Tree, axis: Axis, length: Int, multiple: Int) {
-  require divides_evenly(tree, axis, length), divides(length, multiple), multiple > 0
+proof fn divides_multiple_evenly(tree: Tree, axis: Axis, number: Int, multiple: Int) {
+  require divides_evenly(tree, axis, number), divides(number, multiple), multiple > 0
   claim divides_evenly(tree, axis, multiple)
 
   if tree is :split(along, parts) {
-    shares = share_count(parts, axis == along)
-    whole.quotients_divide(shares, length, multiple)
+    shares = if along == axis { share_count(parts) } else { 1 }
+    whole.quotients_divide(shares, number, multiple)
     prove every part in parts { divides_evenly(part.1, axis, multiple / shares) } by {
-      divides_multiple_evenly(part.1, axis, length / shares, multiple / shares)
+      divides_multiple_evenly(part.1, axis, number / shares, multiple / shares)
     }
   }
 }

@@ -1,0 +1,87 @@
+// Checks the grids of layouts that have fixed parts.
+
+import gridstyles { Breakpoint, Layout, Page, flatten, styles }
+import ./cases { fixed, inside_fixed, weighted }
+import ./drawn
+import ./model { Cuts, Fixing, Fraction, Seen, Share, whole }
+
+fn columns_at(width: Int, layout: Layout) -> List<Fraction> {
+  grid = flatten(layout)
+  drawn.track_sizes(grid.columns, grid.column_offsets, whole(width))
+}
+
+fn rows_at(height: Int, layout: Layout) -> List<Fraction> {
+  grid = flatten(layout)
+  drawn.track_sizes(grid.rows, grid.row_offsets, whole(height))
+}
+
+fn pixels(sizes: [Int]) -> List<Fraction> { sizes.map(size => whole(size)) }
+
+test "fixed parts take their pixels first, and weighted parts share what's left" {
+  expect drawn.regions(flatten(cases.dashboard()), model.sized(1040, 664))[2] == Seen {
+    name: "main",
+    x: Share { offset: whole(240), size: whole(600) },
+    y: Share { offset: whole(64), size: whole(600) },
+  }
+
+  expect flatten(cases.dashboard(30, 10)) == flatten(cases.dashboard())
+}
+
+expect columns_at(1240, cases.toolbar()) == pixels([120, 120, 500, 452, 48])
+expect columns_at(1200, cases.growing_logo()) == pixels([240, 60, 900])
+expect columns_at(600, cases.fixed_inside_weighted()) == pixels([200, 101, 299])
+expect columns_at(600, cases.thirds_of(100))[..3] == List.filled(3, whole(100).over(whole(3)))
+expect rows_at(800, cases.only_fixed()) == pixels([64, 300, 436])
+expect rows_at(800, cases.two_stacks()) == pixels([100, 300, 400])
+expect rows_at(800, inside_fixed([fixed(40, "a"), fixed(24, "b")])) == pixels([40, 24, 736])
+
+test "edges that agree at every size share a line, however they're written" {
+  top = Layout.sized_columns([fixed(50, "a"), weighted(1, "b")])
+  halves: Layout = :columns([(1, :region("c")), (1, :region("d"))])
+  bottom = Layout.sized_columns([(:pixels(100), halves), weighted(1, "e")])
+  expect columns_at(400, :rows([(1, top), (1, bottom)])) == pixels([50, 50, 300])
+}
+
+test "a box that doesn't grow is refused if it has no room for its parts" {
+  expect flatten(inside_fixed([fixed(40, "a"), fixed(25, "b")])) fails :no_room
+  expect flatten(inside_fixed([fixed(64, "a"), weighted(1, "b")])) fails :no_room
+  expect flatten(inside_fixed([(:pixels(65), :empty)])) fails :no_room
+  expect flatten(inside_fixed([fixed(63, "a"), weighted(1, "b")])) succeeds
+}
+
+test "a weighted part of a fixed one doesn't grow either" {
+  size = each(21, 22)
+  third = (gridstyles.Extent.weight(1), Layout.sized_rows([fixed(size, "a")]))
+  layout = inside_fixed([third, weighted(2, "b")])
+  if size == 21 { expect flatten(layout) succeeds } else { expect flatten(layout) fails :no_room }
+}
+
+test "a fixed row still grows in width" {
+  expect flatten(inside_fixed([(:weight(1), :sized_columns([fixed(5_000, "a")]))])) succeeds
+}
+
+test "the error says which layout has no room" {
+  layout = inside_fixed([fixed(40, "a"), fixed(25, "b")])
+  breakpoints = [Breakpoint { min_width: 720, layout }]
+  page = Page { name: "p", keyboard_order: ["a", "b", "c"], base: :empty, breakpoints }
+  expect styles(page) fails problem
+    and "{problem}"
+      == "in the layout from 720px, "
+        + "a box that doesn't grow with the container has no room for all of its parts"
+}
+
+test "a layout is refused if it's crowded, and otherwise is exact at any size" (
+  cuts: Cuts,
+  fixings: List<Fixing>,
+  width: u32,
+  height: u32,
+) {
+  layout = model.fixed_layout_from(cuts, fixings, model.numbered(50))
+  if model.is_crowded(layout) {
+    expect flatten(layout) fails :no_room
+    return
+  }
+
+  container = model.sized(width, height)
+  expect drawn.regions(flatten(layout), container) == model.requested_in(container, layout)
+}
