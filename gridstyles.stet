@@ -68,7 +68,10 @@ pub fn flatten(layout: Layout) -> Grid fails LayoutError {
     result.has_distinct_names() and result.has_separate_regions()
   }
 
-  claim if succeeds { result.is_exactly(layout) }
+  claim if succeeds {
+    result.is_exactly(layout) and result.has_smallest_size(layout)
+  }
+
   claim if succeeds { result.has_no_spare_tracks() and result.is_in_lowest_terms() }
   claim if have_distinct_names(requested(layout)) and not is_crowded(layout) {
     succeeds or fails :too_deep

@@ -1,20 +1,26 @@
-// Whether each split's fixed parts fit in its box.
+// How large a container has to be for each split's fixed parts to fit in its box.
 
 import big { Integer }
 import ./layout { Axis, LayoutError, Tree, total_pixels, total_weight }
 import ./length { Length }
-import ./requests { has_room }
-import ./whole
+import ./requests { ContainerSize, fits, has_room }
+import ./whole { larger_of }
 
-// Fails if some box along the axis has no room for its parts, however large the container is.
-pub fn check(tree: Tree, axis: Axis) fails LayoutError {
+// Returns the least whole size from which everything fits along the axis. It fails if some box has
+// no room for its parts, however large the container is.
+pub fn smallest_container(tree: Tree, axis: Axis) -> Integer fails LayoutError {
   claim if has_room(tree, axis, true, 0, 1) { succeeds } else { fails :no_room }
+  claim if succeeds {
+    result.value() >= 0 and every size: ContainerSize {
+      fits(tree, axis, size.pixels, 1) == (size.pixels >= result.value())
+    }
+  }
 
-  check_box(tree, axis, Length.of_share(whole.one()), whole.one())
+  smallest_for(tree, axis, Length.of_share(whole.one()), whole.one())
 }
 
 // The box is `side` long, where a pixel is `pixel` long.
-fn check_box(tree: Tree, axis: Axis, side: Length, pixel: Integer) fails LayoutError {
+fn smallest_for(tree: Tree, axis: Axis, side: Length, pixel: Integer) -> Integer fails LayoutError {
   proved require side.share.value() >= 0, pixel.value() > 0
   claim if has_room(tree, axis, side.share.value() > 0, side.pixels.value(), pixel.value()) {
     succeeds
@@ -22,10 +28,20 @@ fn check_box(tree: Tree, axis: Axis, side: Length, pixel: Integer) fails LayoutE
     fails :no_room
   }
 
-  :split(along, parts) = tree else return
+  claim if succeeds {
+    result.value() >= 0 and every size: ContainerSize {
+      fits(tree, axis, side.at(size), pixel.value()) == (size.pixels >= result.value())
+    }
+  }
+
+  :split(along, parts) = tree else return whole.zero()
   if along != axis {
-    for (_, part) in parts { check_box(part, axis, side, pixel) }
-    return
+    var smallest = whole.zero()
+    for (_, part) in parts {
+      smallest = larger_of(smallest, smallest_for(part, axis, side, pixel))
+    }
+
+    return smallest
   }
 
   weights = total_weight(parts)
@@ -37,10 +53,16 @@ fn check_box(tree: Tree, axis: Axis, side: Length, pixel: Integer) fails LayoutE
 
   // Multiplying the pixel by the weights stands in for dividing what's left by them.
   finer = pixel.mul(weights)
+  var smallest = left.smallest_container()
   for (extent, part) in parts {
-    match extent {
-      :pixels(size) => check_box(part, axis, Length.of_pixels(Integer.from_int(size)), whole.one())
-      :weight(weight) => check_box(part, axis, left.times(weight), finer)
+    needed = match extent {
+      :pixels(size) =>
+        smallest_for(part, axis, Length.of_pixels(Integer.from_int(size)), whole.one())
+      :weight(weight) => smallest_for(part, axis, left.times(weight), finer)
     }
+
+    smallest = larger_of(smallest, needed)
   }
+
+  smallest
 }

@@ -7,7 +7,9 @@ import ./fit
 import ./geometry { Interval, Tile }
 import ./layout { Axis, Layout, LayoutError, check }
 import ./length { Length }
-import ./requests { Portion, have_distinct_names, is_crowded, is_too_deep, requested }
+import ./requests {
+  ContainerSize, Portion, fits, have_distinct_names, is_crowded, is_too_deep, requested, tree_of,
+}
 import ./whole
 
 // Tracks are counted from 0, and `end` is the first that isn't included.
@@ -25,6 +27,8 @@ pub data Grid {
   rows: List<Integer>,
   column_offsets: Offsets,
   row_offsets: Offsets,
+  smallest_width: Integer,  // In whole pixels. Below these, a track or a box would be too small.
+  smallest_height: Integer,
   regions: List<Placement>,  // In the order that the layout names them.
 }
 
@@ -82,6 +86,27 @@ pub spec fn Grid.is_exactly(self, layout: Layout) -> Bool {
     }
 }
 
+// In a container of this size, no track is negative, so no line has passed another.
+spec fn keep_their_order(tracks: [Integer], offsets: Offsets, size: ContainerSize) -> Bool {
+  offsets.numerators.size == tracks.size and every i in 0..tracks.size {
+    tracks[i].value() * size.pixels * offsets.denominator.value()
+        + offsets.numerators[i].value() * total(tracks)
+      >= 0
+  }
+}
+
+// The fixed parts all fit, and the lines keep their order, at just the sizes from the smallest up.
+pub spec fn Grid.has_smallest_size(self, layout: Layout) -> Bool {
+  @smallest_width.value() >= 0 and @smallest_height.value() >= 0 and every size: ContainerSize {
+    (fits(tree_of(layout), :x, size.pixels, 1)
+          and keep_their_order(@columns, @column_offsets, size))
+        == (size.pixels >= @smallest_width.value())
+      and (fits(tree_of(layout), :y, size.pixels, 1)
+          and keep_their_order(@rows, @row_offsets, size))
+        == (size.pixels >= @smallest_height.value())
+  }
+}
+
 // Each line between two tracks is the edge of some region.
 pub spec fn Grid.has_no_spare_tracks(self) -> Bool {
   (every line in 1..@columns.size {
@@ -112,6 +137,7 @@ pub spec fn Grid.is_flattened(self, layout: Layout) -> Bool {
   @has_distinct_names()
     and @has_separate_regions()
     and @is_exactly(layout)
+    and @has_smallest_size(layout)
     and @has_no_spare_tracks()
     and @is_in_lowest_terms()
 }
@@ -122,7 +148,10 @@ pub fn flatten(layout: Layout) -> Grid fails LayoutError {
     result.has_distinct_names() and result.has_separate_regions()
   }
 
-  claim if succeeds { result.is_exactly(layout) }
+  claim if succeeds {
+    result.is_exactly(layout) and result.has_smallest_size(layout)
+  }
+
   claim if succeeds { result.has_no_spare_tracks() and result.is_in_lowest_terms() }
   claim if have_distinct_names(requested(layout)) and not is_crowded(layout) {
     succeeds or fails :too_deep
@@ -132,8 +161,8 @@ pub fn flatten(layout: Layout) -> Grid fails LayoutError {
   claim if is_crowded(layout) { fails } else { never fails :no_room }
 
   tree = check(layout)
-  fit.check(tree, :x)
-  fit.check(tree, :y)
+  width_to_fit = fit.smallest_container(tree, :x)
+  height_to_fit = fit.smallest_container(tree, :y)
   (canvas, scale) = geometry.canvas(tree)
   tiles = geometry.tiles(tree, canvas, scale)
   verticals = dividing_lines(canvas.x, tiles, :x)
@@ -146,7 +175,9 @@ pub fn flatten(layout: Layout) -> Grid fails LayoutError {
 
   (columns, column_offsets) = tracks_between(verticals, scale.x)
   (rows, row_offsets) = tracks_between(horizontals, scale.y)
-  Grid { columns, rows, column_offsets, row_offsets, regions }
+  smallest_width = whole.larger_of(width_to_fit, smallest_in_order(verticals))
+  smallest_height = whole.larger_of(height_to_fit, smallest_in_order(horizontals))
+  Grid { columns, rows, column_offsets, row_offsets, smallest_width, smallest_height, regions }
 }
 
 // Returns the edges of the canvas and of every tile, in order and without repeats.
@@ -214,4 +245,14 @@ fn tracks_between(lines: [Length], pixel: Integer) -> (List<Integer>, Offsets) {
   var numerators = whole.in_lowest_terms(distances.map(distance => distance.pixels) + [pixel])
   denominator = numerators.remove(distances.size)
   (tracks, Offsets { numerators, denominator })
+}
+
+// Returns the least whole size of container from which no line has passed another.
+fn smallest_in_order(lines: [Length]) -> Integer {
+  var smallest = whole.zero()
+  for i in 1..lines.size {
+    smallest = whole.larger_of(smallest, lines[i].minus(lines[i - 1]).smallest_container())
+  }
+
+  smallest
 }

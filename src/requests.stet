@@ -119,6 +119,25 @@ pub spec fn edge_after(first: [(Extent, Tree)], parts: [(Extent, Tree)]) -> Edge
   }
 }
 
+// A container's width or height. It lets a claim range over sizes beyond an Int's 64 bits.
+pub spec data ContainerSize { pixels: Int } where pixels >= 0
+
+// Each split's fixed parts fit in its box, if this one is length/pixel pixels long.
+pub spec fn fits(tree: Tree, axis: Axis, length: Int, pixel: Int) -> Bool {
+  :split(along, parts) = tree else return true
+  if along != axis {
+    return every part in parts { fits(part.1, axis, length, pixel) }
+  }
+
+  left = length - pixels_of(parts) * pixel
+  left >= 0 and every part in parts {
+    match part.0 {
+      :pixels(size) => fits(part.1, axis, size, 1)
+      :weight(weight) => fits(part.1, axis, left * weight, pixel * weight_of(parts))
+    }
+  }
+}
+
 // Some box that doesn't grow with the container has no room for its parts.
 pub spec fn is_crowded(layout: Layout) -> Bool {
   not (has_room(tree_of(layout), :x, true, 0, 1) and has_room(tree_of(layout), :y, true, 0, 1))

@@ -13,6 +13,10 @@ pub spec data Factor { value: Int }
 pub fn zero() -> Integer { Integer.from_int(0) }
 pub fn one() -> Integer { Integer.from_int(1) }
 
+pub fn larger_of(take a: Integer, take b: Integer) -> Integer {
+  if a.compare(b) >= 0 { a } else { b }
+}
+
 // This is Euclid's algorithm. `big` has one too, but nothing is proved about its result.
 pub fn gcd(a: Integer, b: Integer) -> Integer {
   proved require a.value() >= 0, b.value() > 0

@@ -123,6 +123,37 @@ pub fn is_crowded(layout: Layout) -> Bool {
   false
 }
 
+// The container's edges and every region's, along one axis.
+fn Drawing.edges(self, is_vertical: Bool, size: Fraction) -> List<Fraction> {
+  var edges: List<Fraction> = [whole(0), size]
+  for region in @regions {
+    share = if is_vertical { region.y } else { region.x }
+    edges.extend([share.offset, share.offset.plus(share.size)])
+  }
+
+  edges
+}
+
+// At this width or height, every split's fixed parts fit in its box, and no two edges are in the
+// opposite order to the one that they have in a very large container.
+pub fn is_large_enough(size: Fraction, is_vertical: Bool, layout: Layout) -> Bool {
+  here = drawing(layout, Container { width: size, height: size })
+  if here.leftovers.any(left => left.is_row == is_vertical and left.size.is_below(whole(0))) {
+    return false
+  }
+
+  huge = of(Integer.from_int(2).pow(2_000))
+  edges = here.edges(is_vertical, size)
+  later = drawing(layout, Container { width: huge, height: huge }).edges(is_vertical, huge)
+  for i in 0..edges.size {
+    for j in 0..edges.size {
+      if edges[j].is_below(edges[i]) and later[i].is_below(later[j]) { return false }
+    }
+  }
+
+  true
+}
+
 // Small weights make lines coincide, and large ones make the numbers outgrow an Int.
 pub type Few = Int where 1 <= it <= 3
 pub type Proportion = few(Few) | many(Weight)
