@@ -1,25 +1,101 @@
 // How tracks, spans and names are spelled in CSS.
 
 import big { Integer }
-import ./grid { Span }
+import ./grid { Offsets, Span }
+import ./whole
 
-// Browsers hold an fr value in a float, which a long enough whole number would overflow.
+// Browsers hold a number in a float, which a long enough whole number would overflow.
 const max_whole_digits = 9
 
 // Returns a value for grid-template-columns or grid-template-rows.
-pub fn track_list(tracks: [Integer]) -> Text {
-  numbers = tracks.map(track => track.decimal())
-  longest = numbers.map(number => number.size).max() else panic("a grid has a track")
-  places = max(longest - max_whole_digits, 0)
+pub fn track_list(proportions: [Integer], offsets: Offsets) -> Text {
+  if offsets.numerators.size != proportions.size { panic("each track has an offset") }
+
+  total = whole.sum(proportions)
+  sizes = if are_proportional(proportions, total, offsets.numerators) {
+    proportional_sizes(proportions, offsets)
+  } else {
+    List.filled_by(proportions.size, i => {
+      percent = proportions[i].mul(offsets.denominator).mul_int(100)
+      exact_size(percent, offsets.numerators[i].mul(total), offsets.denominator.mul(total))
+    })
+  }
 
   var words = List<Text>()
-  for run in numbers.chunks_by(number => number[..]) {
-    // A plain `1fr` grows to fit its content, which would take from the other tracks' shares.
-    track = "minmax(0, {with_decimal_places(run[0], places)}fr)"
-    words.push(if run.size == 1 { track } else { "repeat({run.size}, {track})" })
+  for run in sizes.chunks_by(size => size[..]) {
+    words.push(if run.size == 1 { run[0] } else { "repeat({run.size}, {run[0]})" })
   }
 
   words.join(" ")
+}
+
+// An fr track gets its share of what all the fixed tracks leave. So fr is exact only if each track
+// that grows gives up just its own share of their pixels.
+fn are_proportional(proportions: [Integer], total: Integer, offsets: [Integer]) -> Bool {
+  require offsets.size == proportions.size
+
+  var fixed = whole.zero()
+  for i, proportion in proportions {
+    if proportion.is_zero() { fixed = fixed.add(offsets[i]) }
+  }
+
+  for i, proportion in proportions {
+    if proportion.is_zero() { continue }
+    if not offsets[i].mul(total).add(proportion.mul(fixed)).is_zero() { return false }
+  }
+
+  true
+}
+
+fn proportional_sizes(proportions: [Integer], offsets: Offsets) -> List<Text> {
+  require offsets.numerators.size == proportions.size
+
+  numbers = proportions.map(proportion => proportion.decimal())
+  longest = numbers.map(number => number.size).max() else panic("a grid has a track")
+  places = max(longest - max_whole_digits, 0)
+  List.filled_by(proportions.size, i => {
+    if proportions[i].is_zero() {
+      exact_size(whole.zero(), offsets.numerators[i], offsets.denominator)
+    } else {
+      // A plain `1fr` grows to fit its content, which would take from the other tracks' shares.
+      "minmax(0, {with_decimal_places(numbers[i], places)}fr)"
+    }
+  })
+}
+
+// Spells a percentage of the container plus some pixels, all over a divisor.
+fn exact_size(percent: Integer, pixels: Integer, divisor: Integer) -> Text {
+  if divisor.sign() <= 0 { panic("a track's divisor is positive") }
+
+  [top, extra, bottom] = whole.in_lowest_terms([percent, pixels, divisor]) else {
+    panic("lowering numbers loses none")
+  }
+
+  if top.is_zero() and exact_decimal(extra, bottom) is some(decimal) { return "{decimal}px" }
+
+  places = max(bottom.decimal().size - max_whole_digits, 0)
+  var terms = List<Text>()
+  if not top.is_zero() { terms.push("{with_decimal_places(top.decimal(), places)}%") }
+  if not extra.is_zero() {
+    terms.push("{with_decimal_places(extra.abs().decimal(), places)}px")
+  }
+
+  sum = terms.join(if extra.sign() < 0 { " - " } else { " + " })
+  if bottom == whole.one() {
+    return if terms.size == 1 { sum } else { "calc({sum})" }
+  }
+
+  dividend = if terms.size == 1 { sum } else { "({sum})" }
+  "calc({dividend} / {with_decimal_places(bottom.decimal(), places)})"
+}
+
+// Returns none if the decimal would never end.
+fn exact_decimal(numerator: Integer, denominator: Integer) -> Text? {
+  // Each factor of 2 or 5 needs at most one place, and adds at least one bit.
+  places = Size.of(denominator.magnitude.bit_length() - 1) else panic("a denominator isn't 0")
+  division = try numerator.mul(Integer.from_int(10).pow(places)).div_rem_floor(denominator)
+  if not division.remainder.is_zero() { return none }
+  with_decimal_places(division.quotient.decimal(), places)
 }
 
 // Divides by a power of ten by moving the point, so no digit is lost.

@@ -1,5 +1,12 @@
+fn number(digits: Str) -> Integer { Integer.parse_decimal(digits) else panic("not a number") }
+
 fn tracks(numbers: [Str]) -> Text {
-  track_list(numbers.map(number => Integer.parse_decimal(number) else panic("not a number")))
+  offsets = Offsets {
+    numerators: List.filled(numbers.size, whole.zero()),
+    denominator: whole.one(),
+  }
+
+  track_list(numbers.map(digits => number(digits)), offsets)
 }
 
 expect tracks(["1", "30"]) == "minmax(0, 1fr) minmax(0, 30fr)"
@@ -21,6 +28,25 @@ test "the longest proportion sets the scale wherever it is, and however long it 
 
 // Such a grid gets a warning, but some browsers can place it.
 expect tracks(List<Str>.filled(25_000, "1")) == "repeat(25000, minmax(0, 1fr))"
+
+fn spelled(percent: Str, pixels: Str, divisor: Str) -> Text {
+  exact_size(number(percent), number(pixels), number(divisor))
+}
+
+expect spelled("0", "300", "3") == "100px"
+expect spelled("0", "101", "2") == "50.5px"
+expect spelled("0", "1", "1024") == "0.0009765625px"
+expect spelled("0", "300", "250") == "1.2px"
+expect spelled("0", "200", "6") == "calc(100px / 3)"
+expect spelled("300", "0", "4") == "75%"
+expect spelled("100", "0", "3") == "calc(100% / 3)"
+expect spelled("100", "-960", "4") == "calc(25% - 240px)"
+expect spelled("200", "7", "3") == "calc((200% + 7px) / 3)"
+
+test "the numbers in a calc with a long divisor are all scaled alike, and keep every digit" {
+  expect spelled("100", "-7", "999999999") == "calc((100% - 7px) / 999999999)"
+  expect spelled("100", "-7", "123456789013") == "calc((0.1% - 0.007px) / 123456789.013)"
+}
 
 expect line_range(Span { start: 0, end: 2 }) == "1 / 3"
 expect region_selector("home", "café 1") == `[data-grid="home"] > [data-region="café 1"]`

@@ -4,7 +4,7 @@ part proofs/declarations
 
 import big { Integer }
 import ./cascade
-import ./grid { Span }
+import ./grid { Offsets, Span }
 import ./page { Pixels, Screen, are_in_order, are_listed, has_reached }
 import ./rendering {
   draws, has_only_changes, have_no_repeats, is_news, sets, styles_only, value_at,
@@ -23,7 +23,7 @@ pub table Property | css: Str {
   row              | "grid-row"
 }
 
-pub type Value = grid | hidden | tracks(List<Integer>) | span(Span)
+pub type Value = grid | hidden | tracks(List<Integer>, Offsets) | span(Span)
 
 pub data Declaration { widths: Widths, element: Element, property: Property, value: Value }
 
@@ -78,8 +78,9 @@ fn container_declarations(screens: [Screen]) -> List<Declaration> {
   claim are_called_for(result, screens) and covers_container(result, screens)
   claim are_for(result, :container)
 
-  columns = screens.map(screen => some(Value.tracks(screen.grid.columns)))
-  rows = screens.map(screen => some(Value.tracks(screen.grid.rows)))
+  columns =
+    screens.map(screen => some(Value.tracks(screen.grid.columns, screen.grid.column_offsets)))
+  rows = screens.map(screen => some(Value.tracks(screen.grid.rows, screen.grid.row_offsets)))
   changes(:container, :display, screens.map(_ => some(Value.grid)), screens)
     + changes(:container, :template_columns, columns, screens)
     + changes(:container, :template_rows, rows, screens)

@@ -34,8 +34,9 @@ pub spec fn value_at(
 // `display`, and the page's other regions are hidden.
 pub spec fn draws(sheet: [Declaration], width: Int, grid: Grid, names: [Text]) -> Bool {
   value_at(width, sheet, :container, :display) == :grid
-    and value_at(width, sheet, :container, :template_columns) == :tracks(grid.columns)
-    and value_at(width, sheet, :container, :template_rows) == :tracks(grid.rows)
+    and value_at(width, sheet, :container, :template_columns)
+      == :tracks(grid.columns, grid.column_offsets)
+    and value_at(width, sheet, :container, :template_rows) == :tracks(grid.rows, grid.row_offsets)
     and (every region in grid.regions {
       value_at(width, sheet, :region(region.name), :display) is none
         and value_at(width, sheet, :region(region.name), :column) == :span(region.columns)

@@ -13,6 +13,12 @@ pub spec data Factor { value: Int }
 pub fn zero() -> Integer { Integer.from_int(0) }
 pub fn one() -> Integer { Integer.from_int(1) }
 
+pub fn sum(numbers: [Integer]) -> Integer {
+  var total = zero()
+  for number in numbers { total = total.add(number) }
+  total
+}
+
 pub fn larger_of(take a: Integer, take b: Integer) -> Integer {
   if a.compare(b) >= 0 { a } else { b }
 }

@@ -2,7 +2,7 @@
 // that it doesn't know.
 
 import big { Integer }
-import ./model { Fraction, Seen, Share }
+import ./model { Container, Fraction, Seen, Share, whole }
 
 // What a selector matches: a grid's container, or one of its regions.
 pub data Element { grid: Text, region: Text? }
@@ -101,21 +101,70 @@ fn decimal(text: Str) -> Fraction {
   model.fraction(digits, Integer.from_int(10).pow((places else "").size))
 }
 
-fn tracks(list: Str) -> List<Fraction> {
-  var sizes = List<Fraction>()
-  for word in list.replace(", ", ",").words() {
-    (count, track) = if word.starts_with("repeat") {
-      (times, repeated) = between("repeat(", word, ")").cut(',')
-      (int(times), copy (repeated else ""))
-    } else {
-      (1, copy word)
-    }
-
-    sizes.grow_by(count, decimal(between("minmax(0,", track, "fr)")))
+// Splits at each space that isn't inside parentheses.
+fn outer_words(text: Str) -> List<Text> {
+  var words: List<Text> = [""], depth = 0
+  for char in text.chars {
+    if char == '(' { depth += 1 } else if char == ')' { depth -= 1 }
+    if char == ' ' and depth == 0 { words.push("") } else { words[words.size - 1].push_char(char) }
   }
 
-  all = model.total(sizes)
-  sizes.map(size => size.over(all))
+  words
+}
+
+// Works out a length, or the inside of a calc(), in a container of this size.
+fn length(text: Str, container: Fraction) -> Fraction {
+  match outer_words(text) {
+    [a, "+", b] => length(a, container).plus(length(b, container))
+    [a, "-", b] => length(a, container).minus(length(b, container))
+    [a, "/", b] => length(a, container).over(decimal(b))
+    [term] if term.ends_with(")") => length(between("(", term, ")"), container)
+    [term] if term.ends_with("%") =>
+      decimal(between("", term, "%")).times(container).over(whole(100))
+    else => decimal(between("", text, "px"))
+  }
+}
+
+type Track = flexible(Fraction) | fixed(Fraction)
+
+fn at_least(least: Fraction, size: Fraction) -> Fraction {
+  if size.is_below(least) { least } else { size }
+}
+
+fn track(text: Str, container: Fraction) -> Track {
+  if text.starts_with("minmax") {
+    return :flexible(decimal(between("minmax(0, ", text, "fr)")))
+  }
+
+  if text.starts_with("(") { panic("a sum outside a calc(): {text}") }
+  :fixed(at_least(whole(0), length(text.trim_prefix("calc"), container)))
+}
+
+fn track_sizes(list: Str, container: Fraction) -> List<Fraction> {
+  var tracks = List<Track>()
+  for word in outer_words(list) {
+    if word.starts_with("repeat") {
+      (times, repeated) = between("repeat(", word, ")").cut_text(", ")
+      tracks.grow_by(int(times), track(repeated else "", container))
+    } else {
+      tracks.push(track(word, container))
+    }
+  }
+
+  var left = container, factors = whole(0)
+  for each in tracks {
+    match each {
+      :flexible(factor) => factors = factors.plus(factor)
+      :fixed(size) => left = left.minus(size)
+    }
+  }
+
+  // Factors that add up to less than 1 don't take all that's left.
+  one_fr = at_least(whole(0), left).over(at_least(whole(1), factors))
+  tracks.map(each => match each {
+    :flexible(factor) => factor.times(one_fr)
+    :fixed(size) => size
+  })
 }
 
 fn share(sizes: [Fraction], lines: Str) -> Share {
@@ -123,13 +172,24 @@ fn share(sizes: [Fraction], lines: Str) -> Share {
   model.share_of(sizes, int(start) - 1, int(end) - 1)
 }
 
-// Returns the regions that are shown at a width, in the order of `names`.
 pub fn render(declarations: [Declaration], grid: Str, names: [Text], width: F64) -> List<Seen> {
+  render_in(model.sized(1, 1), declarations, grid, names, width)
+}
+
+// Returns the regions that are shown at a screen width, in the order of `names`, if the page's own
+// styles give the container this size.
+pub fn render_in(
+  size: Container,
+  declarations: [Declaration],
+  grid: Str,
+  names: [Text],
+  width: F64,
+) -> List<Seen> {
   values = cascade(declarations, width)
   container = Element { grid, region: none }
   if values[(container, "display")] != "grid" { panic("not a grid") }
-  columns = tracks(values[(container, "grid-template-columns")])
-  rows = tracks(values[(container, "grid-template-rows")])
+  columns = track_sizes(values[(container, "grid-template-columns")], size.width)
+  rows = track_sizes(values[(container, "grid-template-rows")], size.height)
 
   var shown = List<Seen>()
   for name in names {

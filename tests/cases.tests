@@ -1,6 +1,7 @@
 // Layouts with fixed parts, which several tests share.
 
-import gridstyles { Extent, FixedSize, Layout, Weight }
+import gridstyles { Extent, FixedSize, Layout, Page, Weight }
+import ./model
 
 pub fn fixed(size: FixedSize, name: Str) -> (Extent, Layout) { (:pixels(size), :region(name)) }
 pub fn weighted(weight: Weight, name: Str) -> (Extent, Layout) { (:weight(weight), :region(name)) }
@@ -44,4 +45,9 @@ pub fn inside_fixed(take parts: List<(Extent, Layout)>) -> Layout {
 pub fn two_stacks() -> Layout {
   left = Layout.sized_rows([fixed(100, "a"), weighted(1, "b")])
   :columns([(1, left), (1, :rows([(1, :region("c")), (1, :region("d"))]))])
+}
+
+// The keyboard visits the regions in the order that the layout names them.
+pub fn page_of(base: Layout) -> Page {
+  Page { name: "p", keyboard_order: model.requested(base).map(region => region.name), base }
 }

@@ -1,0 +1,86 @@
+// Checks how the tracks of layouts with fixed parts are written, and what a browser makes of them.
+
+import gridstyles { Layout, flatten, styles }
+import ./browser { Element }
+import ./cases { fixed, page_of, weighted }
+import ./drawn
+import ./model { Container, Cuts, Fixing, Fraction, whole }
+
+fn template(property: Str, layout: Layout) -> Text {
+  values = browser.cascade(browser.parse(styles(page_of(layout)).css), 0.0)
+  values[(Element { grid: "p", region: none }, "grid-template-{property}")]
+}
+
+expect template("columns", cases.dashboard()) == "240px minmax(0, 3fr) minmax(0, 1fr)"
+expect template("rows", cases.dashboard()) == "64px minmax(0, 1fr)"
+expect styles(page_of(cases.dashboard(30, 10))) == styles(page_of(cases.dashboard()))
+
+expect template("columns", cases.toolbar())
+  == "repeat(2, 120px) calc(50% - 120px) calc(50% - 168px) 48px"
+
+expect template("columns", cases.growing_logo()) == "240px calc(25% - 240px) 75%"
+expect template("columns", cases.thirds_of(100)) == "repeat(3, calc(100px / 3)) minmax(0, 1fr)"
+expect template("columns", cases.thirds_of(99)) == "repeat(3, 33px) minmax(0, 1fr)"
+expect template("rows", cases.only_fixed()) == "64px 300px minmax(0, 1fr)"
+
+expect template("rows", cases.inside_fixed([fixed(40, "a"), fixed(24, "b")]))
+  == "40px 24px minmax(0, 1fr)"
+
+test "fixed parts in different boxes still get proportional tracks, if those are exact" {
+  left = Layout.sized_columns([fixed(10, "a"), weighted(1, "b")])
+  right = Layout.sized_columns([weighted(1, "c"), fixed(20, "d")])
+  expect template("columns", :columns([(2, left), (4, right)]))
+    == "10px minmax(0, 1fr) minmax(0, 2fr) 20px"
+}
+
+test "a line between two blanks makes no track, even to avoid a calc" {
+  expect template("columns", :sized_columns([
+    (:pixels(100), :empty),
+    (:weight(1), :empty),
+    weighted(1, "a"),
+  ])) == "calc(50% + 50px) calc(50% - 50px)"
+}
+
+test "from the smallest size up, a browser gives each region exactly its size" (
+  cuts: Cuts,
+  fixings: List<Fixing>,
+  wider: u16,
+  taller: u16,
+) {
+  layout = model.fixed_layout_from(cuts, fixings, model.numbered(50))
+  if model.is_crowded(layout) { return }
+
+  grid = flatten(layout)
+  size = Container {
+    width: model.of(grid.smallest_width).plus(whole(wider).over(whole(3))),
+    height: model.of(grid.smallest_height).plus(whole(taller).over(whole(3))),
+  }
+
+  page = page_of(layout)
+  expect browser.render_in(size, browser.parse(styles(page).css), "p", page.keyboard_order, 0.0)
+    == model.requested_in(size, layout)
+}
+
+// Pixels and fr can say these tracks if those that grow are all 0 once the others fill the
+// container.
+fn could_be_proportional(sizes_at: fn(Fraction) -> List<Fraction>) -> Bool {
+  larger = sizes_at(whole(1))
+  var fixed_sizes = List<Fraction>()
+  for i, size in sizes_at(whole(0)) {
+    if size == larger[i] { fixed_sizes.push(size) }
+  }
+
+  sizes_at(model.total(fixed_sizes)).filter(size => size != whole(0)) == fixed_sizes
+}
+
+test "percentages are used only where pixels and fr wouldn't be exact" (
+  cuts: Cuts,
+  fixings: List<Fixing>,
+) {
+  layout = model.fixed_layout_from(cuts, fixings, model.numbered(50))
+  if model.is_crowded(layout) { return }
+
+  grid = flatten(layout)
+  expect template("columns", layout).contains("%")
+    != could_be_proportional(size => drawn.track_sizes(grid.columns, grid.column_offsets, size))
+}
