@@ -45,39 +45,33 @@ pub fn overrides<T: Equal + Copy + Owned>(needed: [T?]) -> List<T?> {
   declared
 }
 
-// Returns each longest stretch of screens on which a region is hidden.
-pub fn hidden_stretches(is_hidden: [Bool]) -> List<Screens> {
-  // A region is hidden on the screens that leave it out, and on no others.
-  claim every screen in 0..is_hidden.size {
-    is_hidden[screen] == any stretch in result { stretch.start <= screen < stretch.end }
+// Given the value that each screen needs, or none where it has to be left alone, returns each
+// longest stretch of screens that need the same value.
+pub fn stretches<T: Equal>(needed: [T?]) -> List<Screens> {
+  // They cover the screens that need a value, and no others.
+  claim every screen in 0..needed.size {
+    (needed[screen] is not none) == any stretch in result { stretch.start <= screen < stretch.end }
   }
 
-  // No stretch is empty, and no two could be joined.
-  claim every stretch in result { stretch.start < stretch.end <= is_hidden.size }
+  // No stretch is empty, none could be longer, and no two overlap.
+  claim every stretch in result { stretch.is_whole_run(needed) }
   claim every j in 0..result.size {
-    every i in 0..j { result[i].end < result[j].start }
+    every i in 0..j { result[i].end <= result[j].start }
   }
 
-  var stretches = List<Screens>(), start: Size = 0
-  for screen, hidden in is_hidden {
-    invariant start <= screen and every i in start..screen { is_hidden[i] }
-
-    invariant if screen < is_hidden.size and is_hidden[screen] {
-      every stretch in stretches { stretch.end < start }
-    }
-
-    invariant every i in 0..screen {
-      if is_hidden[i] and (i < start or screen == is_hidden.size or not is_hidden[screen]) {
-        any stretch in stretches { stretch.start <= i < stretch.end }
-      }
-    }
-
-    if not hidden {
-      start = screen + 1
-    } else if screen + 1 == is_hidden.size or not is_hidden[screen + 1] {
-      stretches.push(Screens { start, end: screen + 1 })
-    }
+  var found = List<Screens>(), start: Size = 0
+  for screen, value in needed {
+    if screen + 1 < needed.size and needed[screen + 1] == value { continue }
+    if value is not none { found.push(Screens { start, end: screen + 1 }) }
+    start = screen + 1
   }
 
-  stretches
+  found
+}
+
+pub spec fn Screens.is_whole_run<T: Exact>(self, needed: [T?]) -> Bool {
+  @start < @end <= needed.size
+    and (every screen in @start..@end { needed[screen] == needed[@start] })
+    and (@start == 0 or needed[@start - 1] != needed[@start])
+    and (@end == needed.size or needed[@end] != needed[@start])
 }

@@ -19,11 +19,13 @@ pub table Property | css: Str {
   display          | "display"
   template_columns | "grid-template-columns"
   template_rows    | "grid-template-rows"
+  min_width        | "min-width"
+  min_height       | "min-height"
   column           | "grid-column"
   row              | "grid-row"
 }
 
-pub type Value = grid | hidden | tracks(List<Integer>, Offsets) | span(Span)
+pub type Value = grid | hidden | tracks(List<Integer>, Offsets) | pixels(Integer) | span(Span)
 
 pub data Declaration { widths: Widths, element: Element, property: Property, value: Value }
 
@@ -81,9 +83,17 @@ fn container_declarations(screens: [Screen]) -> List<Declaration> {
   columns =
     screens.map(screen => some(Value.tracks(screen.grid.columns, screen.grid.column_offsets)))
   rows = screens.map(screen => some(Value.tracks(screen.grid.rows, screen.grid.row_offsets)))
+  widths = screens.map(screen => minimum(screen.grid.smallest_width))
+  heights = screens.map(screen => minimum(screen.grid.smallest_height))
   changes(:container, :display, screens.map(_ => some(Value.grid)), screens)
     + changes(:container, :template_columns, columns, screens)
     + changes(:container, :template_rows, rows, screens)
+    + confined(:container, :min_width, widths, screens)
+    + confined(:container, :min_height, heights, screens)
+}
+
+fn minimum(smallest: Integer) -> Value? {
+  if smallest.sign() > 0 { :pixels(smallest) } else { none }
 }
 
 fn region_declarations(name: Text, screens: [Screen]) -> List<Declaration> {
@@ -95,9 +105,10 @@ fn region_declarations(name: Text, screens: [Screen]) -> List<Declaration> {
   placements = screens.map(screen => screen.placements.get(name))
   columns = placements.map(placement => placement.map(at => Value.span(at.columns)))
   rows = placements.map(placement => placement.map(at => Value.span(at.rows)))
+  displays = placements.map(placement => if placement is none { some(Value.hidden) } else { none })
   changes(element, :column, columns, screens)
     + changes(element, :row, rows, screens)
-    + hidings(name, placements.map(placement => placement is none), screens)
+    + confined(element, :display, displays, screens)
 }
 
 // Declares a property at each screen that needs it to change.
@@ -128,17 +139,28 @@ fn changes(
   sheet
 }
 
-// Hiding is limited to the widths where it applies, so nothing has to undo it, and the region comes
-// back with whatever `display` its own styles give it.
-fn hidings(name: Text, is_hidden: [Bool], screens: [Screen]) -> List<Declaration> {
-  proved require are_in_order(screens), is_hidden.size == screens.size
-  proved require every at in 0..screens.size { is_hidden[at] != screens[at].placements.has(name) }
-  claim every declaration in result { declaration.is_hiding(screens) }
-  claim has_hidings(result, screens, name) and are_for(result, :region(name))
+// Declares a property at just the widths that need it, so nothing has to undo it. Elsewhere, the
+// element has whatever its own styles give it.
+fn confined(
+  element: Element,
+  property: Property,
+  needed: [Value?],
+  screens: [Screen],
+) -> List<Declaration> {
+  proved require are_in_order(screens), needed.size == screens.size
+  proved require every at in 0..screens.size {
+    needed[at] == confined_need(screens[at], element, property)
+  }
 
-  cascade.hidden_stretches(is_hidden).map(stretch => {
+  claim every declaration in result { declaration.is_stretch(screens) }
+  claim has_stretches(result, screens, element, property)
+  claim are_for(result, element)
+    and every declaration in result { declaration.property == property }
+
+  cascade.stretches(needed).map(stretch => {
     start = screens[stretch.start].min_width
     widths = Widths { start, end: screens.get(stretch.end)?.min_width }
-    Declaration { widths, element: :region(name), property: :display, value: :hidden }
+    value = needed[stretch.start] else panic("a stretch needs a value")
+    Declaration { widths, element, property, value }
   })
 }

@@ -1,6 +1,7 @@
 // What a browser makes of a list of declarations. It's only used by claims, and shares no code with
 // what they judge.
 
+import big { Integer }
 import ./declarations { Declaration, Element, Property, Value }
 import ./grid { Grid }
 import ./layout { Layout }
@@ -30,13 +31,20 @@ pub spec fn value_at(
   value_at(width, sheet[..sheet.size - 1], element, property)
 }
 
-// The container has this grid's tracks. The grid's regions are in their places, with their own
-// `display`, and the page's other regions are hidden.
+// A size above 0 is the minimum. For one of 0, the sheet leaves the page's own styles alone.
+spec fn is_minimum(value: Value?, smallest: Integer) -> Bool {
+  if smallest.value() > 0 { value == :pixels(smallest) } else { value is none }
+}
+
+// The container has this grid's tracks and minimums. The grid's regions are in their places, with
+// their own `display`, and the page's other regions are hidden.
 pub spec fn draws(sheet: [Declaration], width: Int, grid: Grid, names: [Text]) -> Bool {
   value_at(width, sheet, :container, :display) == :grid
     and value_at(width, sheet, :container, :template_columns)
       == :tracks(grid.columns, grid.column_offsets)
     and value_at(width, sheet, :container, :template_rows) == :tracks(grid.rows, grid.row_offsets)
+    and is_minimum(value_at(width, sheet, :container, :min_width), grid.smallest_width)
+    and is_minimum(value_at(width, sheet, :container, :min_height), grid.smallest_height)
     and (every region in grid.regions {
       value_at(width, sheet, :region(region.name), :display) is none
         and value_at(width, sheet, :region(region.name), :column) == :span(region.columns)
@@ -99,6 +107,7 @@ pub spec fn styles_only(sheet: [Declaration], names: [Text]) -> Bool {
   every declaration in sheet {
     match declaration.element {
       :container => declaration.property is :display | :template_columns | :template_rows
+        | :min_width | :min_height
       :region(name) => names.has(name) and declaration.property is :display | :column | :row
     }
   }

@@ -53,6 +53,7 @@ fn spelled(value: Value) -> Text {
     // add a track.
     :hidden => "none !important"
     :tracks(proportions, offsets) => css.track_list(proportions, offsets)
+    :pixels(size) => "{size}px"
     :span(span) => css.line_range(span)
   }
 }

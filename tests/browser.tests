@@ -188,8 +188,19 @@ pub fn render_in(
   values = cascade(declarations, width)
   container = Element { grid, region: none }
   if values[(container, "display")] != "grid" { panic("not a grid") }
-  columns = track_sizes(values[(container, "grid-template-columns")], size.width)
-  rows = track_sizes(values[(container, "grid-template-rows")], size.height)
+  inner = Container {
+    width: at_least(
+      length(values.get((container, "min-width")) else "0px", size.width),
+      size.width,
+    ),
+    height: at_least(
+      length(values.get((container, "min-height")) else "0px", size.height),
+      size.height,
+    ),
+  }
+
+  columns = track_sizes(values[(container, "grid-template-columns")], inner.width)
+  rows = track_sizes(values[(container, "grid-template-rows")], inner.height)
 
   var shown = List<Seen>()
   for name in names {

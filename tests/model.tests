@@ -249,3 +249,17 @@ pub fn page_from(base: Cuts, wider: [(Narrow, Cuts)]) -> Page {
 
   Page { name: "p", keyboard_order: few_names, base: layout_from(base, few_names), breakpoints }
 }
+
+// The same, with some parts fixed. A layout that would be refused is blank.
+pub fn fixed_page_from(base: Cuts, wider: [(Narrow, Cuts)], fixings: [Fixing]) -> Page {
+  var page = page_from(base, wider)
+  page.base = fixed_or_blank(page.base, fixings)
+  for edit later in page.breakpoints { later.layout = fixed_or_blank(later.layout, fixings) }
+  page
+}
+
+fn fixed_or_blank(layout: Layout, fixings: [Fixing]) -> Layout {
+  var turn: Size = 0
+  fixed = with_fixings(layout, [Fixing.weighted] + fixings, edit turn)
+  if is_crowded(fixed) { :empty } else { fixed }
+}

@@ -1,8 +1,9 @@
 // Checks generated pages by what a browser would make of their CSS.
 
-import gridstyles { Breakpoint, Layout, Page, Weight, styles }
-import ./browser
-import ./model { Cuts, Narrow, page_from }
+import gridstyles { Breakpoint, Layout, Page, Weight, flatten, styles }
+import ./browser { Element }
+import ./cases { fixed }
+import ./model { Container, Cuts, Fixing, Narrow, page_from }
 
 fn layout_at(page: Page, width: F64) -> Layout {
   reached = page.breakpoints.filter(breakpoint => F64(breakpoint.min_width) <= width)
@@ -22,7 +23,19 @@ test "each width shows exactly its own layout" (base: Cuts, wider: List<(Narrow,
 }
 
 test "no declaration could be left out" (base: Cuts, wider: List<(Narrow, Cuts)>) {
-  declarations = browser.parse(styles(page_from(base, wider)).css)
+  expect_no_spare_declaration(page_from(base, wider))
+}
+
+test "nor could one of a page with fixed parts" (
+  base: Cuts,
+  wider: List<(Narrow, Cuts)>,
+  fixings: List<Fixing>,
+) {
+  expect_no_spare_declaration(model.fixed_page_from(base, wider, fixings))
+}
+
+fn expect_no_spare_declaration(page: Page) {
+  declarations = browser.parse(styles(page).css)
   for i in 0..declarations.size {
     var others = copy declarations
     _ = others.remove(i)
@@ -75,4 +88,71 @@ test "the last region of a long row is in the last track" {
   css = styles(Page { name: "p", keyboard_order, base: :columns(parts) }).css
   expect css.contains("grid-template-columns: repeat(9999, minmax(0, 1fr));")
   expect css.contains("[data-region=\"r9998\"] \{\n  grid-column: 9999 / 10000;")
+}
+
+fn minimums(page: Page, width: F64) -> (Text?, Text?) {
+  values = browser.cascade(browser.parse(styles(page).css), width)
+  container = Element { grid: "p", region: none }
+  (values.get((container, "min-width")), values.get((container, "min-height")))
+}
+
+test "a minimum applies only at the widths of the layouts that need it" {
+  base: Layout = :rows([(1, :region("header")), (9, :region("main"))])
+  page = Page {
+    name: "p",
+    keyboard_order: ["header", "menu", "main", "aside"],
+    base,
+    breakpoints: [
+      Breakpoint { min_width: 720, layout: cases.dashboard() },
+      Breakpoint { min_width: 1000, layout: cases.dashboard() },
+      Breakpoint { min_width: 1400, layout: base },
+    ],
+  }
+
+  css = styles(page).css
+  expect not css.contains("1000px")
+  for width in [720.0, 1000.0, 1399.5] {
+    expect minimums(page, width) == (some("240px"), some("64px"))
+  }
+
+  for width in [0.0, 719.5, 1400.0] {
+    expect minimums(page, width) == (none, none)
+    expect browser.render(browser.parse(css), "p", page.keyboard_order, width)
+      == model.requested(base)
+  }
+}
+
+test "each minimum is declared once for each stretch of widths where it's the same" {
+  page = Page {
+    ..cases.page_of(cases.toolbar()),
+    breakpoints: [Breakpoint { min_width: 900, layout: :sized_rows([fixed(64, "logo")]) }],
+  }
+
+  declared = browser.parse(styles(page).css)
+    .filter(line => line.property.starts_with("min-"))
+    .map(line => "{line.query else "always"}, {line.property}: {line.value}")
+
+  expect declared == ["always, min-height: 64px", "width < 900px, min-width: 336px"]
+}
+
+test "in a tiny window, each width shows its own layout at its smallest size" (
+  base: Cuts,
+  wider: List<(Narrow, Cuts)>,
+  fixings: List<Fixing>,
+) {
+  page = model.fixed_page_from(base, wider, fixings)
+  declarations = browser.parse(styles(page).css)
+  for width in widths() {
+    layout = layout_at(page, width)
+    grid = flatten(layout)
+    size = Container {
+      width: model.of(grid.smallest_width),
+      height: model.of(grid.smallest_height),
+    }
+
+    expect browser.render_in(model.sized(0, 0), declarations, "p", page.keyboard_order, width)
+      == model.requested_in(size, layout).sorted_by(region => region.name[..])
+  }
+
+  expect not declarations.any(line => line.value == "0px")
 }

@@ -2,7 +2,8 @@
 
 part of declarations
 
-// The value that a screen needs, or none where any will do. Hiding is dealt with separately.
+// The value that a screen needs, or none where any will do. Hiding and minimums are dealt with
+// separately.
 spec fn need(screen: Screen, element: Element, property: Property) -> Value? {
   match element {
     :container => match property {
@@ -43,25 +44,40 @@ spec fn Declaration.is_change(self, screens: [Screen]) -> Bool {
   }
 }
 
-// It hides a region for one whole stretch of the screens that leave it out.
-spec fn Declaration.is_hiding(self, screens: [Screen]) -> Bool {
-  @element is :region(name)
-    and @property is :display
-    and @value is :hidden
+// The value that a screen needs, or none where the page's own styles have to be left alone.
+spec fn confined_need(screen: Screen, element: Element, property: Property) -> Value? {
+  match (element, property) {
+    (:container, :min_width) => minimum(screen.grid.smallest_width)
+    (:container, :min_height) => minimum(screen.grid.smallest_height)
+    (:region(name), :display) => if screen.placements.has(name) { none } else { :hidden }
+    else => none
+  }
+}
+
+spec fn is_confined(element: Element, property: Property) -> Bool {
+  if element is :container { property is :min_width | :min_height } else { property is :display }
+}
+
+// It covers one whole stretch of the screens that need its value.
+spec fn Declaration.is_stretch(self, screens: [Screen]) -> Bool {
+  is_confined(@element, @property)
     and (any at in 0..screens.size {
-      @widths.start == screens[at].min_width and (at == 0 or screens[at - 1].placements.has(name))
+      @widths.start == screens[at].min_width
+        and (at == 0 or confined_need(screens[at - 1], @element, @property) != @value)
     })
     and (if @widths.end is some(end) {
       @widths.start < end and any screen in screens { screen.min_width == end }
     })
     and every screen in screens {
-      if sets(self, @element, :display, screen.min_width) { not screen.placements.has(name) }
+      if sets(self, @element, @property, screen.min_width) {
+        confined_need(screen, @element, @property) == @value
+      }
     }
 }
 
 spec fn are_called_for(sheet: [Declaration], screens: [Screen]) -> Bool {
   every declaration in sheet {
-    declaration.is_change(screens) or declaration.is_hiding(screens)
+    declaration.is_change(screens) or declaration.is_stretch(screens)
   }
 }
 
@@ -82,10 +98,15 @@ spec fn has_changes(
   }
 }
 
-spec fn has_hidings(sheet: [Declaration], screens: [Screen], name: Text) -> Bool {
+spec fn has_stretches(
+  sheet: [Declaration],
+  screens: [Screen],
+  element: Element,
+  property: Property,
+) -> Bool {
   every screen in screens {
-    if not screen.placements.has(name) {
-      any declaration in sheet { sets(declaration, :region(name), :display, screen.min_width) }
+    if confined_need(screen, element, property) is not none {
+      any declaration in sheet { sets(declaration, element, property, screen.min_width) }
     }
   }
 }
@@ -94,12 +115,14 @@ spec fn covers_container(sheet: [Declaration], screens: [Screen]) -> Bool {
   has_changes(sheet, screens, :container, :display)
     and has_changes(sheet, screens, :container, :template_columns)
     and has_changes(sheet, screens, :container, :template_rows)
+    and has_stretches(sheet, screens, :container, :min_width)
+    and has_stretches(sheet, screens, :container, :min_height)
 }
 
 spec fn covers_region(sheet: [Declaration], screens: [Screen], name: Text) -> Bool {
   has_changes(sheet, screens, :region(name), :column)
     and has_changes(sheet, screens, :region(name), :row)
-    and has_hidings(sheet, screens, name)
+    and has_stretches(sheet, screens, :region(name), :display)
 }
 
 spec fn are_narrowest_first(sheet: [Declaration]) -> Bool {
@@ -152,7 +175,7 @@ proof fn last_need_is_in_force(
 ) {
   require are_in_order(screens), has_reached(width, count, screens)
   require are_narrowest_first(sheet), are_called_for(sheet, screens)
-  require element is :container or property is not :display
+  require not is_confined(element, property)
   require has_changes(sheet, screens, element, property)
   claim value_at(width, sheet, element, property) == last_need(count, screens, element, property)
   decreases count
@@ -167,25 +190,21 @@ proof fn last_need_is_in_force(
   }
 }
 
-proof fn hidden_where_absent(
+proof fn confined_need_is_in_force(
   width: Int,
   at: Int,
   sheet: [Declaration],
   screens: [Screen],
-  name: Text,
+  element: Element,
+  property: Property,
 ) {
   require are_in_order(screens), at >= 0, has_reached(width, at + 1, screens)
-  require are_narrowest_first(sheet),
-    are_called_for(sheet, screens),
-    has_hidings(sheet, screens, name)
-  claim if screens[at].placements.has(name) {
-    value_at(width, sheet, :region(name), :display) is none
-  } else {
-    value_at(width, sheet, :region(name), :display) == :hidden
-  }
+  require are_narrowest_first(sheet), are_called_for(sheet, screens)
+  require is_confined(element, property), has_stretches(sheet, screens, element, property)
+  claim value_at(width, sheet, element, property) == confined_need(screens[at], element, property)
 
-  same_value(width, screens[at].min_width, sheet, :region(name), :display)
-  winner(screens[at].min_width, sheet, :region(name), :display)
+  same_value(width, screens[at].min_width, sheet, element, property)
+  winner(screens[at].min_width, sheet, element, property)
 }
 
 spec fn is_complete(sheet: [Declaration], screens: [Screen], names: [Text]) -> Bool {
@@ -205,6 +224,8 @@ proof fn draws_screen(width: Int, at: Int, sheet: [Declaration], screens: [Scree
   last_need_is_in_force(width, at + 1, sheet, screens, :container, :display)
   last_need_is_in_force(width, at + 1, sheet, screens, :container, :template_columns)
   last_need_is_in_force(width, at + 1, sheet, screens, :container, :template_rows)
+  confined_need_is_in_force(width, at, sheet, screens, :container, :min_width)
+  confined_need_is_in_force(width, at, sheet, screens, :container, :min_height)
   prove every name in names {
     if screens[at].placements.get(name) is some(region) {
       value_at(width, sheet, :region(name), :display) is none
@@ -214,7 +235,7 @@ proof fn draws_screen(width: Int, at: Int, sheet: [Declaration], screens: [Scree
       value_at(width, sheet, :region(name), :display) == :hidden
     }
   } by {
-    hidden_where_absent(width, at, sheet, screens, name)
+    confined_need_is_in_force(width, at, sheet, screens, :region(name), :display)
     last_need_is_in_force(width, at + 1, sheet, screens, :region(name), :column)
     last_need_is_in_force(width, at + 1, sheet, screens, :region(name), :row)
   }
@@ -230,7 +251,7 @@ proof fn called_for_is_news(
     are_narrowest_first(sheet),
     are_called_for(sheet, screens),
     is_complete(sheet, screens, names)
-  require declaration.is_change(screens) or declaration.is_hiding(screens)
+  require declaration.is_change(screens) or declaration.is_stretch(screens)
   require if declaration.element is :region(name) { names.has(name) }
   claim is_news(declaration, sheet)
 
@@ -238,15 +259,21 @@ proof fn called_for_is_news(
   element = declaration.element
   if screens.find_where(screen => screen.min_width == start) is some(at) {
     prove has_reached(start - 1, at, screens) and has_reached(start, at + 1, screens)
-    if element is :region(name) { hidden_where_absent(start, at, sheet, screens, name) }
+    if element is :region(_) {
+      confined_need_is_in_force(start, at, sheet, screens, element, :display)
+    }
+
     if declaration.is_change(screens) {
       prove has_changes(sheet, screens, element, declaration.property)
       last_need_is_in_force(start - 1, at, sheet, screens, element, declaration.property)
       last_need_is_in_force(start, at + 1, sheet, screens, element, declaration.property)
-    } else if at == 0 {
-      winner(start - 1, sheet, element, :display)
-    } else if element is :region(name) {
-      hidden_where_absent(start - 1, at - 1, sheet, screens, name)
+    } else {
+      confined_need_is_in_force(start, at, sheet, screens, element, declaration.property)
+      if at == 0 {
+        winner(start - 1, sheet, element, declaration.property)
+      } else {
+        confined_need_is_in_force(start - 1, at - 1, sheet, screens, element, declaration.property)
+      }
     }
   }
 }
