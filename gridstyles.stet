@@ -27,6 +27,7 @@ pub type PageError = pages.PageError
 
 pub type Warning = warnings.Warning
 pub type OrderMismatch = warnings.OrderMismatch
+pub type Overflow = warnings.Overflow
 
 pub type Grid = grid.Grid
 pub type Offsets = grid.Offsets

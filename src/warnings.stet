@@ -2,6 +2,7 @@
 
 part proofs/warnings
 
+import big { Integer }
 import ./grid { Grid, Placement }
 import ./layout { Layout }
 import ./page { Page, Screen, are_in_order, are_listed, are_screens_of }
@@ -9,12 +10,19 @@ import ./page { Page, Screen, are_in_order, are_listed, are_screens_of }
 // CSS only asks browsers to handle this many lines, and lets them pile up whatever lies beyond.
 const portable_lines = 10_000
 
+// No screen is expected to be narrower than this, in pixels.
+const narrowest_screen = 320
+
 // Both lists have just the regions that the layout shows. A `min_width` of 0 is the base layout.
 pub data OrderMismatch { min_width: Int, visual: List<Text>, keyboard: List<Text> }
+
+// The layout that starts at `min_width` needs a container that's `smallest_width` wide.
+pub data Overflow { min_width: Int, smallest_width: Integer }
 
 pub type Warning =
   | out_of_order(OrderMismatch)
   | too_many_tracks(Int)  // Holds the layout's min_width.
+  | too_wide(Overflow)
 
 Warning is Shown {
   fn text(self) -> LogLine {
@@ -26,6 +34,9 @@ Warning is Shown {
         limit: LogLine = "the {portable_lines} grid lines that every browser can place"
         "the layout from {min_width}px has more than {limit}"
       }
+      :too_wide(Overflow { min_width, smallest_width }) => {
+        "the layout from {min_width}px scrolls sideways, since it needs {smallest_width}px"
+      }
     }
   }
 }
@@ -34,6 +45,7 @@ spec fn width_of(warning: Warning) -> Int {
   match warning {
     :out_of_order(mismatch) => mismatch.min_width
     :too_many_tracks(min_width) => min_width
+    :too_wide(overflow) => overflow.min_width
   }
 }
 
@@ -64,6 +76,14 @@ spec fn are_right_about(warnings: [Warning], min_width: Int, grid: Grid, page: P
   }) == jumps_back(grid.regions, page)
     and (any warning in warnings { warning is :too_many_tracks(at) and at == min_width })
       == (grid.columns.size >= 10_000 or grid.rows.size >= 10_000)
+    and (any warning in warnings {
+      warning is :too_wide(overflow) and overflow.min_width == min_width
+    }) == (grid.smallest_width.value() > 320 and grid.smallest_width.value() > min_width)
+    and every warning in warnings {
+      if warning is :too_wide(overflow) and overflow.min_width == min_width {
+        overflow.smallest_width == grid.smallest_width
+      }
+    }
 }
 
 spec fn cover(warnings: [Warning], min_width: Int, layout: Layout, page: Page) -> Bool {
@@ -125,6 +145,11 @@ fn for_screen(page: Page, screen: Screen) -> List<Warning> {
 
   if max(screen.grid.columns.size, screen.grid.rows.size) + 1 > portable_lines {
     warnings.push(:too_many_tracks(screen.min_width))
+  }
+
+  smallest_width = screen.grid.smallest_width
+  if smallest_width.compare(Integer.from_int(max(screen.min_width, narrowest_screen))) > 0 {
+    warnings.push(:too_wide(Overflow { min_width: screen.min_width, smallest_width }))
   }
 
   warnings

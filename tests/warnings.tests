@@ -1,5 +1,6 @@
 import gridstyles { Breakpoint, Layout, OrderMismatch, Page, Reading, Warning, Weight, styles }
 import random
+import ./cases { fixed, page_of }
 import ./model { Cut, Cuts, Narrow, Seen }
 
 fn messages(page: Page) -> List<Text> { styles(page).warnings.map(warning => "{warning}") }
@@ -122,4 +123,41 @@ test "a grid with more lines than a browser has to handle is warned about" {
   warning = "the layout from 0px has more than the 10000 grid lines that every browser can place"
   expect messages(Page { name: "p", keyboard_order, base }).join("")
     == if count == 9_999 { "" } else { warning }
+}
+
+fn starting_at(min_width: gridstyles.Width, layout: Layout) -> Page {
+  Page { ..page_of(layout), base: :empty, breakpoints: [Breakpoint { min_width, layout }] }
+}
+
+expect messages(page_of(cases.dashboard())) == []
+
+expect messages(page_of(cases.toolbar()))
+  == ["the layout from 0px scrolls sideways, since it needs 336px"]
+
+expect messages(starting_at(720, cases.toolbar())) == []
+
+expect messages(starting_at(959, cases.growing_logo()))
+  == ["the layout from 959px scrolls sideways, since it needs 960px"]
+
+expect messages(starting_at(960, cases.growing_logo())) == []
+
+test "a layout that fits in 320 pixels isn't too wide, and none is too tall" {
+  start = each(1, 319, 320)
+  expect messages(starting_at(start, :sized_columns([fixed(320, "a")]))) == []
+  expect messages(starting_at(start, :sized_columns([fixed(321, "a")]))).size == 1
+  expect messages(starting_at(start, :sized_rows([fixed(5_000, "a")]))) == []
+}
+
+test "a smallest width is given in full, however large it is" {
+  most = Int.max_value()
+  expect messages(page_of(:sized_columns([fixed(most, "a"), fixed(most, "b")])))
+    == ["the layout from 0px scrolls sideways, since it needs 18446744073709551614px"]
+}
+
+test "the order by rows is that of a very large container" {
+  page = page_of(cases.two_stacks())
+  expect messages(Page { ..page, keyboard_order: ["a", "c", "b", "d"] }) == []
+  expect messages(Page { ..page, keyboard_order: ["a", "c", "d", "b"] }) == [
+    `the layout from 0px shows ["a", "c", "b", "d"], but a keyboard visits ["a", "c", "d", "b"]`,
+  ]
 }
