@@ -25,7 +25,10 @@ pub table Property | css: Str {
   row              | "grid-row"
 }
 
-pub type Value = grid | hidden | tracks(List<Integer>, Offsets) | pixels(Integer) | span(Span)
+pub data Tracks { proportions: List<Integer>, offsets: Offsets }
+
+// Each region has some of these for every screen, so the large cases are boxed to keep them small.
+pub type Value = grid | hidden | tracks(Box<Tracks>) | pixels(Box<Integer>) | span(Span)
 
 pub data Declaration { widths: Widths, element: Element, property: Property, value: Value }
 
@@ -80,9 +83,8 @@ fn container_declarations(screens: [Screen]) -> List<Declaration> {
   claim are_called_for(result, screens) and covers_container(result, screens)
   claim are_for(result, :container)
 
-  columns =
-    screens.map(screen => some(Value.tracks(screen.grid.columns, screen.grid.column_offsets)))
-  rows = screens.map(screen => some(Value.tracks(screen.grid.rows, screen.grid.row_offsets)))
+  columns = screens.map(screen => some(tracks(screen.grid.columns, screen.grid.column_offsets)))
+  rows = screens.map(screen => some(tracks(screen.grid.rows, screen.grid.row_offsets)))
   widths = screens.map(screen => minimum(screen.grid.smallest_width))
   heights = screens.map(screen => minimum(screen.grid.smallest_height))
   changes(:container, :display, screens.map(_ => some(Value.grid)), screens)
@@ -92,8 +94,12 @@ fn container_declarations(screens: [Screen]) -> List<Declaration> {
     + confined(:container, :min_height, heights, screens)
 }
 
+fn tracks(proportions: [Integer], offsets: Offsets) -> Value {
+  :tracks(Box.of(Tracks { proportions, offsets }))
+}
+
 fn minimum(smallest: Integer) -> Value? {
-  if smallest.sign() > 0 { :pixels(smallest) } else { none }
+  if smallest.sign() > 0 { :pixels(Box.of(smallest)) } else { none }
 }
 
 fn region_declarations(name: Text, screens: [Screen]) -> List<Declaration> {
@@ -102,9 +108,9 @@ fn region_declarations(name: Text, screens: [Screen]) -> List<Declaration> {
   claim are_for(result, :region(name))
 
   element = Element.region(name)
-  placements = screens.map(screen => screen.placements.get(name))
-  columns = placements.map(placement => placement.map(at => Value.span(at.columns)))
-  rows = placements.map(placement => placement.map(at => Value.span(at.rows)))
+  placements = screens.map(screen => screen.placements.get(name).map(at => (at.columns, at.rows)))
+  columns = placements.map(placement => placement.map(at => Value.span(at.0)))
+  rows = placements.map(placement => placement.map(at => Value.span(at.1)))
   displays = placements.map(placement => if placement is none { some(Value.hidden) } else { none })
   changes(element, :column, columns, screens)
     + changes(element, :row, rows, screens)

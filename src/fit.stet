@@ -55,6 +55,8 @@ fn smallest_for(tree: Tree, axis: Axis, side: Length, pixel: Integer) -> Integer
   finer = pixel.mul(weights)
   var smallest = left.smallest_container()
   for (extent, part) in parts {
+    if part is not :split(_, _) { continue }
+
     needed = match extent {
       :pixels(size) =>
         smallest_for(part, axis, Length.of_pixels(Integer.from_int(size)), whole.one())

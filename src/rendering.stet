@@ -3,7 +3,7 @@
 
 import big { Integer }
 import ./declarations { Declaration, Element, Property, Value }
-import ./grid { Grid }
+import ./grid { Grid, Offsets }
 import ./layout { Layout }
 import ./page { Page }
 
@@ -31,18 +31,29 @@ pub spec fn value_at(
   value_at(width, sheet[..sheet.size - 1], element, property)
 }
 
+spec fn are_tracks(value: Value?, proportions: [Integer], offsets: Offsets) -> Bool {
+  value is some(:tracks(tracks)) and tracks.proportions == proportions and tracks.offsets == offsets
+}
+
 // A size above 0 is the minimum. For one of 0, the sheet leaves the page's own styles alone.
 spec fn is_minimum(value: Value?, smallest: Integer) -> Bool {
-  if smallest.value() > 0 { value == :pixels(smallest) } else { value is none }
+  if smallest.value() > 0 {
+    value is some(:pixels(size)) and size.value() == smallest.value()
+  } else {
+    value is none
+  }
 }
 
 // The container has this grid's tracks and minimums. The grid's regions are in their places, with
 // their own `display`, and the page's other regions are hidden.
 pub spec fn draws(sheet: [Declaration], width: Int, grid: Grid, names: [Text]) -> Bool {
   value_at(width, sheet, :container, :display) == :grid
-    and value_at(width, sheet, :container, :template_columns)
-      == :tracks(grid.columns, grid.column_offsets)
-    and value_at(width, sheet, :container, :template_rows) == :tracks(grid.rows, grid.row_offsets)
+    and are_tracks(
+      value_at(width, sheet, :container, :template_columns),
+      grid.columns,
+      grid.column_offsets,
+    )
+    and are_tracks(value_at(width, sheet, :container, :template_rows), grid.rows, grid.row_offsets)
     and is_minimum(value_at(width, sheet, :container, :min_width), grid.smallest_width)
     and is_minimum(value_at(width, sheet, :container, :min_height), grid.smallest_height)
     and (every region in grid.regions {

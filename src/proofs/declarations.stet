@@ -8,8 +8,8 @@ spec fn need(screen: Screen, element: Element, property: Property) -> Value? {
   match element {
     :container => match property {
       :display => :grid
-      :template_columns => :tracks(screen.grid.columns, screen.grid.column_offsets)
-      :template_rows => :tracks(screen.grid.rows, screen.grid.row_offsets)
+      :template_columns => tracks(screen.grid.columns, screen.grid.column_offsets)
+      :template_rows => tracks(screen.grid.rows, screen.grid.row_offsets)
       else => none
     }
     :region(name) => {
