@@ -1,19 +1,24 @@
 // Prints a dashboard as a web page, and logs its warnings. Open the page, resize the window and
 // press Tab.
 
-import gridstyles { Breakpoint, Layout, Page }
+import gridstyles { Breakpoint, Extent, Layout, Page }
 
 fn dashboard() -> Page {
   figures: Layout = :columns([(1, :region("sales")), (1, :region("visits")), (1, :region("stock"))])
   details: Layout = :columns([(3, :region("chart")), (2, :region("orders"))])
   content: Layout = :rows([(1, figures), (3, details)])
 
-  phone: Layout = :rows([(1, :region("header")), (2, :region("sales")), (5, :region("orders"))])
-  tablet: Layout = :rows([(1, :region("header")), (8, content)])
+  // The header and the menu keep their sizes, and the other regions share what's left.
+  header: (Extent, Layout) = (:pixels(64), :region("header"))
+  menu: (Extent, Layout) = (:pixels(240), :region("menu"))
+
+  phone: Layout =
+    :sized_rows([header, (:weight(2), :region("sales")), (:weight(5), :region("orders"))])
+  tablet: Layout = :sized_rows([header, (:weight(1), content)])
 
   // The menu is last in the document, so showing it on the left earns a warning.
-  beside_menu: Layout = :columns([(1, :region("menu")), (5, content)])
-  desktop: Layout = :rows([(1, :region("header")), (8, beside_menu)])
+  beside_menu: Layout = :sized_columns([menu, (:weight(1), content)])
+  desktop: Layout = :sized_rows([header, (:weight(1), beside_menu)])
 
   Page {
     name: "dashboard",

@@ -7,6 +7,8 @@ test "the demo prints a page with its styles" {
 
   html = stdout.out.utf8_lossy()
   expect html.contains("@media (width >= 1100px)")
+  expect html.contains("grid-template-rows: 64px minmax(0, 2fr) minmax(0, 5fr);")
+  expect html.contains("grid-template-columns: 240px minmax(0, 5fr)")
   expect html.contains(`<a href="#" data-region="menu">`)
 }
 
