@@ -7,7 +7,8 @@ import big { Integer }
 import ./layout { Axis, Extent, Tree, total_pixels, total_weight }
 import ./length { Length }
 import ./requests {
-  Portion, Request, has_room, portion_of, requested_by_first, requested_in, share_count,
+  Portion, Request, has_room, pixels_of, portion_of, requested_by_first, requested_in, share_count,
+  weight_of,
 }
 import ./whole { divides }
 
@@ -110,6 +111,8 @@ pub fn canvas(tree: Tree) -> (Rectangle, Scale) {
   claim result.0.x.is_whole_side(result.1.x) and result.0.y.is_whole_side(result.1.y)
 
   scale = Scale { x: units_needed(tree, :x), y: units_needed(tree, :y) }
+  proof whole_side_suits(tree, :x, scale.x.value())
+  proof whole_side_suits(tree, :y, scale.y.value())
   (Rectangle { x: whole_side(scale.x), y: whole_side(scale.y) }, scale)
 }
 
@@ -178,6 +181,8 @@ fn split(parts: [(Extent, Tree)], bounds: Rectangle, axis: Axis, scale: Scale) -
   unit = one_share(parts, side, pixel)
   var placed = List<Tile>(), start = side.start
   for at, (extent, part) in parts {
+    invariant follows(start, parts[..at], side, unit, pixel.value())
+
     // The parts so far are done, and lie wholly before the next one, so it can't overlap them.
     invariant are_packed(placed, bounds)
     invariant all_meet(placed, requested_by_first(at, parts, axis), bounds, scale)
@@ -188,7 +193,28 @@ fn split(parts: [(Extent, Tree)], bounds: Rectangle, axis: Axis, scale: Scale) -
       :weight(weight) => unit.times(weight)
     })
 
-    placed.append(tiles(part, bounds.narrowed(axis, Interval { start, end }), scale))
+    inner = bounds.narrowed(axis, Interval { start, end })
+    prove follows(end, parts[..at + 1], side, unit, pixel.value())
+    proof part_suits(inner.along(axis), at, parts, axis, side, unit, pixel.value())
+    proof part_is_portion(inner.along(axis), at, parts, side, unit, pixel.value())
+    proof part_is_within(inner.along(axis), at, parts, axis, side, unit, pixel.value())
+    added = tiles(part, inner, scale)
+    spec portion = portion_of(parts, at)
+    spec asked = requested_in(part)
+    prove every i in 0..added.size {
+      added[i].meets(asked[i].inside(portion, axis), bounds, scale)
+    } by {
+      portions_nest(
+        added[i].rectangle.along(axis),
+        if axis is :y { asked[i].y } else { asked[i].x },
+        inner.along(axis),
+        portion,
+        side,
+        pixel.value(),
+      )
+    }
+
+    placed.append(added)
     start = end
   }
 
@@ -197,6 +223,18 @@ fn split(parts: [(Extent, Tree)], bounds: Rectangle, axis: Axis, scale: Scale) -
 
 // Returns what a weight of 1 gets, once the fixed parts have taken their pixels.
 fn one_share(parts: [(Extent, Tree)], side: Interval, pixel: Integer) -> Length {
+  proved require divides(share_count(parts), side.share()),
+    divides(share_count(parts), side.pixels()),
+    divides(share_count(parts), pixel.value())
+  claim is_one_share(result, parts, side, pixel.value())
+
+  proof whole.divides_combination(
+    share_count(parts),
+    side.pixels(),
+    1,
+    pixel.value(),
+    -pixels_of(parts),
+  )
   left = side.end.minus(side.start).minus(Length.of_pixels(total_pixels(parts).mul(pixel)))
   shares = shares_in(parts)
   Length {

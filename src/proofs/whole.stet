@@ -3,7 +3,7 @@
 part of whole
 
 pub proof fn divides_product(a: Int, b: Int) {
-  require a > 0, b > 0
+  require a > 0
   claim divides(a, a * b) and a * b / a == b
 }
 
@@ -36,4 +36,15 @@ proof fn quotients_are_in_lowest_terms(quotients: [Integer], common: Int, number
     spec greater = Factor { value: factor.value * common }
     prove every i in 0..numbers.size { divides(greater.value, numbers[i].value()) }
   }
+}
+
+// A factor of two numbers divides any sum of their multiples, and can be taken out of it.
+pub proof fn divides_combination(factor: Int, a: Int, times_a: Int, b: Int, times_b: Int) {
+  require divides(factor, a), divides(factor, b)
+  claim divides(factor, a * times_a + b * times_b)
+  claim (a * times_a + b * times_b) / factor == a / factor * times_a + b / factor * times_b
+
+  prove a * times_a + b * times_b == factor * (a / factor * times_a + b / factor * times_b)
+
+  divides_product(factor, a / factor * times_a + b / factor * times_b)
 }
