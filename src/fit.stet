@@ -37,7 +37,17 @@ fn smallest_for(tree: Tree, axis: Axis, side: Length, pixel: Integer) -> Integer
   :split(along, parts) = tree else return whole.zero()
   if along != axis {
     var smallest = whole.zero()
-    for (_, part) in parts {
+    for at, (_, part) in parts {
+      invariant smallest.value() >= 0
+      invariant every done in parts[..at] {
+        has_room(done.1, axis, side.share.value() > 0, side.pixels.value(), pixel.value())
+      }
+
+      invariant every size: ContainerSize {
+        (every done in parts[..at] { fits(done.1, axis, side.at(size), pixel.value()) })
+          == (size.pixels >= smallest.value())
+      }
+
       smallest = larger_of(smallest, smallest_for(part, axis, side, pixel))
     }
 
@@ -54,7 +64,30 @@ fn smallest_for(tree: Tree, axis: Axis, side: Length, pixel: Integer) -> Integer
   // Multiplying the pixel by the weights stands in for dividing what's left by them.
   finer = pixel.mul(weights)
   var smallest = left.smallest_container()
-  for (extent, part) in parts {
+  for at, (extent, part) in parts {
+    invariant smallest.value() >= 0
+    invariant every done in parts[..at] {
+      match done.0 {
+        :pixels(size) => has_room(done.1, axis, false, size, 1)
+        :weight(weight) => has_room(
+          done.1,
+          axis,
+          side.share.value() > 0,
+          left.pixels.value() * weight,
+          finer.value(),
+        )
+      }
+    }
+
+    invariant every size: ContainerSize {
+      (left.at(size) >= 0 and every done in parts[..at] {
+        match done.0 {
+          :pixels(fixed) => fits(done.1, axis, fixed, 1)
+          :weight(weight) => fits(done.1, axis, left.at(size) * weight, finer.value())
+        }
+      }) == (size.pixels >= smallest.value())
+    }
+
     if part is not :split(_, _) { continue }
 
     needed = match extent {

@@ -175,6 +175,37 @@ pub fn flatten(layout: Layout) -> Grid fails LayoutError {
 
   (columns, column_offsets) = tracks_between(verticals, scale.x)
   (rows, row_offsets) = tracks_between(horizontals, scale.y)
+  spec asked = requested(layout)
+  prove every i in 0..regions.size {
+    regions[i].columns.is_portion(asked[i].x, columns, column_offsets)
+  } by {
+    span_keeps_portion(
+      regions[i].columns,
+      columns,
+      column_offsets,
+      tiles[i].rectangle.x,
+      verticals,
+      canvas.x,
+      scale.x,
+      asked[i].x,
+    )
+  }
+
+  prove every i in 0..regions.size {
+    regions[i].rows.is_portion(asked[i].y, rows, row_offsets)
+  } by {
+    span_keeps_portion(
+      regions[i].rows,
+      rows,
+      row_offsets,
+      tiles[i].rectangle.y,
+      horizontals,
+      canvas.y,
+      scale.y,
+      asked[i].y,
+    )
+  }
+
   smallest_width = whole.larger_of(width_to_fit, smallest_in_order(verticals))
   smallest_height = whole.larger_of(height_to_fit, smallest_in_order(horizontals))
   Grid { columns, rows, column_offsets, row_offsets, smallest_width, smallest_height, regions }
@@ -240,17 +271,62 @@ fn line_at(position: Length, lines: [Length]) -> Size {
 
 // Returns the distances between neighboring lines, as proportions and offsets in lowest terms.
 fn tracks_between(lines: [Length], pixel: Integer) -> (List<Integer>, Offsets) {
+  proved require lines.size >= 2, are_rising(lines), pixel.value() > 0
+  proved require lines[0].value() == (0, 0), lines[lines.size - 1].value() == (pixel.value(), 0)
+  claim fill_container(result.0, result.1)
+    and are_to_scale(result.0, result.1, lines, pixel.value())
+  claim whole.are_in_lowest_terms(result.0)
+  claim whole.are_in_lowest_terms(result.1.numerators + [result.1.denominator])
+  claim every size: ContainerSize {
+    keep_their_order(result.0, result.1, size) == are_in_order_at(size, lines)
+  }
+
   distances = List.filled_by(lines.size - 1, i => lines[i + 1].minus(lines[i]))
-  tracks = whole.in_lowest_terms(distances.map(distance => distance.share))
-  var numerators = whole.in_lowest_terms(distances.map(distance => distance.pixels) + [pixel])
+  shares = distances.map(distance => distance.share)
+  pixels = distances.map(distance => distance.pixels) + [pixel]
+  prove any share in shares { share.value() != 0 } by { some_line_moves(lines.size - 1, lines) }
+  tracks = whole.in_lowest_terms(shares)
+  var numerators = whole.in_lowest_terms(pixels)
+  spec lowered = numerators
   denominator = numerators.remove(distances.size)
-  (tracks, Offsets { numerators, denominator })
+  prove numerators + [denominator] == lowered
+  offsets = Offsets { numerators, denominator }
+  prove every share_factor: whole.Factor {
+    every pixel_factor: whole.Factor {
+      if whole.are_multiples(shares, share_factor.value, tracks)
+          and whole.are_multiples(pixels, pixel_factor.value, lowered) {
+        fill_container(tracks, offsets) and are_to_scale(tracks, offsets, lines, pixel.value())
+      }
+    }
+  } by {
+    scaled_distances(tracks, share_factor.value, offsets, pixel_factor.value, lines, pixel.value())
+  }
+
+  prove every size: ContainerSize {
+    keep_their_order(tracks, offsets, size) == are_in_order_at(size, lines)
+  } by {
+    tracks_keep_order(size, tracks, offsets, lines, pixel.value())
+  }
+
+  (tracks, offsets)
 }
 
 // Returns the least whole size of container from which no line has passed another.
 fn smallest_in_order(lines: [Length]) -> Integer {
+  proved require are_rising(lines)
+  claim result.value() >= 0
+  claim every size: ContainerSize {
+    are_in_order_at(size, lines) == (size.pixels >= result.value())
+  }
+
   var smallest = whole.zero()
   for i in 1..lines.size {
+    invariant smallest.value() >= 0
+    invariant every size: ContainerSize {
+      (every j in 1..min(i, lines.size) { lines[j - 1].at(size) <= lines[j].at(size) })
+        == (size.pixels >= smallest.value())
+    }
+
     smallest = whole.larger_of(smallest, lines[i].minus(lines[i - 1]).smallest_container())
   }
 

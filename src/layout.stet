@@ -106,14 +106,17 @@ fn check_box(layout: Layout, levels_left: Size, edit seen: Set<Text>) -> Tree fa
 
   axis: Axis = if layout is :rows(_) | :sized_rows(_) { :y } else { :x }
   spec all = requests.parts_of(layout)
+  prove all.size == layout.part_count() and tree_of(layout) == :split(axis, all)
+  prove requested(layout) == requested_by_first(all.size, all, axis)
   var parts = List<(Extent, Tree)>()
   for at in 0..layout.part_count() {
-    invariant parts == all[..at]
+    invariant parts.size == at and every i in 0..at { parts[i] == all[i] }
     invariant are_new(requested_by_first(at, all, axis), old seen)
     invariant joins(requested_by_first(at, all, axis), old seen, seen)
     invariant every done in 0..at { nests_within(levels_left - 1, layout.part(done).1) }
 
     (extent, part) = layout.part(at)
+    prove all[at] == (extent, tree_of(part))
     proof requests.first_parts_come_first(at + 1, all.size, all, axis)
     spec before = requested_by_first(at, all, axis)
     prove every i, request in requested(part) {

@@ -66,7 +66,7 @@ spec fn divides_all(factor: Int, numbers: [Integer]) -> Bool {
 // Divides the numbers by the greatest one that divides them all.
 pub fn in_lowest_terms(numbers: [Integer]) -> List<Integer> {
   proved require any number in numbers { number.value() != 0 }
-  claim are_in_lowest_terms(result)
+  claim result.size == numbers.size and are_in_lowest_terms(result)
   claim any factor: Factor { are_multiples(numbers, factor.value, result) }
 
   common = common_factor(numbers)

@@ -35,6 +35,141 @@ spec fn run_across(lines: [Length], side: Interval) -> Bool {
     and lines[lines.size - 1].value() == side.end.value()
 }
 
+// The tracks put each line where it is in `lines`, in which a pixel is `pixel` long.
+spec fn are_to_scale(tracks: [Integer], offsets: Offsets, lines: [Length], pixel: Int) -> Bool {
+  tracks.size == lines.size - 1
+    and offsets.numerators.size == tracks.size
+    and every i in 0..lines.size {
+      total(tracks[..i]) * pixel == lines[i].share.value() * total(tracks)
+        and total(offsets.numerators[..i]) * pixel
+          == lines[i].pixels.value() * offsets.denominator.value()
+    }
+}
+
+spec fn are_in_order_at(size: ContainerSize, lines: [Length]) -> Bool {
+  every i in 1..lines.size { lines[i - 1].at(size) <= lines[i].at(size) }
+}
+
+// Going from lines to tracks doesn't change a region's portion.
+proof fn span_keeps_portion(
+  span: Span,
+  tracks: [Integer],
+  offsets: Offsets,
+  interval: Interval,
+  lines: [Length],
+  side: Interval,
+  pixel: Integer,
+  portion: Portion,
+) {
+  require side.is_whole_side(pixel), span.start <= span.end, span.matches(interval, lines)
+  require are_to_scale(tracks, offsets, lines, pixel.value()),
+    interval.is_portion(portion, side, pixel.value())
+  claim span.is_portion(portion, tracks, offsets)
+
+  // Each term of each edge is the same fraction in the lines as it is in the tracks.
+  (start, end, units) = (interval.start.value(), interval.end.value(), pixel.value())
+  (pixels, denominator) = (offsets.numerators, offsets.denominator.value())
+  rescaled(
+    start.0,
+    units,
+    portion.start.share,
+    portion.whole,
+    total(tracks[..span.start]),
+    total(tracks),
+  )
+  rescaled(end.0, units, portion.end.share, portion.whole, total(tracks[..span.end]), total(tracks))
+  rescaled(
+    start.1,
+    units,
+    portion.start.pixels,
+    portion.whole,
+    total(pixels[..span.start]),
+    denominator,
+  )
+  rescaled(end.1, units, portion.end.pixels, portion.whole, total(pixels[..span.end]), denominator)
+}
+
+proof fn some_line_moves(last: Int, lines: [Length]) {
+  require 0 <= last < lines.size
+  claim lines[last].share.value() == lines[0].share.value()
+    or any i in 0..last { lines[i + 1].share.value() != lines[i].share.value() }
+}
+
+// Distances whose terms are each divided by one factor keep their proportions.
+proof fn scaled_distances(
+  tracks: [Integer],
+  share_factor: Int,
+  offsets: Offsets,
+  pixel_factor: Int,
+  lines: [Length],
+  pixel: Int,
+) {
+  require lines.size >= 2, are_rising(lines), pixel > 0, share_factor > 0, pixel_factor > 0
+  require lines[0].value() == (0, 0), lines[lines.size - 1].value() == (pixel, 0)
+  require tracks.size == lines.size - 1, offsets.numerators.size == tracks.size
+  require offsets.denominator.value() * pixel_factor == pixel
+  require every i in 0..tracks.size {
+    tracks[i].value() * share_factor == lines[i + 1].share.value() - lines[i].share.value()
+  }
+
+  require every i in 0..tracks.size {
+    offsets.numerators[i].value() * pixel_factor
+      == lines[i + 1].pixels.value() - lines[i].pixels.value()
+  }
+
+  claim fill_container(tracks, offsets) and are_to_scale(tracks, offsets, lines, pixel)
+
+  prove every i in 0..lines.size { total(tracks[..i]) * share_factor == lines[i].share.value() }
+  prove every i in 0..lines.size {
+    total(offsets.numerators[..i]) * pixel_factor == lines[i].pixels.value()
+  }
+
+  prove total(tracks) * share_factor == pixel
+  prove total(offsets.numerators) * pixel_factor == 0
+}
+
+// A track is negative just where the line after it has passed the one before it.
+proof fn tracks_keep_order(
+  size: ContainerSize,
+  tracks: [Integer],
+  offsets: Offsets,
+  lines: [Length],
+  pixel: Int,
+) {
+  require pixel > 0, fill_container(tracks, offsets), are_to_scale(tracks, offsets, lines, pixel)
+  claim keep_their_order(tracks, offsets, size) == are_in_order_at(size, lines)
+
+  denominator = offsets.denominator.value()
+  prove every i in 0..tracks.size {
+    (tracks[i].value() * size.pixels * denominator + offsets.numerators[i].value() * total(tracks)
+        >= 0)
+      == (lines[i].at(size) <= lines[i + 1].at(size))
+  } by {
+    prove total(tracks[..i + 1]) == total(tracks[..i]) + tracks[i].value()
+    prove total(offsets.numerators[..i + 1])
+      == total(offsets.numerators[..i]) + offsets.numerators[i].value()
+    same_sign(
+      tracks[i].value(),
+      total(tracks),
+      offsets.numerators[i].value(),
+      denominator,
+      lines[i + 1].share.value() - lines[i].share.value(),
+      lines[i + 1].pixels.value() - lines[i].pixels.value(),
+      pixel,
+      size.pixels,
+    )
+  }
+}
+
+// If a/b is share/pixel and c/d is pixels/pixel, then a/b * size + c/d has the sign of that length.
+proof fn same_sign(a: Int, b: Int, c: Int, d: Int, share: Int, pixels: Int, pixel: Int, size: Int) {
+  require b > 0, d > 0, pixel > 0, a * pixel == share * b, c * pixel == pixels * d
+  claim (a * size * d + c * b >= 0) == (share * size + pixels >= 0)
+
+  prove (a * size * d + c * b) * pixel == (share * size + pixels) * (b * d)
+  prove b * d > 0
+}
+
 // If a/b equals both c/d and e/f, then those are equal.
 proof fn rescaled(a: Int, b: Int, c: Int, d: Int, e: Int, f: Int) {
   require b > 0, a * d == c * b, e * b == a * f
