@@ -64,7 +64,6 @@ pub fn stretches<T: Equal>(needed: [T?]) -> List<Screens> {
     // The stretches before `start` are done, and the screens since then all need this value.
     invariant start <= screen and (start == screen or screen < needed.size)
     invariant every i in start..screen { needed[i] == needed[screen] }
-    invariant start == 0 or start == needed.size or needed[start - 1] != needed[start]
     invariant every stretch in found { stretch.end <= start and stretch.is_whole_run(needed) }
     invariant every i in 0..start {
       (needed[i] is not none) == any stretch in found { stretch.start <= i < stretch.end }

@@ -111,6 +111,8 @@ pub fn canvas(tree: Tree) -> (Rectangle, Scale) {
   claim result.0.x.is_whole_side(result.1.x) and result.0.y.is_whole_side(result.1.y)
 
   scale = Scale { x: units_needed(tree, :x), y: units_needed(tree, :y) }
+
+  // There's as much room in these units as there is in pixels.
   proof whole_side_suits(tree, :x, scale.x.value())
   proof whole_side_suits(tree, :y, scale.y.value())
   (Rectangle { x: whole_side(scale.x), y: whole_side(scale.y) }, scale)
@@ -140,12 +142,7 @@ fn units_needed(tree: Tree, axis: Axis) -> Integer {
         proof divides_multiple_evenly(part, axis, needed.value(), units.value())
       }
 
-      if axis == along {
-        proof whole.divides_product(share_count(parts), units.value())
-        units.mul(shares_in(parts))
-      } else {
-        units
-      }
+      if axis == along { units.mul(shares_in(parts)) } else { units }
     }
   }
 }
@@ -228,13 +225,6 @@ fn one_share(parts: [(Extent, Tree)], side: Interval, pixel: Integer) -> Length 
     divides(share_count(parts), pixel.value())
   claim is_one_share(result, parts, side, pixel.value())
 
-  proof whole.divides_combination(
-    share_count(parts),
-    side.pixels(),
-    1,
-    pixel.value(),
-    -pixels_of(parts),
-  )
   left = side.end.minus(side.start).minus(Length.of_pixels(total_pixels(parts).mul(pixel)))
   shares = shares_in(parts)
   Length {

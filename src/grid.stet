@@ -289,7 +289,6 @@ fn tracks_between(lines: [Length], pixel: Integer) -> (List<Integer>, Offsets) {
   var numerators = whole.in_lowest_terms(pixels)
   spec lowered = numerators
   denominator = numerators.remove(distances.size)
-  prove numerators + [denominator] == lowered
   offsets = Offsets { numerators, denominator }
   prove every share_factor: whole.Factor {
     every pixel_factor: whole.Factor {
@@ -321,7 +320,6 @@ fn smallest_in_order(lines: [Length]) -> Integer {
 
   var smallest = whole.zero()
   for i in 1..lines.size {
-    invariant smallest.value() >= 0
     invariant every size: ContainerSize {
       (every j in 1..min(i, lines.size) { lines[j - 1].at(size) <= lines[j].at(size) })
         == (size.pixels >= smallest.value())

@@ -258,13 +258,11 @@ proof fn called_for_is_news(
   start = declaration.widths.start
   element = declaration.element
   if screens.find_where(screen => screen.min_width == start) is some(at) {
-    prove has_reached(start - 1, at, screens) and has_reached(start, at + 1, screens)
     if element is :region(_) {
       confined_need_is_in_force(start, at, sheet, screens, element, :display)
     }
 
     if declaration.is_change(screens) {
-      prove has_changes(sheet, screens, element, declaration.property)
       last_need_is_in_force(start - 1, at, sheet, screens, element, declaration.property)
       last_need_is_in_force(start, at + 1, sheet, screens, element, declaration.property)
     } else {

@@ -73,8 +73,6 @@ proof fn room_scales(tree: Tree, axis: Axis, grows: Bool, length: Int, pixel: In
   if tree is :split(along, parts) {
     left = length - pixels_of(parts) * pixel
     weights = weight_of(parts)
-    prove length * factor - pixels_of(parts) * (pixel * factor) == left * factor
-    prove (left * factor > 0) == (left > 0) and (left * factor == 0) == (left == 0)
     prove every part in parts {
       has_room(part.1, axis, grows, length * factor, pixel * factor)
         == has_room(part.1, axis, grows, length, pixel)

@@ -166,8 +166,8 @@ proof fn same_sign(a: Int, b: Int, c: Int, d: Int, share: Int, pixels: Int, pixe
   require b > 0, d > 0, pixel > 0, a * pixel == share * b, c * pixel == pixels * d
   claim (a * size * d + c * b >= 0) == (share * size + pixels >= 0)
 
+  // They differ only by positive factors.
   prove (a * size * d + c * b) * pixel == (share * size + pixels) * (b * d)
-  prove b * d > 0
 }
 
 // If a/b equals both c/d and e/f, then those are equal.

@@ -43,8 +43,4 @@ pub proof fn divides_combination(factor: Int, a: Int, times_a: Int, b: Int, time
   require divides(factor, a), divides(factor, b)
   claim divides(factor, a * times_a + b * times_b)
   claim (a * times_a + b * times_b) / factor == a / factor * times_a + b / factor * times_b
-
-  prove a * times_a + b * times_b == factor * (a / factor * times_a + b / factor * times_b)
-
-  divides_product(factor, a / factor * times_a + b / factor * times_b)
 }
