@@ -1,10 +1,11 @@
 // Checks how the tracks of layouts with fixed parts are written, and what a browser makes of them.
 
 import gridstyles { Layout, flatten, styles }
+import random
 import ./browser { Element }
 import ./cases { fixed, page_of, weighted }
 import ./drawn
-import ./model { Container, Cuts, Fixing, Fraction, whole }
+import ./model { Container, Cut, Cuts, Fixing, Fraction, whole }
 
 fn template(property: Str, layout: Layout) -> Text {
   values = browser.cascade(browser.parse(styles(page_of(layout)).css), 0.0)
@@ -41,6 +42,21 @@ test "a line between two blanks makes no track, even to avoid a calc" {
   ])) == "calc(50% + 50px) calc(50% - 50px)"
 }
 
+test "one track that fr could say isn't enough, if it couldn't say the others" {
+  right = Layout.sized_columns([(:pixels(100), :empty), (:weight(1), :empty), weighted(1, "b")])
+  expect template("columns", :columns([(1, :region("a")), (1, right)]))
+    == "50% calc(25% + 50px) calc(25% - 50px)"
+}
+
+test "the deepest layout that's allowed may have a fixed part at every level" {
+  var layout = Layout.region("core")
+  for i in 1..1_000 {
+    layout = :sized_rows([fixed(2, "r{i}"), (:weight(1), layout)])
+  }
+
+  expect template("rows", layout) == "repeat(999, 2px) minmax(0, 1fr)"
+}
+
 test "from the smallest size up, a browser gives each region exactly its size" (
   cuts: Cuts,
   fixings: List<Fixing>,
@@ -48,8 +64,35 @@ test "from the smallest size up, a browser gives each region exactly its size" (
   taller: u16,
 ) {
   layout = model.fixed_layout_from(cuts, fixings, model.numbered(50))
-  if model.is_crowded(layout) { return }
+  if not model.is_crowded(layout) { expect_exact_sizes(layout, wider, taller) }
+}
 
+// Generated lists are mostly short, so this tries layouts that are all as large as those get.
+test "a browser gives exact sizes in busy layouts too" {
+  var rng = random.new(1), accepted = 0
+  for _ in 0..400 {
+    cuts = List.filled_by(8, i => Cut {
+      path: u8(rng.below(256)),
+      is_row: rng.below(3) == 0,
+      weight: :few(1 + rng.below(3)),
+      name: u8(i),
+    })
+
+    fixings = List<Fixing>.filled_by(12, _ => {
+      if rng.below(4) == 0 { :several(1 + rng.below(12)) } else { :weighted }
+    })
+
+    layout = model.fixed_layout_from(cuts, fixings, model.numbered(7))
+    if model.is_crowded(layout) { continue }
+    expect_exact_sizes(layout, rng.below(1_000), rng.below(1_000))
+    accepted += 1
+  }
+
+  expect accepted > 200
+}
+
+// The container is larger than the smallest by these many thirds of a pixel.
+fn expect_exact_sizes(layout: Layout, wider: Int, taller: Int) {
   grid = flatten(layout)
   size = Container {
     width: model.of(grid.smallest_width).plus(whole(wider).over(whole(3))),
