@@ -20,10 +20,10 @@ pub type Extent = pixels(FixedSize) | weight(Weight)
 
 pub type Layout =
   | region(Text)
-  | empty                            // Takes up its share, and shows nothing.
-  | rows(List<(Weight, Layout)>)     // From top to bottom.
-  | columns(List<(Weight, Layout)>)  // From left to right.
-  | sized_rows(List<(Extent, Layout)>)
+  | empty                               // Takes up its share, and shows nothing.
+  | rows(List<(Weight, Layout)>)        // From top to bottom.
+  | columns(List<(Weight, Layout)>)     // From left to right.
+  | sized_rows(List<(Extent, Layout)>)  // The same, where any part may have a fixed size.
   | sized_columns(List<(Extent, Layout)>)
 
 pub type Axis = x | y

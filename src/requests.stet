@@ -93,6 +93,7 @@ pub spec fn share_count(parts: [(Extent, Tree)]) -> Int { max(weight_of(parts), 
 // A part follows the ones before it.
 pub spec fn portion_of(parts: [(Extent, Tree)], at: Int) -> Portion {
   require 0 <= at < parts.size
+  claim 0 <= result.start.share <= result.end.share <= result.whole
 
   // A fixed part has just its pixels. A weighted one has its share of the side, less that share of
   // all the fixed parts.
