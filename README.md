@@ -2,8 +2,8 @@
 
 A Stet package that turns nested rows, columns and named regions into one flat CSS grid. Give it a
 layout for each range of screen widths, and it writes the base styles and only the overrides that
-are needed. It warns you where a keyboard would visit the regions in a different order than they
-appear.
+are needed. Parts may be proportional or have a fixed size in pixels. It warns you where a keyboard
+would visit the regions in a different order than they appear.
 
 ## Getting started
 Add the package with `stet add PATH/TO/THIS/FOLDER local/gridstyles`. Each part of a split is a
@@ -76,10 +76,51 @@ The regions are direct children of the container, in the order of `keyboard_orde
 ```
 
 To space regions apart, give them a margin. A CSS `gap` goes between every two tracks, including
-those inside a region, so it shifts the proportions.
+those inside a region, so it shifts the proportions, and it makes tracks that are percentages
+overflow.
 
-demo/main.stet prints a whole dashboard with three layouts. Build it with
-`stet build demo/main.stet -o tmp/demo`, run `tmp/demo > tmp/demo.html`, and open that file.
+demo/main.stet prints a whole dashboard with three layouts, a fixed header and a fixed menu. Build
+it with `stet build demo/main.stet -o tmp/demo`, run `tmp/demo > tmp/demo.html`, and open that file.
+
+## Fixed parts
+To fix a part's size, use `:sized_rows` or `:sized_columns`, where each part has either `:pixels` or
+a `:weight`. They nest freely with plain `:rows` and `:columns`.
+
+```stet
+body: Layout = :sized_columns([
+  (:pixels(240), :region("menu")),
+  (:weight(3), :region("main")),
+  (:weight(1), :region("aside")),
+])
+
+layout: Layout = :sized_rows([(:pixels(64), :region("header")), (:weight(1), body)])
+```
+
+Fixed parts take their pixels first, and weighted parts share what's left of the box. If a split has
+only fixed parts, what's left is blank, at its end. That layout's container gets:
+
+```css
+[data-grid="home"] {
+  display: grid;
+  grid-template-columns: 240px minmax(0, 3fr) minmax(0, 1fr);
+  grid-template-rows: 64px minmax(0, 1fr);
+  min-width: 240px;
+  min-height: 64px;
+}
+```
+
+Where pixels and `fr` wouldn't be exact, tracks are written like `calc(25% - 240px)`.
+
+**Smallest size.** A grid's lines have the order that they have in a very large container. A
+layout's smallest width is the least whole number of pixels from which every split's fixed parts fit
+in its box, and no line has passed another. Its smallest height is found in the same way. One that's
+above 0 is the container's minimum, at just that layout's screen widths, so a smaller window
+scrolls. If the container has padding or a border, leave its `box-sizing` as `content-box`, or those
+come out of the minimum.
+
+**No room.** Some boxes don't grow with the container, such as the inside of a fixed part. A layout
+is refused with `:no_room` if such a box is too small for its own fixed parts, or if they fill it
+and it also has weighted parts.
 
 ## Reference
 A `Layout` is one of these:
@@ -89,12 +130,15 @@ A `Layout` is one of these:
 | `:region(name)` | A named region. A name may appear once in each layout. |
 | `:rows([(weight, layout), …])` | A box that's split from top to bottom. |
 | `:columns([(weight, layout), …])` | A box that's split from left to right. |
+| `:sized_rows([(extent, layout), …])` | Rows, where each `Extent` is `:pixels(height)` or `:weight(weight)`. |
+| `:sized_columns([(extent, layout), …])` | Columns, where each is `:pixels(width)` or `:weight(weight)`. |
 | `:empty` | Blank space. |
 
 Each of these is one level of nesting, so a region inside one split is two levels deep.
 
-A `Weight` and a breakpoint's `Width` are whole numbers from 1 up, and anything less panics. Convert
-a number from a user with `Weight.of(n)` or `Width.of(n)`, which return none for those.
+A `Weight`, a `FixedSize` in pixels and a breakpoint's `Width` are whole numbers from 1 up, and
+anything less panics. Convert a number from a user with `Weight.of(n)`, `FixedSize.of(n)` or
+`Width.of(n)`, which return none for those.
 
 **`styles(page)`** returns `css` and `warnings`. A `Page` has:
 
@@ -104,27 +148,47 @@ a number from a user with `Weight.of(n)` or `Width.of(n)`, which return none for
 | `keyboard_order` | Every region's name, in the order of the document. |
 | `base` | The layout for the narrowest screens. |
 | `breakpoints` | Optional, in any order. Each applies from its `min_width`, in pixels, up to the next. |
-| `reading` | What counts as the visual order. `:by_rows`, the default, goes by top edge and then left edge. `:by_nesting` finishes each box before the next, which suits a stacked sidebar. |
+| `reading` | What counts as the visual order. `:by_rows`, the default, goes by top edge and then left edge, in a very large container. `:by_nesting` finishes each box before the next, which suits a stacked sidebar. |
 
 A region that a layout leaves out is hidden at just those widths, so elsewhere it keeps the
 `display` that your own styles give it.
 
-A `Warning` is `:out_of_order`, with the layout's width and both orders, or `:too_many_tracks`, for a
-grid beyond the 10,000 lines that CSS asks browsers to handle. `styles` fails with a `PageError` if
-a layout repeats a name, uses one that isn't in `keyboard_order` or is nested over 1,000 levels deep,
-if `keyboard_order` repeats a name, if two breakpoints have the same width, or if a name has a NUL.
+A `Warning` gives the width where its layout starts, and is one of these:
+
+| Warning | What it means |
+|-|-|
+| `:out_of_order` | The visual order isn't the keyboard's. It has both orders. |
+| `:too_many_tracks` | The grid is beyond the 10,000 lines that CSS asks browsers to handle. |
+| `:too_wide` | It will scroll sideways, since its `smallest_width` is more than both 320 and the width where it starts. |
+
+`styles` fails with a `PageError` if a layout repeats a name, uses one that isn't in
+`keyboard_order`, is nested over 1,000 levels deep or has a box with no room, if `keyboard_order`
+repeats a name, if two breakpoints have the same width, or if a name has a NUL.
 Warnings and errors print and log as sentences of one line. Each name in them is quoted and escaped,
 and is cut short after 1,000 bytes.
 
-**`flatten(layout)`** returns the `Grid` of one layout, for drawing it yourself: the proportions of
-its `columns` and `rows`, as `big.Integer`s, and the tracks that each of its `regions` spans, counted
-from 0. It fails with a `LayoutError` for a repeated name or too deep a nesting.
+**`flatten(layout)`** returns the `Grid` of one layout, for drawing it yourself. It fails with a
+`LayoutError` for a repeated name, too deep a nesting or a box with no room.
+
+| Field | What it is |
+|-|-|
+| `columns`, `rows` | The tracks' proportions. A track whose proportion is 0 doesn't grow. |
+| `column_offsets`, `row_offsets` | The pixels to add to each track, as `numerators` over one `denominator`. They may be negative, and they're all 0 if no part is fixed. |
+| `smallest_width`, `smallest_height` | The smallest container, in pixels. |
+| `regions` | The tracks that each region spans, counted from 0. |
+
+Proportions, offsets and sizes are `big.Integer`s. In a container of any `width` from the smallest
+up, column `i` measures exactly this, and rows are worked out in the same way:
+
+```text
+width * columns[i] / (sum of columns) + column_offsets.numerators[i] / column_offsets.denominator
+```
 
 **Cost.** A page of 100,000 plain rows takes under a second. But exact shares need a common
 denominator, and if many splits have large, unrelated totals, then time and memory grow at least as
 the square of their number. With weights of 19 digits, 1,000 such rows can make 16 MB of CSS, and
-4,000 can take 600 MB even if they reduce to two columns. So limit the size of a layout that comes
-from someone you don't trust.
+4,000 can take 600 MB even if they reduce to two columns. With fixed parts, 1,000 levels of such
+weights can take 40 seconds. So limit the size of a layout that comes from someone you don't trust.
 
 ## What's proved
 The proofs cover every input, for calls that return. They take the claims of Stet's `big` package
@@ -132,26 +196,34 @@ as given.
 
 **Grids.** For every grid that `flatten` returns, or that `styles` uses:
 - Each region covers one rectangle of at least one cell, inside the grid, and no two overlap.
-- The regions are just those of the layout, and each one's four edges are at exactly the fractions
-  of the width and height that the layout asks for.
-- Each line between two tracks is some region's edge, and proportions are in lowest terms.
+- The regions are just those of the layout, and in a container of any size, each one's four edges
+  are exactly where the layout asks for them. So a fixed part has its pixels, and a weighted part
+  has its share of what's left in its box.
+- Every split's fixed parts fit, and no line has passed another, at each whole width or height from
+  the smallest up, and at none below it.
+- Each line between two tracks is some region's edge, no two lines agree at every size, and
+  proportions and offsets are in lowest terms.
 - No division on the way has a remainder, so the check for one never panics.
 
 **Styles.** `styles` works out a list of declarations, and then writes that list as CSS. These are
 proved of the list, where the last declaration that applies wins. Writing it is only tested.
 - At every width, the container has the tracks of that width's layout. That layout's regions are in
   their places and keep their own `display`, and the page's other regions are hidden.
+- At every width, the container's minimums are that layout's smallest width and height. Where one is
+  0, no declaration of it applies.
 - No declaration repeats what's already in force, places a hidden region, or sets the same thing as
   another at the same breakpoint.
-- Nothing is declared but the container's `display` and tracks, and the `display` and place of the
-  regions in `keyboard_order`.
+- Nothing is declared but the container's `display`, tracks and minimums, and the `display` and
+  place of the regions in `keyboard_order`.
 
 **Warnings.** Each layout has an `:out_of_order` with its width exactly if a keyboard visits some
-two of its regions in the opposite order to the page's `reading`. It has a `:too_many_tracks` exactly
-if it has over 10,000 lines on either axis. No warning has any other width.
+two of its regions in the opposite order to the page's `reading`. It has a `:too_many_tracks`
+exactly if it has over 10,000 lines on either axis. It has a `:too_wide`, which gives its smallest
+width, exactly if that's more than both 320 and the width where it starts. No warning has any other
+width.
 
 **Refusals.** A page or layout is refused exactly if it has one of the mistakes in the Reference,
-which include nesting beyond 1,000 levels.
+which include nesting beyond 1,000 levels, and a box with no room.
 
 **Names.** In a selector, each name is one quoted string. Nothing in it can end that string, its
 line or a `<style>` element. That the string reads back as the same name is only tested.
@@ -160,11 +232,18 @@ line or a `<style>` element. That the string reads back as the same name is only
 
 ## What's only tested
 - Writing the declarations as text: the media queries, the grouping into rules, which selector each
-  gets, and the spelling of properties and numbers. Generated pages are read back by a small model of
-  a browser, and compared with plain fractions at each breakpoint and between them. The CSS hasn't
-  been tried in a real browser, which also rounds to its own pixels.
+  gets, and the spelling of properties and numbers. Generated pages are read back by a small model
+  of a browser, and compared with plain fractions at each breakpoint and between them. The CSS
+  hasn't been tried in a real browser, which also rounds to its own pixels.
+- Writing tracks that have fixed parts: the choice between `fr` and percentages, the sum inside each
+  `calc()`, and the decimals. The model browser lays out generated layouts from their smallest size
+  up, and they're compared with plain fractions.
+- That a page with no fixed part gets the same CSS, warnings and errors as before there were any.
+  The tests have examples, and 30,000 random pages were compared once with the earlier version.
 - That a selector matches its own element and no other, with hostile and generated names.
-- The two lists of names in an `:out_of_order`, that no warning comes twice, and the warnings' order.
+- The two lists of names in an `:out_of_order`, that no warning comes twice, and the warnings'
+  order.
 - Which error a mistake gets, and the wording of errors and warnings.
-- That a call doesn't panic for some other reason. Writing a list of tracks checks at run time that
-  it isn't empty, and the limit on nesting is what keeps the recursion within the stack.
+- That a call doesn't panic for some other reason. A few steps check what they assume at run time,
+  such as that a list of tracks isn't empty and a divisor isn't 0, and the limit on nesting is what
+  keeps the recursion within the stack.
