@@ -1,12 +1,12 @@
 # Notes
 
 ## Open questions about the spec
-- **Should a minimum size be `!important`, as hiding is?** Here it isn't, like the container's other
-  styles, since losing it can't make two regions overlap. So a page's own `min-width` or
-  `min-height` replaces it, if that rule is more specific or comes later.
-- **May a line between two blanks be kept, so that the tracks can be pixels and proportions?** With
-  that line, `columns(100px blank, 1 blank, 1 a)` could be `100px 1fr 1fr`. Here it may not, since
-  rule 4 allows no spare tracks, so that layout has two tracks that are written with `calc()`.
+- **With classes, may a region have the page's name?** Here it may not. The region would match
+  `.home` too, and get the container's `display`, tracks and minimums, which breaks rule 6. Allowing
+  it would take a longer selector than the `.home` that was asked for.
+- **With classes, should a name with a space stand for several classes?** Here it's refused, as is
+  an empty name. No element can have such a class, so the region would be neither placed nor hidden,
+  which breaks rules 1 and 3.
 
 ## Rules that must always hold
 1. Each region that I put in a layout gets one rectangle, and no two regions overlap, whatever the
@@ -24,6 +24,10 @@
 6. No name that I choose can break the stylesheet, or style some other element.
 7. A page with no fixed part gets the same CSS, warnings and errors as it did before there were
    fixed parts, byte for byte.
+8. A page that doesn't ask for classes gets the same CSS, warnings and errors as it did before there
+   were classes, byte for byte.
+9. With classes, each region has the same place, and is hidden at the same screen widths, as with
+   attributes.
 
 ## Other rules
 - The visual order is by rows, unless the page asks for nesting. By rows, it goes by the grid's
@@ -39,9 +43,12 @@
 - A layout gets one warning if its smallest width is more than both 320 and the width where it
   starts.
 - A split with no parts is blank space, like `:empty`.
-- A line that no region touches, such as one between two blanks, makes no track.
+- A line that no region touches, such as one between two blanks, makes no track. It isn't kept even
+  to avoid `calc()`.
 - A region that's in `keyboard_order` and in no layout is hidden at every width.
 - Hiding is `!important`, so a page's own `display` for a region can't defeat it.
+- A minimum size isn't `!important`, so a page's own `min-width` or `min-height` replaces it, if
+  that rule is more specific or comes later.
 - Proportional tracks are `minmax(0, Nfr)`, so content that's too large overflows and doesn't
   stretch its track.
 - A track that doesn't grow is in pixels: `50.5px` if a decimal is exact, or else `calc(100px / 3)`.
@@ -53,3 +60,9 @@
 - Media queries use the range syntax, as in `(width >= 720px)`.
 - Names are compared exactly, so `Nav` and `nav` are two regions.
 - Each layout gets at most one warning about order, and hidden regions don't count toward it.
+- A page selects all of its elements by attributes, or all by classes. Only the selectors differ:
+  the declarations, their order, the media queries and the warnings are the same.
+- A class is the name itself, in its own case, with nothing before or after it. Where CSS needs an
+  escape, the selector has one, so `2col` is selected by `.\32 col`.
+- A page that's refused with attributes gets the same error with classes, even if it also has a name
+  that classes rule out.
