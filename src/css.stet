@@ -125,6 +125,12 @@ pub fn region_selector(grid_name: Str, region_name: Str) -> Text {
   "{grid_selector(grid_name)} > [data-region={quoted(region_name)}]"
 }
 
+pub fn grid_class_selector(grid_name: Str) -> Text { ".{identifier(grid_name)}" }
+
+pub fn region_class_selector(grid_name: Str, region_name: Str) -> Text {
+  "{grid_class_selector(grid_name)} > .{identifier(region_name)}"
+}
+
 // CSS reads a NUL as U+FFFD even if it's escaped, so two names could select the same element.
 pub fn can_quote(name: Str) -> Bool { not name.has(0) }
 
@@ -151,7 +157,7 @@ fn quoted(name: Str) -> Text {
     invariant text.size >= 1 and text[0] == '"' and stays_inside(text.bytes[1..])
 
     if char is '"' | '\\' | '<' or char.is_unsafe_to_print() {
-      text.add("\\{Int(char).to_radix(16, 1)} ")
+      text.add(escaped(char))
     } else {
       text.push_char(char)
     }
@@ -159,3 +165,28 @@ fn quoted(name: Str) -> Text {
 
   text + "\""
 }
+
+// Returns a CSS identifier. One can't be a lone hyphen, or start as a number does.
+fn identifier(name: Str) -> Text {
+  if name == "-" { return escaped('-') }
+
+  var text = ""
+  for char in name.chars {
+    starts_a_number = char.is_digit() and (text == "" or text == "-")
+    if is_name_char(char) and not starts_a_number {
+      text.push_char(char)
+    } else {
+      text.add(escaped(char))
+    }
+  }
+
+  text
+}
+
+fn is_name_char(char: Char) -> Bool {
+  char is 'a'..='z' | 'A'..='Z' | '0'..='9' | '-' | '_'
+    or (Int(char) >= 128 and not char.is_unsafe_to_print())
+}
+
+// The space ends the escape, and CSS reads it as part of it.
+fn escaped(char: Char) -> Text { "\\{Int(char).to_radix(16, 1)} " }

@@ -52,7 +52,19 @@ expect line_range(Span { start: 0, end: 2 }) == "1 / 3"
 expect region_selector("home", "café 1") == `[data-grid="home"] > [data-region="café 1"]`
 expect quoted("a\"b\\c\n</style>") == `"a\22 b\5c c\a \3c /style>"`
 
-// Reads the inside of a CSS string whose escapes are all hexadecimal, and end with a space.
+expect region_class_selector("Home_2", "side-bar") == ".Home_2 > .side-bar"
+expect region_class_selector("2col", "md:w-1/2") == `.\32 col > .md\3a w-1\2f 2`
+expect identifier("café") == "café"
+expect identifier("a\u{202e}</b") == `a\202e \3c \2f b`
+
+test "an identifier isn't a lone hyphen, and doesn't start as a number does" {
+  expect identifier("12") == `\31 2`
+  expect identifier("-12") == `-\31 2`
+  expect identifier("-") == `\2d `
+  for name in ["-a", "--", "--1", "_1", "a-1"] { expect identifier(name) == name }
+}
+
+// Reads a name whose escapes are all hexadecimal, and end with a space.
 fn unescaped(inside: Str) -> Text {
   var text = ""
   for i, piece in inside.split('\\').list() {
@@ -78,6 +90,7 @@ test "every character but NUL reads back the same" {
 
   text = quoted(name)
   expect unescaped(text[1..text.size - 1]) == name
+  expect unescaped(identifier(name)) == name
 }
 
 test "any name stays inside its quotes, and reads back the same" (before: Text, after: Text) {
@@ -88,4 +101,9 @@ test "any name stays inside its quotes, and reads back the same" (before: Text, 
   inside = text[1..text.size - 1]
   expect not inside.bytes.any(byte => byte is '"' | '<' | '\n' | '\r' | 12)
   expect unescaped(inside) == name
+}
+
+test "any name's identifier reads back the same" (before: Text, after: Text) {
+  name = before + each("-", "7", ".", "\\", " ", "\n", "<") + after
+  expect unescaped(identifier(name)) == name
 }
