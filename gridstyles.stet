@@ -23,6 +23,7 @@ pub type Page = pages.Page
 pub type Breakpoint = pages.Breakpoint
 pub type Width = pages.Width
 pub type Reading = pages.Reading
+pub type Selectors = pages.Selectors
 pub type PageError = pages.PageError
 
 pub type Warning = warnings.Warning
@@ -44,8 +45,8 @@ pub fn styles(page: Page) -> Styles fails PageError {
   // The CSS spells some declarations, which show each width's layout, and say nothing more.
   claim if succeeds {
     any sheet: List<Declaration> {
-      stylesheet.write(page.name, sheet) returns _
-        and result.css == stylesheet.write(page.name, sheet)
+      stylesheet.write(page.selectors, page.name, sheet) returns _
+        and result.css == stylesheet.write(page.selectors, page.name, sheet)
         and rendering.shows_each_layout(sheet, page)
         and rendering.has_only_changes(sheet)
         and rendering.styles_only(sheet, page.keyboard_order)
@@ -60,7 +61,10 @@ pub fn styles(page: Page) -> Styles fails PageError {
 
   screens = pages.screens_of(page)
   sheet = declarations.declare(page.keyboard_order, screens)
-  Styles { css: stylesheet.write(page.name, sheet), warnings: warnings.for_page(page, screens) }
+  Styles {
+    css: stylesheet.write(page.selectors, page.name, sheet),
+    warnings: warnings.for_page(page, screens),
+  }
 }
 
 // Returns the grid with the fewest tracks that gives every region exactly its share.

@@ -19,12 +19,18 @@ pub type Reading =
   | by_rows     // By their top edges, and then by their left edges.
   | by_nesting  // All of one box before the next, as the layout names them.
 
+// How the styles find the container and its regions by their names.
+pub type Selectors =
+  | attributes  // The container has its name as data-grid, and each region as data-region.
+  | classes     // Each has its name as a class.
+
 pub data Page {
-  name: Text,  // The container's data-grid attribute.
-  keyboard_order: List<Text>,  // Each region's data-region attribute, in the document's order.
-  base: Layout,  // For the narrowest screens.
+  name: Text,                          // The container's name.
+  keyboard_order: List<Text>,          // Each region's name, in the document's order.
+  base: Layout,                        // For the narrowest screens.
   breakpoints: List<Breakpoint> = [],  // In any order.
   reading: Reading = :by_rows,
+  selectors: Selectors = :attributes,
 }
 
 // Where a case has a width, it's that of the breakpoint at fault, or 0 for the base layout.

@@ -2,13 +2,14 @@
 
 import ./css
 import ./declarations { Declaration, Element, Value, Widths }
+import ./page { Selectors }
 
-pub fn write(grid_name: Str, sheet: [Declaration]) -> Text {
+pub fn write(selectors: Selectors, grid_name: Str, sheet: [Declaration]) -> Text {
   var blocks = List<Text>()
   for block in sheet.chunks_by(declaration => declaration.widths) {
     blocks.push(match media_condition(block[0].widths) {
-      some(condition) => "@media ({condition}) \{\n{rules(grid_name, block, "  ")}}\n"
-      none => rules(grid_name, block, "")
+      some(condition) => "@media ({condition}) \{\n{rules(selectors, grid_name, block, "  ")}}\n"
+      none => rules(selectors, grid_name, block, "")
     })
   }
 
@@ -25,10 +26,10 @@ fn media_condition(widths: Widths) -> Text? {
   }
 }
 
-fn rules(grid_name: Str, block: [Declaration], indent: Str) -> Text {
+fn rules(selectors: Selectors, grid_name: Str, block: [Declaration], indent: Str) -> Text {
   var text = ""
   for rule in block.chunks_by(declaration => declaration.element) {
-    text.add("{indent}{selector(grid_name, rule[0].element)} \{\n")
+    text.add("{indent}{selector(selectors, grid_name, rule[0].element)} \{\n")
     for line in rule {
       text.add("{indent}  {line.property.css}: {spelled(line.value)};\n")
     }
@@ -39,10 +40,12 @@ fn rules(grid_name: Str, block: [Declaration], indent: Str) -> Text {
   text
 }
 
-fn selector(grid_name: Str, element: Element) -> Text {
-  match element {
-    :container => css.grid_selector(grid_name)
-    :region(name) => css.region_selector(grid_name, name)
+fn selector(selectors: Selectors, grid_name: Str, element: Element) -> Text {
+  match (selectors, element) {
+    (:attributes, :container) => css.grid_selector(grid_name)
+    (:attributes, :region(name)) => css.region_selector(grid_name, name)
+    (:classes, :container) => css.grid_class_selector(grid_name)
+    (:classes, :region(name)) => css.region_class_selector(grid_name, name)
   }
 }
 
