@@ -134,6 +134,11 @@ pub fn region_class_selector(grid_name: Str, region_name: Str) -> Text {
 // CSS reads a NUL as U+FFFD even if it's escaped, so two names could select the same element.
 pub fn can_quote(name: Str) -> Bool { not name.has(0) }
 
+// HTML splits a class attribute at ASCII whitespace, so no escape would make such a name match.
+pub fn can_be_class(name: Str) -> Bool {
+  name != "" and not name.bytes.any(byte => byte.is_space())
+}
+
 // It's one CSS string. Nothing inside it could end the string, its line or a <style> element, and
 // its last quote isn't escaped.
 spec fn is_one_string(text: [u8]) -> Bool {

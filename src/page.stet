@@ -40,6 +40,8 @@ pub type PageError =
   | repeated_width(Int)
   | listed_twice(Text)
   | nul_in_name(Text)
+  | not_a_class(Text)
+  | shares_page_class(Text)
 
 PageError is Shown {
   fn text(self) -> LogLine {
@@ -51,6 +53,10 @@ PageError is Shown {
       :repeated_width(width) => "two layouts start at {width}px"
       :listed_twice(name) => "keyboard_order lists {in_quotes(name)} more than once"
       :nul_in_name(name) => "CSS can't match the NUL in {in_quotes(name)}"
+      :not_a_class(name) =>
+        "a class can't be empty or have whitespace, so {in_quotes(name)} isn't one"
+      :shares_page_class(name) =>
+        "the region {in_quotes(name)} would have the same class as the page"
     }
   }
 }
@@ -63,6 +69,7 @@ pub spec fn is_valid(page: Page) -> Bool {
       is_valid_layout(breakpoint.layout, page.keyboard_order)
     })
     and page.breakpoints.all_distinct(breakpoint => breakpoint.min_width)
+    and if page.selectors is :classes { has_valid_classes(page) }
 }
 
 pub spec fn has_too_deep_layout(page: Page) -> Bool {
@@ -73,6 +80,16 @@ spec fn has_valid_names(page: Page) -> Bool {
   not page.name.has(0)
     and (every name in page.keyboard_order { not name.has(0) })
     and page.keyboard_order.all_distinct(name => name)
+}
+
+// Each name is one that an element can have as a class, and no region has the container's.
+spec fn has_valid_classes(page: Page) -> Bool {
+  is_one_class(page.name)
+    and every name in page.keyboard_order { is_one_class(name) and name != page.name }
+}
+
+spec fn is_one_class(name: [u8]) -> Bool {
+  name.size > 0 and every byte in name { byte is not ' ' | '\t' | '\n' | '\r' | 12 }
 }
 
 // Each of the layout's parts has room, and each region has a name of its own, which is one of
@@ -169,7 +186,24 @@ pub fn screens_of(page: Page) -> List<Screen> fails PageError {
     if width == screens[i - 1].min_width { fail PageError.repeated_width(width) }
   }
 
+  // This comes last, so that any other mistake gets the error that it gets with attributes.
+  if page.selectors is :classes { check_classes(page) }
+
   screens
+}
+
+fn check_classes(page: Page) {
+  claim succeeds == has_valid_classes(page)
+  claim never fails :bad_layout(_, _)
+
+  if not css.can_be_class(page.name) { fail PageError.not_a_class(page.name) }
+
+  for name in page.keyboard_order {
+    if not css.can_be_class(name) { fail PageError.not_a_class(name) }
+
+    // The container's selector would match this region too, and make it a grid.
+    if name == page.name { fail PageError.shares_page_class(name) }
+  }
 }
 
 fn listed_names(page: Page) -> Set<Text> {

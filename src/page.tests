@@ -25,3 +25,11 @@ test "a name that CSS can't tell from another is refused" {
   expect complaint(Page { ..page_with([]), name: "x\u{0}" }) == message
   expect complaint(Page { ..page_with([]), keyboard_order: ["b", "x\u{0}"] }) == message
 }
+
+test "a name that won't do as a class is named in the error" {
+  page = Page { ..page_with([]), selectors: :classes }
+  expect complaint(Page { ..page, name: "my home" })
+    == `a class can't be empty or have whitespace, so "my home" isn't one`
+  expect complaint(Page { ..page, name: "a" })
+    == `the region "a" would have the same class as the page`
+}

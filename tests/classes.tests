@@ -1,6 +1,6 @@
 // Checks pages that select their elements by class.
 
-import gridstyles { Breakpoint, Layout, Page, styles }
+import gridstyles { Breakpoint, Layout, Page, PageError, styles }
 import ./cases { fixed, weighted }
 
 fn home(base: Layout) -> Page { Page { ..cases.page_of(base), name: "home" } }
@@ -103,4 +103,42 @@ test "a repeated region is refused as it is with attributes" {
   base: Layout = :rows([(1, :region("a")), (1, :region("a"))])
   page = Page { name: "home", keyboard_order: ["a"], base }
   expect styles(each(page, with_classes(page))) fails :bad_layout(0, :repeated_region("a"))
+}
+
+test "a name that no element can have as a class is refused, but only with classes" {
+  name = each("", " ", "side bar", " a", "a ", "a\tb", "a\nb", "a\rb", "a\u{c}b")
+  page = each(Page { ..home(header_and_main()), name }, home(:region(name)), Page {
+    ..home(:region("a")),
+    keyboard_order: ["a", name],
+  })
+
+  expect styles(page) succeeds
+  expect styles(with_classes(page)) fails :not_a_class(refused) and refused == name
+}
+
+test "a region with the page's name is refused, but only with classes" {
+  page = each(home(:region("home")), Page { ..home(:region("a")), keyboard_order: ["a", "home"] })
+  expect styles(page) succeeds
+  expect styles(with_classes(page)) fails :shares_page_class("home")
+  expect styles(with_classes(Page { ..page, name: "Home" })) succeeds
+}
+
+fn error_of(page: Page) -> PageError? {
+  _ = styles(page) catch problem { return problem }
+  none
+}
+
+test "a mistake gets the same error as with attributes, even if a name won't do as a class" {
+  name = each("home", "my home", "a")
+  page = Page { name, keyboard_order: ["a", "b"], base: :region("a") }
+  at_600 = Breakpoint { min_width: 600, layout: :empty }
+  mistaken = each(
+    Page { ..page, base: :region("c") },
+    Page { ..page, base: cases.inside_fixed([fixed(65, "a")]) },
+    Page { ..page, keyboard_order: ["a", "b", "b"] },
+    Page { ..page, keyboard_order: ["a", "\u{0}"] },
+    Page { ..page, breakpoints: [at_600, at_600] },
+  )
+
+  expect styles(mistaken) fails problem and error_of(with_classes(mistaken)) == problem
 }
