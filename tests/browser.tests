@@ -2,6 +2,7 @@
 // that it doesn't know.
 
 import big { Integer }
+import gridstyles { Selectors }
 import ./model { Container, Fraction, Seen, Share, whole }
 
 // What a selector matches: a grid's container, or one of its regions.
@@ -9,7 +10,8 @@ pub data Element { grid: Text, region: Text? }
 
 pub data Declaration { query: Text?, element: Element, property: Text, value: Text }
 
-pub fn parse(css: Str) -> List<Declaration> {
+// Every selector has to be of the given kind.
+pub fn parse(css: Str, selectors: Selectors = :attributes) -> List<Declaration> {
   if css.lower_ascii().contains("</style") { panic("the <style> element ends early") }
 
   var declarations = List<Declaration>(), query: Text? = none, element: Element? = none
@@ -17,7 +19,10 @@ pub fn parse(css: Str) -> List<Declaration> {
     if line.starts_with("@media") and query is none {
       query = between("@media (", line, ") \{")
     } else if line.ends_with("\{") and element is none {
-      element = selected(between("", line, " \{"))
+      element = match selectors {
+        :attributes => selected(between("", line, " \{"))
+        :classes => selected_by_class(line)
+      }
     } else if line == "}" {
       if element.take() is none and query.take() is none { panic("a stray brace") }
     } else {
@@ -44,6 +49,40 @@ fn selected(selector: Str) -> Element {
   Element { grid, region }
 }
 
+// It's given the brace too, since an escape at the end of a name could swallow the space before it.
+fn selected_by_class(line: Str) -> Element {
+  (grid, rest) = identifier(between(".", line, ""))
+  if rest == " \{" { return Element { grid, region: none } }
+
+  (region, extra) = identifier(between(" > .", rest, ""))
+  if extra != " \{" { panic("{extra} follows a name in {line}") }
+  Element { grid, region }
+}
+
+// Reads an identifier by the rules of CSS Syntax Level 3, and returns it and the text that follows.
+fn identifier(text: Str) -> (Text, Text) {
+  first = text.trim_prefix("-").get(0) else panic("no identifier: {text}")
+  if not (first.is_letter() or first >= 128 or first is '_' | '-' | '\\') {
+    panic("not the start of an identifier: {text}")
+  }
+
+  var rest: Text = text, value = ""
+  while rest.bytes.decode_char(0) is some((char, size)) {
+    if char == '\\' {
+      (meant, after) = escape(rest[size..])
+      value.push_char(meant)
+      rest = after
+    } else if Int(char) >= 128 or char is 'a'..='z' | 'A'..='Z' | '0'..='9' | '_' | '-' {
+      value.push_char(char)
+      rest = rest[size..]
+    } else {
+      break
+    }
+  }
+
+  (value, rest)
+}
+
 // Reads a string by the rules of CSS Syntax Level 3, and returns it and the text that follows it.
 fn string(text: Str) -> (Text, Text) {
   var rest = between("\"", text, ""), value = ""
@@ -54,15 +93,22 @@ fn string(text: Str) -> (Text, Text) {
       '"' => return (value, rest)
       '\n' | '\r' | '\u{c}' => panic("a line ends inside a string: {text}")
       '\\' => {
-        // An escape has up to six digits, and swallows one space after them.
-        digits = min(rest.skip(0, hexadecimal), 6)
-        code = rest[..digits].parse_digits(16) else panic("an unknown escape: {text}")
-        value.push_char(Char.of(u32(code)) else panic("not a character: {text}"))
-        rest = rest[digits..].trim_prefix(" ")
+        (meant, after) = escape(rest)
+        value.push_char(meant)
+        rest = after
       }
       else => value.push_char(char)
     }
   }
+}
+
+// Reads what follows a backslash. An escape has up to six digits, and swallows one space after
+// them.
+fn escape(text: Str) -> (Char, Text) {
+  digits = min(text.skip(0, hexadecimal), 6)
+  code = text[..digits].parse_digits(16) else panic("an unknown escape: {text}")
+  char = Char.of(u32(code)) else panic("not a character: {text}")
+  (char, text[digits..].trim_prefix(" "))
 }
 
 const hexadecimal = ascii_set("0123456789abcdefABCDEF")

@@ -1,7 +1,9 @@
 // Checks pages that select their elements by class.
 
 import gridstyles { Breakpoint, Layout, Page, PageError, styles }
+import ./browser
 import ./cases { fixed, weighted }
+import ./model { Cuts, Fixing, Narrow }
 
 fn home(base: Layout) -> Page { Page { ..cases.page_of(base), name: "home" } }
 fn with_classes(page: Page) -> Page { Page { ..page, selectors: :classes } }
@@ -97,6 +99,18 @@ test "a warning is worded as it is with attributes" {
 
   expect styles(each(page, with_classes(page))).warnings.map(warning => "{warning}")
     == [`the layout from 0px shows ["a", "b"], but a keyboard visits ["b", "a"]`]
+}
+
+test "only the selectors depend on the choice" (
+  base: Cuts,
+  wider: List<(Narrow, Cuts)>,
+  fixings: List<Fixing>,
+) {
+  page = model.fixed_page_from(base, wider, fixings)
+  by_attribute = styles(page)
+  by_class = styles(with_classes(page))
+  expect browser.parse(by_class.css, :classes) == browser.parse(by_attribute.css, :attributes)
+  expect by_class.warnings == by_attribute.warnings
 }
 
 test "a repeated region is refused as it is with attributes" {
