@@ -125,9 +125,15 @@ pub fn region_selector(grid_name: Str, region_name: Str) -> Text {
   "{grid_selector(grid_name)} > [data-region={quoted(region_name)}]"
 }
 
-pub fn grid_class_selector(grid_name: Str) -> Text { ".{identifier(grid_name)}" }
+pub fn grid_class_selector(grid_name: Str) -> Text {
+  claim result == "." + identifier(grid_name)
+
+  ".{identifier(grid_name)}"
+}
 
 pub fn region_class_selector(grid_name: Str, region_name: Str) -> Text {
+  claim result == grid_class_selector(grid_name) + " > ." + identifier(region_name)
+
   "{grid_class_selector(grid_name)} > .{identifier(region_name)}"
 }
 
@@ -171,12 +177,46 @@ fn quoted(name: Str) -> Text {
   text + "\""
 }
 
+// It's one CSS identifier, so nothing in it could end the selector, its line or a <style> element.
+spec fn is_one_identifier(text: [u8]) -> Bool {
+  text.size > 0 and text != "-" and not starts_as_a_number(text) and has_only_name_parts(text)
+}
+
+spec fn starts_as_a_number(text: [u8]) -> Bool {
+  (text.size >= 1 and text[0] is '0'..='9')
+    or (text.size >= 2 and text[0] == '-' and text[1] is '0'..='9')
+}
+
+// Each byte may be in an identifier as it is, or is part of a whole escape.
+spec fn has_only_name_parts(text: [u8]) -> Bool {
+  every at in 0..text.size {
+    text[at] is 'a'..='z' | 'A'..='Z' | '0'..='9' | '-' | '_' | 128..=255 or any start in 0..=at {
+      any end in at + 1..=text.size { is_escape(text, start, end) }
+    }
+  }
+}
+
+// From `start` up to `end`, there's a backslash, one to six digits and a space.
+spec fn is_escape(text: [u8], start: Int, end: Int) -> Bool {
+  0 <= start
+    and end <= text.size
+    and 3 <= end - start <= 8
+    and text[start] == '\\'
+    and text[end - 1] == ' '
+    and every at in start + 1..end - 1 { text[at] is '0'..='9' | 'a'..='f' }
+}
+
 // Returns a CSS identifier. One can't be a lone hyphen, or start as a number does.
 fn identifier(name: Str) -> Text {
+  claim name == "" or is_one_identifier(result)
+
   if name == "-" { return escaped('-') }
 
   var text = ""
   for char in name.chars {
+    invariant has_only_name_parts(text) and not starts_as_a_number(text)
+    invariant if text == "" or text == "-" { text + _rest == name }
+
     starts_a_number = char.is_digit() and (text == "" or text == "-")
     if is_name_char(char) and not starts_a_number {
       text.push_char(char)
@@ -194,4 +234,8 @@ fn is_name_char(char: Char) -> Bool {
 }
 
 // The space ends the escape, and CSS reads it as part of it.
-fn escaped(char: Char) -> Text { "\\{Int(char).to_radix(16, 1)} " }
+fn escaped(char: Char) -> Text {
+  claim is_escape(result, 0, result.size)
+
+  "\\{Int(char).to_radix(16, 1)} "
+}
