@@ -165,6 +165,7 @@ fn quoted(name: Str) -> Text {
 
   var text = "\""
   for char in name.chars {
+    // The string is open, and a quote would close it.
     invariant text.size >= 1 and text[0] == '"' and stays_inside(text.bytes[1..])
 
     if char is '"' | '\\' | '<' or char.is_unsafe_to_print() {
@@ -215,6 +216,8 @@ fn identifier(name: Str) -> Text {
   var text = ""
   for char in name.chars {
     invariant has_only_name_parts(text) and not starts_as_a_number(text)
+
+    // So the result is empty, or a lone hyphen, only if the name is.
     invariant if text == "" or text == "-" { text + _rest == name }
 
     starts_a_number = char.is_digit() and (text == "" or text == "-")
