@@ -82,6 +82,59 @@ overflow.
 demo/main.stet prints a whole dashboard with three layouts, a fixed header and a fixed menu. Build
 it with `stet build demo/main.stet -o tmp/demo`, run `tmp/demo > tmp/demo.html`, and open that file.
 
+## Selecting by class
+If your markup has classes in place of those attributes, give the page `selectors: :classes`.
+
+```stet
+styles = gridstyles.styles(Page {
+  name: "home",
+  keyboard_order: ["header", "main"],
+  base: :rows([(1, :region("header")), (9, :region("main"))]),
+  selectors: :classes,
+})
+```
+
+Only the selectors change, in the base styles and at every breakpoint:
+
+```css
+.home {
+  display: grid;
+  grid-template-columns: minmax(0, 1fr);
+  grid-template-rows: minmax(0, 1fr) minmax(0, 9fr);
+}
+.home > .header {
+  grid-column: 1 / 2;
+  grid-row: 1 / 2;
+}
+.home > .main {
+  grid-column: 1 / 2;
+  grid-row: 2 / 3;
+}
+```
+
+The container has the page's name as a class, and each region is the direct child that has the
+region's name as one. They may have other classes too.
+
+```html
+<!doctype html>
+<div class="home" style="height: 100vh">
+  <header class="header dark">…</header>
+  <main class="main">…</main>
+</div>
+```
+
+Write each name just as your markup has it. It keeps its case, and is escaped for you where CSS
+needs that, so `w-1/2` is selected by `.w-1\2f 2`. With classes, two more kinds of name are refused:
+
+| Error | What it means |
+|-|-|
+| `:not_a_class` | A name is empty, or has a space, tab, line break or form feed, so no element can have it as a class. |
+| `:shares_page_class` | A region has the page's name, so it would get the container's styles too. |
+
+The package can't see your markup, so check two things there. Every element that has the page's
+class becomes a container, even a `<body class="home">`. And without `<!doctype html>`, browsers
+ignore the case of a class, so they can't tell `Nav` from `nav`.
+
 ## Fixed parts
 To fix a part's size, use `:sized_rows` or `:sized_columns`, where each part has either `:pixels` or
 a `:weight`. They nest freely with plain `:rows` and `:columns`.
@@ -144,11 +197,12 @@ anything less panics. Convert a number from a user with `Weight.of(n)`, `FixedSi
 
 | Field | What it is |
 |-|-|
-| `name` | The container's `data-grid` attribute. |
+| `name` | The container's `data-grid` attribute, or its class. |
 | `keyboard_order` | Every region's name, in the order of the document. |
 | `base` | The layout for the narrowest screens. |
 | `breakpoints` | Optional, in any order. Each applies from its `min_width`, in pixels, up to the next. |
 | `reading` | What counts as the visual order. `:by_rows`, the default, goes by top edge and then left edge, in a very large container. `:by_nesting` finishes each box before the next, which suits a stacked sidebar. |
+| `selectors` | How the styles find the elements. `:attributes`, the default, goes by `data-grid` and `data-region`, and `:classes` goes by class. |
 
 A region that a layout leaves out is hidden at just those widths, so elsewhere it keeps the
 `display` that your own styles give it.
@@ -163,7 +217,8 @@ A `Warning` gives the width where its layout starts, and is one of these:
 
 `styles` fails with a `PageError` if a layout repeats a name, uses one that isn't in
 `keyboard_order`, is nested over 1,000 levels deep or has a box with no room, if `keyboard_order`
-repeats a name, if two breakpoints have the same width, or if a name has a NUL.
+repeats a name, if two breakpoints have the same width, or if a name has a NUL. With classes, it
+also fails with `:not_a_class` or `:shares_page_class`, if the page has no other mistake.
 Warnings and errors print and log as sentences of one line. Each name in them is quoted and escaped,
 and is cut short after 1,000 bytes.
 
@@ -206,7 +261,8 @@ as given.
 - No division on the way has a remainder, so the check for one never panics.
 
 **Styles.** `styles` works out a list of declarations, and then writes that list as CSS. These are
-proved of the list, where the last declaration that applies wins. Writing it is only tested.
+proved of the list, with attributes and with classes alike, where the last declaration that applies
+wins. Writing it is only tested.
 - At every width, the container has the tracks of that width's layout. That layout's regions are in
   their places and keep their own `display`, and the page's other regions are hidden.
 - At every width, the container's minimums are that layout's smallest width and height. Where one is
@@ -223,10 +279,12 @@ width, exactly if that's more than both 320 and the width where it starts. No wa
 width.
 
 **Refusals.** A page or layout is refused exactly if it has one of the mistakes in the Reference,
-which include nesting beyond 1,000 levels, and a box with no room.
+which include nesting beyond 1,000 levels, a box with no room, and with classes, a name that can't be
+a class or a region that has the page's name.
 
-**Names.** In a selector, each name is one quoted string. Nothing in it can end that string, its
-line or a `<style>` element. That the string reads back as the same name is only tested.
+**Names.** In a selector, each name is one quoted string, or with classes, one CSS identifier.
+Nothing in it can end that string or identifier, its line or a `<style>` element. That it reads back
+as the same name is only tested.
 
 **Panics.** No index, conversion or arithmetic in the package's own code can panic.
 
@@ -240,6 +298,10 @@ line or a `<style>` element. That the string reads back as the same name is only
   up, and they're compared with plain fractions.
 - That a page with no fixed part gets the same CSS, warnings and errors as before there were any.
   The tests have examples, and 30,000 random pages were compared once with the earlier version.
+- That a page with attributes gets the same CSS, warnings and errors as before there were classes.
+  That too has examples, and was compared once on 30,000 random pages.
+- That with classes, the text differs only in its selectors, and the warnings are the same.
+  Generated pages are written both ways and compared.
 - That a selector matches its own element and no other, with hostile and generated names.
 - The two lists of names in an `:out_of_order`, that no warning comes twice, and the warnings'
   order.
