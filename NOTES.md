@@ -22,8 +22,8 @@
 5. I'm warned about each layout whose visual order isn't the keyboard's order, and about no other
    layout's order.
 6. No name that I choose can break the stylesheet, or style some other element.
-7. A page with no fixed part gets the same CSS, warnings and errors as it did before there were
-   fixed parts, byte for byte.
+7. A page that has no fixed part, and doesn't ask for classes, gets the same CSS, warnings and
+   errors as it did before there were fixed parts, byte for byte.
 8. A page that doesn't ask for classes gets the same CSS, warnings and errors as it did before there
    were classes, byte for byte.
 9. With classes, each region has the same place, and is hidden at the same screen widths, as with

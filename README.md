@@ -279,8 +279,8 @@ width, exactly if that's more than both 320 and the width where it starts. No wa
 width.
 
 **Refusals.** A page or layout is refused exactly if it has one of the mistakes in the Reference,
-which include nesting beyond 1,000 levels, a box with no room, and with classes, a name that can't be
-a class or a region that has the page's name.
+which include nesting beyond 1,000 levels, a box with no room, and with classes, a name that can't
+be a class or a region that has the page's name.
 
 **Names.** In a selector, each name is one quoted string, or with classes, one CSS identifier.
 Nothing in it can end that string or identifier, its line or a `<style>` element. That it reads back
@@ -296,10 +296,9 @@ as the same name is only tested.
 - Writing tracks that have fixed parts: the choice between `fr` and percentages, the sum inside each
   `calc()`, and the decimals. The model browser lays out generated layouts from their smallest size
   up, and they're compared with plain fractions.
-- That a page with no fixed part gets the same CSS, warnings and errors as before there were any.
-  The tests have examples, and 30,000 random pages were compared once with the earlier version.
-- That a page with attributes gets the same CSS, warnings and errors as before there were classes.
-  That too has examples, and was compared once on 30,000 random pages.
+- That a page with attributes gets the same CSS, warnings and errors as before there were classes,
+  and if it has no fixed part, as before there were those. The tests have examples, and for each
+  change, 30,000 random pages were compared once with the earlier version.
 - That with classes, the text differs only in its selectors, and the warnings are the same.
   Generated pages are written both ways and compared.
 - That a selector matches its own element and no other, with hostile and generated names.
