@@ -246,47 +246,45 @@ the square of their number. With weights of 19 digits, 1,000 such rows can make 
 weights can take 40 seconds. So limit the size of a layout that comes from someone you don't trust.
 
 ## What's proved
-The proofs cover every input, for calls that return. They take the claims of Stet's `big` package
-as given.
+The proofs cover every input, but only calls that return. They rely on the claims of Stet's `big`
+package.
 
-**Grids.** For every grid that `flatten` returns, or that `styles` uses:
+**Grids.** In every grid that `flatten` returns, or that `styles` uses:
 - Each region covers one rectangle of at least one cell, inside the grid, and no two overlap.
-- The regions are just those of the layout, and in a container of any size, each one's four edges
-  are exactly where the layout asks for them. So a fixed part has its pixels, and a weighted part
-  has its share of what's left in its box.
-- Every split's fixed parts fit, and no line has passed another, at each whole width or height from
-  the smallest up, and at none below it.
-- Each line between two tracks is some region's edge, no two lines agree at every size, and
-  proportions and offsets are in lowest terms.
-- No division on the way has a remainder, so the check for one never panics.
+- The regions are just those of the layout. From the smallest size up, and ignoring gaps, each one's
+  edges are exactly where the layout asks for them. So a fixed part has its pixels, and a weighted
+  part has its share of what's left in its box.
+- The smallest width and height are the least whole sizes from which every split's fixed parts fit,
+  and no line has passed another.
+- There are no spare tracks, and proportions and offsets are in lowest terms.
 
-**Styles.** `styles` works out a list of declarations, and then writes that list as CSS. These are
-proved of the list, with attributes and with classes alike, where the last declaration that applies
-wins. Writing it is only tested.
-- At every width, the container has the tracks of that width's layout. That layout's regions are in
-  their places and keep their own `display`, and the page's other regions are hidden.
-- At every width, the container's minimums are that layout's smallest width and height. Where one is
-  0, no declaration of it applies.
+**Styles.** `styles` first decides what to declare, and then writes that as CSS. What it decides is
+proved, with attributes and with classes alike. The CSS text is only tested.
+- At every screen width, the container has the tracks of that width's layout. That layout's regions
+  are in their places and keep their own `display`, and the page's other regions are hidden.
+- At every screen width, the container's minimums are that layout's smallest width and height. Where
+  one is 0, the styles leave that minimum alone.
 - No declaration repeats what's already in force, places a hidden region, or sets the same thing as
   another at the same breakpoint.
 - Nothing is declared but the container's `display`, tracks and minimums, and the `display` and
   place of the regions in `keyboard_order`.
 
-**Warnings.** Each layout has an `:out_of_order` with its width exactly if a keyboard visits some
-two of its regions in the opposite order to the page's `reading`. It has a `:too_many_tracks`
-exactly if it has over 10,000 lines on either axis. It has a `:too_wide`, which gives its smallest
-width, exactly if that's more than both 320 and the width where it starts. No warning has any other
-width.
+**Warnings.** Each warning names one of the page's layouts, by the width where it starts. A layout
+gets each of these when it should, and at no other time:
+- `:out_of_order`, if a keyboard visits two of its regions in the opposite order to the page's
+  `reading`.
+- `:too_many_tracks`, if it has over 10,000 lines across or down.
+- `:too_wide`, with its smallest width, if that's more than both 320 and the width where it starts.
 
-**Refusals.** A page or layout is refused exactly if it has one of the mistakes in the Reference,
-which include nesting beyond 1,000 levels, a box with no room, and with classes, a name that can't
-be a class or a region that has the page's name.
+**Refusals.** A page or layout is refused if it has one of the mistakes in the Reference, and
+otherwise it's accepted.
 
-**Names.** In a selector, each name is one quoted string, or with classes, one CSS identifier.
-Nothing in it can end that string or identifier, its line or a `<style>` element. That it reads back
-as the same name is only tested.
+**Names.** Once a name is escaped, it's one quoted string, or with classes, one CSS identifier. So
+it can't break out of its selector, its line or a `<style>` element. That the stylesheet uses the
+escaped name everywhere is only tested.
 
-**Panics.** No index, conversion or arithmetic in the package's own code can panic.
+**Panics.** No index is out of range, and no arithmetic overflows, in the package's own code. Other
+panics aren't all ruled out, as the end of the next list says.
 
 ## What's only tested
 - Writing the declarations as text: the media queries, the grouping into rules, which selector each
@@ -305,6 +303,7 @@ as the same name is only tested.
 - The two lists of names in an `:out_of_order`, that no warning comes twice, and the warnings'
   order.
 - Which error a mistake gets, and the wording of errors and warnings.
-- That a call doesn't panic for some other reason. A few steps check what they assume at run time,
-  such as that a list of tracks isn't empty and a divisor isn't 0, and the limit on nesting is what
-  keeps the recursion within the stack.
+- That a call doesn't panic for some other reason. A few steps check what they assume on every call,
+  such as that a list of tracks isn't empty and a divisor isn't 0. Nor is it proved that 1,000
+  levels of nesting fit on the stack. They do in a native program, but a browser's stack is smaller,
+  and hasn't been tried.
