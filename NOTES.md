@@ -1,12 +1,7 @@
 # Notes
 
 ## Open questions about the spec
-- **With classes, may a region have the page's name?** Here it may not. The region would match
-  `.home` too, and get the container's `display`, tracks and minimums, which breaks rule 6. Allowing
-  it would take a longer selector than the `.home` that was asked for.
-- **With classes, should a name with a space stand for several classes?** Here it's refused, as is
-  an empty name. No element can have such a class, so the region would be neither placed nor hidden,
-  which breaks rules 1 and 3.
+None.
 
 ## Rules that must always hold
 1. Each region that I put in a layout gets one rectangle, and no two regions overlap, whatever the
@@ -64,5 +59,7 @@
   the declarations, their order, the media queries and the warnings are the same.
 - A class is the name itself, in its own case, with nothing before or after it. Where CSS needs an
   escape, the selector has one, so `2col` is selected by `.\32 col`.
+- With classes, a region may not have the page's name, since it would get the container's styles.
+- With classes, a name that's empty or has white space is refused, since no element can have it.
 - A page that's refused with attributes gets the same error with classes, even if it also has a name
   that classes rule out.
