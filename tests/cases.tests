@@ -1,6 +1,6 @@
 // Layouts with fixed parts, which several tests share.
 
-import gridstyles { Extent, FixedSize, Layout, Page, Weight }
+import gridstyles { Breakpoint, Extent, FixedSize, Layout, Page, Weight, Width, styles }
 import ./model
 
 pub fn fixed(size: FixedSize, name: Str) -> (Extent, Layout) { (:pixels(size), :region(name)) }
@@ -50,4 +50,15 @@ pub fn two_stacks() -> Layout {
 // The keyboard visits the regions in the order that the layout names them.
 pub fn page_of(base: Layout) -> Page {
   Page { name: "p", keyboard_order: model.requested(base).map(region => region.name), base }
+}
+
+pub fn starting_at(min_width: Width, layout: Layout) -> Page {
+  Page { ..page_of(layout), base: :empty, breakpoints: [Breakpoint { min_width, layout }] }
+}
+
+// All of the page's warnings if it's read by nesting, which have to be the same with classes.
+pub fn warnings_of(page: Page) -> List<Text> {
+  warnings = styles(Page { ..page, reading: :by_nesting }).warnings
+  expect styles(Page { ..page, reading: :by_nesting, selectors: :classes }).warnings == warnings
+  warnings.map(warning => "{warning}")
 }

@@ -1,6 +1,6 @@
 import gridstyles { Breakpoint, Layout, OrderMismatch, Page, Reading, Warning, Weight, styles }
 import random
-import ./cases { fixed, page_of }
+import ./cases { fixed, page_of, starting_at }
 import ./model { Cut, Cuts, Narrow, Seen }
 
 fn messages(page: Page) -> List<Text> { styles(page).warnings.map(warning => "{warning}") }
@@ -123,10 +123,6 @@ test "a grid with more lines than a browser has to handle is warned about" {
   warning = "the layout from 0px has more than the 10000 grid lines that every browser can place"
   expect messages(Page { name: "p", keyboard_order, base }).join("")
     == if count == 9_999 { "" } else { warning }
-}
-
-fn starting_at(min_width: gridstyles.Width, layout: Layout) -> Page {
-  Page { ..page_of(layout), base: :empty, breakpoints: [Breakpoint { min_width, layout }] }
 }
 
 expect messages(page_of(cases.dashboard())) == []

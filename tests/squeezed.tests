@@ -1,0 +1,44 @@
+// Checks the warning about regions that fixed parts leave under a pixel.
+
+import gridstyles { Layout, styles }
+import ./cases { fixed, page_of, starting_at, warnings_of, weighted }
+
+fn between_sidebars(aside: gridstyles.FixedSize) -> Layout {
+  :sized_columns([fixed(160, "menu"), weighted(1, "main"), fixed(aside, "aside")])
+}
+
+test "a region that fixed parts leave no width is warned about" {
+  expect warnings_of(page_of(between_sidebars(160)))
+    == [`the layout from 0px leaves ["main"] under a pixel in a container of 320px by 320px`]
+}
+
+test "one pixel on the layout's least screen is enough" {
+  expect warnings_of(page_of(between_sidebars(159))) == []
+  expect warnings_of(starting_at(321, between_sidebars(160))) == []
+}
+
+test "regions that fixed parts leave no height share one warning" {
+  body = Layout.sized_columns([weighted(3, "main"), weighted(1, "aside")])
+  expect warnings_of(page_of(:sized_rows([fixed(400, "hero"), (:weight(1), body)]))) == [
+    `the layout from 0px leaves ["main", "aside"] under a pixel in a container of 320px by 400px`,
+  ]
+}
+
+test "a fixed header gets no warning, and keeps its minimum" {
+  page = page_of(:sized_rows([fixed(64, "header"), weighted(1, "main")]))
+  expect warnings_of(page) == []
+  expect styles(page).css.contains("min-height: 64px;")
+}
+
+test "a fraction of a pixel is too little, in a container that's enlarged to the smallest width" {
+  left = Layout.sized_columns([fixed(400, "a"), weighted(1, "b")])
+  expect warnings_of(page_of(:columns([(3, left), (4, :region("c"))]))) == [
+    "the layout from 0px scrolls sideways, since it needs 934px",
+    `the layout from 0px leaves ["b"] under a pixel in a container of 934px by 320px`,
+  ]
+}
+
+test "a thin region isn't squeezed if fixed parts only took from its height" {
+  body = Layout.sized_columns([weighted(1, "b"), weighted(999, "c")])
+  expect warnings_of(page_of(:sized_rows([fixed(64, "a"), (:weight(1), body)]))) == []
+}
