@@ -3,6 +3,7 @@
 
 import big { Integer }
 import gridstyles { Breakpoint, Extent, FixedSize, Layout, Page, Weight }
+import random
 
 // Always in lowest terms, so that == compares values.
 pub data Fraction { top: Integer, bottom: Integer }
@@ -60,7 +61,11 @@ pub fn share_of(sizes: [Fraction], start: Int, end: Int) -> Share {
 // What a split's box has left once its fixed parts have taken their pixels.
 data Leftover { is_row: Bool, size: Fraction, has_weights: Bool }
 
-data Drawing { regions: List<Seen> = [], leftovers: List<Leftover> = [] }
+data Drawing {
+  regions: List<Seen> = [],
+  leftovers: List<Leftover> = [],
+  fixed_parts_take_room: Bool = true,
+}
 
 fn parts_of(layout: Layout) -> List<(Extent, Layout)> {
   match layout {
@@ -79,7 +84,7 @@ fn Drawing.add(edit self, layout: Layout, x: Share, y: Share) {
   var left = side.size, weights = whole(0)
   for (extent, _) in parts {
     match extent {
-      :pixels(size) => left = left.minus(whole(size))
+      :pixels(size) => if @fixed_parts_take_room { left = left.minus(whole(size)) }
       :weight(weight) => weights = weights.plus(whole(weight))
     }
   }
@@ -98,8 +103,8 @@ fn Drawing.add(edit self, layout: Layout, x: Share, y: Share) {
   }
 }
 
-fn drawing(layout: Layout, container: Container) -> Drawing {
-  var drawn = Drawing {}
+fn drawing(layout: Layout, container: Container, fixed_parts_take_room: Bool = true) -> Drawing {
+  var drawn = Drawing { fixed_parts_take_room }
   x = Share { offset: whole(0), size: container.width }
   drawn.add(layout, x, Share { offset: whole(0), size: container.height })
   drawn
@@ -110,6 +115,11 @@ pub fn requested_in(container: Container, layout: Layout) -> List<Seen> {
 }
 
 pub fn requested(layout: Layout) -> List<Seen> { requested_in(sized(1, 1), layout) }
+
+// The sizes that the regions would have if fixed parts took nothing from the weighted ones.
+pub fn with_nothing_taken(container: Container, layout: Layout) -> List<Seen> {
+  drawing(layout, container, fixed_parts_take_room: false).regions
+}
 
 // A box that's the same in two containers is too small for its fixed parts, or they leave nothing
 // for its weighted ones.
@@ -262,4 +272,50 @@ fn fixed_or_blank(layout: Layout, fixings: [Fixing]) -> Layout {
   var turn: Size = 0
   fixed = with_fixings(layout, [Fixing.weighted] + fixings, edit turn)
   if is_crowded(fixed) { :empty } else { fixed }
+}
+
+const usual_weights: List<Weight> = [1, 1, 1, 2, 3, 9, 33, 67, 999]
+const usual_sizes: List<FixedSize> = [1, 2, 16, 64, 99, 100, 159, 160, 160, 319, 320, 400]
+const usual_widths: List<gridstyles.Width> = [1, 319, 320, 321, 400, 720, 1200]
+
+// A page whose sizes are near those of real screens. A layout that would be refused is blank.
+pub fn life_size_page(edit rng: random.Rng) -> Page {
+  keyboard_order = numbered(27)
+  base = life_size_layout(edit rng)
+  min_width = usual_widths[rng.below(usual_widths.size)]
+  breakpoints = [Breakpoint { min_width, layout: life_size_layout(edit rng) }]
+  Page { name: "p", keyboard_order, base, breakpoints }
+}
+
+fn life_size_layout(edit rng: random.Rng) -> Layout {
+  var names = numbered(27)
+  rng.shuffle(edit names)
+  layout = life_size_box(3, edit names, edit rng)
+  if is_crowded(layout) { :empty } else { layout }
+}
+
+fn life_size_box(splits: Size, edit names: List<Text>, edit rng: random.Rng) -> Layout {
+  if splits == 0 {
+    return if rng.below(5) == 0 { :empty } else { :region(names.remove(0)) }
+  }
+
+  var parts = List<(Extent, Layout)>()
+  for _ in 0..2 + rng.below(2) {
+    extent: Extent = if rng.below(4) == 0 {
+      :pixels(usual_sizes[rng.below(usual_sizes.size)])
+    } else {
+      :weight(usual_weights[rng.below(usual_weights.size)])
+    }
+
+    parts.push((extent, life_size_box(rng.below(splits), edit names, edit rng)))
+  }
+
+  if rng.below(2) == 0 { :sized_rows(parts) } else { :sized_columns(parts) }
+}
+
+// Each of the page's layouts and the width where it starts, from the narrowest to the widest.
+pub fn layouts_of(page: Page) -> List<(Int, Layout)> {
+  [(0, page.base)] + page.breakpoints
+    .sorted_by(later => later.min_width)
+    .map(later => (Int(later.min_width), later.layout))
 }

@@ -77,13 +77,8 @@ test "each layout that's out of order has its own warning, from the narrowest to
   var page = Page { ..model.page_from(base, wider), reading }, rng = random.new(seed)
   rng.shuffle(edit page.keyboard_order)
 
-  layouts: List<(Int, Layout)> = [(0, page.base)]
-    + page.breakpoints
-      .sorted_by(later => later.min_width)
-      .map(later => (Int(later.min_width), later.layout))
-
-  expect styles(page).warnings
-    == layouts.filter_map(((min_width, layout)) => order_warning(page, min_width, layout))
+  expect styles(page).warnings == model.layouts_of(page)
+    .filter_map(((min_width, layout)) => order_warning(page, min_width, layout))
 }
 
 fn in_a_row(names: [Text]) -> Layout {
