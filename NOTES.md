@@ -1,7 +1,10 @@
 # Notes
 
 ## Open questions about the spec
-None.
+- **Is a region squeezed if it only shares a tiny fixed part?** Here it isn't. In
+  `columns(1px columns(1 a, 1 b), 1 c)`, a and b are half a pixel wide, but the fixed part gave them
+  their width and took none of it. In `columns(100px columns(99px a, 1 b, 1 c), 1 d)`, b and c are
+  squeezed, since a took from theirs.
 
 ## Rules that must always hold
 1. Each region that I put in a layout gets one rectangle, and no two regions overlap, whatever the
@@ -20,9 +23,11 @@ None.
 7. A page that has no fixed part, and doesn't ask for classes, gets the same CSS, warnings and
    errors as it did before there were fixed parts, byte for byte.
 8. A page that doesn't ask for classes gets the same CSS, warnings and errors as it did before there
-   were classes, byte for byte.
+   were classes, byte for byte, apart from the warnings of rule 10.
 9. With classes, each region has the same place, and is hidden at the same screen widths, as with
    attributes.
+10. I'm warned about each layout whose fixed parts squeeze a region, just as README.md defines that,
+    and at no other time. A layout with no fixed part never gets such a warning.
 
 ## Other rules
 - The visual order is by rows, unless the page asks for nesting. By rows, it goes by the grid's
@@ -37,6 +42,8 @@ None.
   parts, or if they fill it and it also has weighted parts. That goes for a box of blanks too.
 - A layout gets one warning if its smallest width is more than both 320 and the width where it
   starts.
+- A fixed blank takes from the weighted parts beside it, as a fixed region does. A blank that's left
+  under a pixel gets no warning.
 - A split with no parts is blank space, like `:empty`.
 - A line that no region touches, such as one between two blanks, makes no track. It isn't kept even
   to avoid `calc()`.

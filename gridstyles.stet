@@ -10,6 +10,7 @@ import ./src/layout as layouts
 import ./src/page as pages
 import ./src/rendering
 import ./src/requests { have_distinct_names, is_crowded, is_too_deep, requested }
+import ./src/sizing
 import ./src/stylesheet
 import ./src/warnings
 
@@ -29,6 +30,8 @@ pub type PageError = pages.PageError
 pub type Warning = warnings.Warning
 pub type OrderMismatch = warnings.OrderMismatch
 pub type Overflow = warnings.Overflow
+pub type Squeezing = sizing.Squeezing
+pub type SqueezedRegion = sizing.SqueezedRegion
 
 pub type Grid = grid.Grid
 pub type Offsets = grid.Offsets
@@ -85,5 +88,6 @@ pub fn flatten(layout: Layout) -> Grid fails LayoutError {
   claim if is_too_deep(layout) { fails } else { never fails :too_deep }
   claim if is_crowded(layout) { fails } else { never fails :no_room }
 
-  grid.flatten(layout)
+  (flat, _) = grid.flatten(layout)
+  flat
 }

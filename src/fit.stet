@@ -1,10 +1,40 @@
-// How large a container has to be for each split's fixed parts to fit in its box.
+// What a layout's fixed parts demand: how large a container has to be for them to fit, and which
+// regions they take their room from.
 
 import big { Integer }
 import ./layout { Axis, LayoutError, Tree, total_pixels, total_weight }
 import ./length { Length }
 import ./requests { ContainerSize, fits, has_room }
 import ./whole { larger_of }
+
+// What the fixed parts demand along one axis, which a Grid doesn't show.
+pub data Demand {
+  takes_from: List<Bool>,  // For each region, in the layout's order.
+}
+
+pub data Demands { x: Demand, y: Demand }
+
+pub fn Demands.along(self, axis: Axis) -> read Demand {
+  match axis {
+    :x => @x
+    :y => @y
+  }
+}
+
+// Returns whether fixed parts have taken something from each region's size along the axis.
+pub fn takes_from(tree: Tree, axis: Axis, takes_from_box: Bool = false) -> List<Bool> {
+  :split(along, parts) = tree else return if tree is :region(_) { [takes_from_box] } else { [] }
+
+  takes_here = along == axis and parts.any(part => part.0 is :pixels(_))
+  var regions = List<Bool>()
+  for (extent, part) in parts {
+    // A fixed part keeps its pixels, whatever was taken from the box that it's in.
+    is_fixed = along == axis and extent is :pixels(_)
+    regions.append(takes_from(part, axis, (takes_from_box or takes_here) and not is_fixed))
+  }
+
+  regions
+}
 
 // Returns the least whole size from which everything fits along the axis. It fails if some box has
 // no room for its parts, however large the container is.

@@ -3,7 +3,7 @@
 part proofs/grid
 
 import big { Integer }
-import ./fit
+import ./fit { Demand, Demands }
 import ./geometry { Interval, Tile }
 import ./layout { Axis, Layout, LayoutError, check }
 import ./length { Length }
@@ -48,7 +48,7 @@ pub spec fn Grid.has_separate_regions(self) -> Bool {
     }
 }
 
-spec fn total(tracks: [Integer]) -> Int { tracks.sum(track => track.value()) }
+pub spec fn total(tracks: [Integer]) -> Int { tracks.sum(track => track.value()) }
 
 // The tracks add up to the container, and each has some size if that's very large.
 spec fn fill_container(tracks: [Integer], offsets: Offsets) -> Bool {
@@ -142,17 +142,21 @@ pub spec fn Grid.is_flattened(self, layout: Layout) -> Bool {
     and @is_in_lowest_terms()
 }
 
-// Returns the grid with the fewest tracks that gives every region exactly its share.
-pub fn flatten(layout: Layout) -> Grid fails LayoutError {
+// Returns the grid with the fewest tracks that gives every region exactly its share, and what
+// the layout's fixed parts demand.
+pub fn flatten(layout: Layout) -> (Grid, Demands) fails LayoutError {
   claim if succeeds {
-    result.has_distinct_names() and result.has_separate_regions()
+    result.0.has_distinct_names() and result.0.has_separate_regions()
   }
 
   claim if succeeds {
-    result.is_exactly(layout) and result.has_smallest_size(layout)
+    result.0.is_exactly(layout) and result.0.has_smallest_size(layout)
   }
 
-  claim if succeeds { result.has_no_spare_tracks() and result.is_in_lowest_terms() }
+  claim if succeeds {
+    result.0.has_no_spare_tracks() and result.0.is_in_lowest_terms()
+  }
+
   claim if have_distinct_names(requested(layout)) and not is_crowded(layout) {
     succeeds or fails :too_deep
   }
@@ -208,7 +212,13 @@ pub fn flatten(layout: Layout) -> Grid fails LayoutError {
 
   smallest_width = whole.larger_of(width_to_fit, smallest_in_order(verticals))
   smallest_height = whole.larger_of(height_to_fit, smallest_in_order(horizontals))
-  Grid { columns, rows, column_offsets, row_offsets, smallest_width, smallest_height, regions }
+  (
+    Grid { columns, rows, column_offsets, row_offsets, smallest_width, smallest_height, regions },
+    Demands {
+      x: Demand { takes_from: fit.takes_from(tree, :x) },
+      y: Demand { takes_from: fit.takes_from(tree, :y) },
+    },
+  )
 }
 
 // Returns the edges of the canvas and of every tile, in order and without repeats.

@@ -1,6 +1,7 @@
 // A page: its regions, and a layout for each range of screen widths.
 
 import ./css
+import ./fit { Demands }
 import ./grid { Grid, Placement }
 import ./layout { Layout, LayoutError, in_quotes }
 import ./requests { have_distinct_names, is_crowded, is_too_deep, requested }
@@ -104,6 +105,7 @@ spec fn is_valid_layout(layout: Layout, names: [Text]) -> Bool {
 pub type Screen {
   pub readonly min_width: Pixels,
   pub readonly grid: Grid,
+  pub readonly demands: Demands,
   pub readonly placements: Map<Text, Placement>,
 }
   // `placements` finds the grid's regions by name, and nothing else.
@@ -248,7 +250,9 @@ fn screen_of(min_width: Pixels, layout: Layout, listed: Set<Text>) -> Screen {
     every region in result.grid.regions { listed.has(region.name) }
   }
 
-  flat = grid.flatten(layout) catch problem { fail PageError.bad_layout(min_width, problem) }
+  (flat, demands) = grid.flatten(layout) catch problem {
+    fail PageError.bad_layout(min_width, problem)
+  }
 
   // This is most likely a misspelling, which would otherwise hide the region that was meant.
   if flat.regions.first_where(region => not listed.has(region.name)) is some(unlisted) {
@@ -256,5 +260,5 @@ fn screen_of(min_width: Pixels, layout: Layout, listed: Set<Text>) -> Screen {
   }
 
   placements = Map.of(flat.regions, region => (region.name, region))
-  Screen { min_width, grid: flat, placements }
+  Screen { min_width, grid: flat, demands, placements }
 }

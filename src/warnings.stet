@@ -6,12 +6,10 @@ import big { Integer }
 import ./grid { Grid, Placement }
 import ./layout { Layout }
 import ./page { Page, Screen, are_in_order, are_listed, are_screens_of }
+import ./sizing { Squeezing }
 
 // CSS only asks browsers to handle this many lines, and lets them pile up whatever lies beyond.
 const portable_lines = 10_000
-
-// No screen is expected to be narrower than this, in pixels.
-const narrowest_screen = 320
 
 // Both lists have just the regions that the layout shows. A `min_width` of 0 is the base layout.
 pub data OrderMismatch { min_width: Int, visual: List<Text>, keyboard: List<Text> }
@@ -23,6 +21,7 @@ pub type Warning =
   | out_of_order(OrderMismatch)
   | too_many_tracks(Int)  // Holds the layout's min_width.
   | too_wide(Overflow)
+  | squeezed(Squeezing)
 
 Warning is Shown {
   fn text(self) -> LogLine {
@@ -37,6 +36,11 @@ Warning is Shown {
       :too_wide(Overflow { min_width, smallest_width }) => {
         "the layout from {min_width}px scrolls sideways, since it needs {smallest_width}px"
       }
+      :squeezed(Squeezing { min_width, container_width, container_height, regions }) => {
+        names = regions.map(region => region.name)
+        container: LogLine = "a container of {container_width}px by {container_height}px"
+        "the layout from {min_width}px leaves {names} under a pixel in {container}"
+      }
     }
   }
 }
@@ -46,6 +50,7 @@ spec fn width_of(warning: Warning) -> Int {
     :out_of_order(mismatch) => mismatch.min_width
     :too_many_tracks(min_width) => min_width
     :too_wide(overflow) => overflow.min_width
+    :squeezed(squeezing) => squeezing.min_width
   }
 }
 
@@ -148,9 +153,11 @@ fn for_screen(page: Page, screen: Screen) -> List<Warning> {
   }
 
   smallest_width = screen.grid.smallest_width
-  if smallest_width.compare(Integer.from_int(max(screen.min_width, narrowest_screen))) > 0 {
+  if smallest_width.compare(sizing.least_screen(:x, screen)) > 0 {
     warnings.push(:too_wide(Overflow { min_width: screen.min_width, smallest_width }))
   }
+
+  if sizing.squeezing(screen) is some(squeezing) { warnings.push(:squeezed(squeezing)) }
 
   warnings
 }

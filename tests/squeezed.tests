@@ -1,6 +1,7 @@
 // Checks the warning about regions that fixed parts leave under a pixel.
 
-import gridstyles { Layout, styles }
+import big { Integer }
+import gridstyles { Layout, SqueezedRegion, Squeezing, styles }
 import ./cases { fixed, page_of, starting_at, warnings_of, weighted }
 
 fn between_sidebars(aside: gridstyles.FixedSize) -> Layout {
@@ -41,4 +42,45 @@ test "a fraction of a pixel is too little, in a container that's enlarged to the
 test "a thin region isn't squeezed if fixed parts only took from its height" {
   body = Layout.sized_columns([weighted(1, "b"), weighted(999, "c")])
   expect warnings_of(page_of(:sized_rows([fixed(64, "a"), (:weight(1), body)]))) == []
+}
+
+fn squeezed_names(layout: Layout) -> List<Text> {
+  styles(page_of(layout)).warnings.flat_map(warning => match warning {
+    :squeezed(squeezing) => squeezing.regions.map(region => region.name)
+    else => []
+  })
+}
+
+test "fixed parts can squeeze a region inside another fixed part" {
+  inner = Layout.sized_columns([fixed(99, "a"), weighted(1, "b"), weighted(1, "c")])
+  expect squeezed_names(:sized_columns([(:pixels(100), inner), weighted(1, "d")])) == ["b", "c"]
+}
+
+test "a region that only shares a tiny fixed part has had nothing taken from it" {
+  halves = Layout.sized_columns([weighted(1, "a"), weighted(1, "b")])
+  inner = Layout.sized_columns([(:pixels(1), halves), fixed(100, "c")])
+  expect squeezed_names(:sized_columns([fixed(100, "d"), (:weight(1), inner)])) == []
+}
+
+test "a fixed blank can squeeze a region, but a blank isn't itself warned about" {
+  expect squeezed_names(:sized_rows([(:pixels(320), :empty), weighted(1, "a")])) == ["a"]
+  expect squeezed_names(:sized_rows([fixed(320, "a"), (:weight(1), :empty)])) == []
+}
+
+test "a program can read the container, and each region once with the ways that it's squeezed" {
+  top = Layout.sized_columns([fixed(720, "a"), weighted(1, "z")])
+  bottom = Layout.sized_columns([fixed(720, "y"), weighted(1, "x")])
+  page = starting_at(720, :sized_rows([(:pixels(400), top), (:weight(1), bottom)]))
+  expect styles(page).warnings == [
+    :squeezed(Squeezing {
+      min_width: 720,
+      container_width: Integer.from_int(720),
+      container_height: Integer.from_int(400),
+      regions: [
+        SqueezedRegion { name: "z", is_too_narrow: true, is_too_short: false },
+        SqueezedRegion { name: "y", is_too_narrow: false, is_too_short: true },
+        SqueezedRegion { name: "x", is_too_narrow: true, is_too_short: true },
+      ],
+    }),
+  ]
 }

@@ -1,0 +1,38 @@
+// Finds exactly where a grid's lines are, in a container of a given size.
+
+import big { Integer }
+import ./grid { Grid, Offsets, Placement, Span, total }
+import ./layout { Axis }
+import ./whole
+
+// Each line's distance from the container's start, where a pixel is `pixel` long.
+pub data Lines { positions: List<Integer>, pixel: Integer }
+
+pub fn tracks_along(axis: Axis, grid: Grid) -> [Integer] {
+  if axis is :x { grid.columns } else { grid.rows }
+}
+
+pub fn offsets_along(axis: Axis, grid: Grid) -> read Offsets {
+  if axis is :x { grid.column_offsets } else { grid.row_offsets }
+}
+
+pub fn span_along(axis: Axis, region: Placement) -> Span {
+  if axis is :x { region.columns } else { region.rows }
+}
+
+pub fn lines_along(axis: Axis, grid: Grid, size: Integer) -> Lines {
+  tracks = tracks_along(axis, grid)
+  offsets = offsets_along(axis, grid)
+  all_tracks = whole.sum(tracks)
+  share = size.mul(offsets.denominator)
+  var positions: List<Integer> = [whole.zero()]
+  for at, track in tracks {
+    positions.push(positions[at].add(track.mul(share)).add(offsets.numerators[at].mul(all_tracks)))
+  }
+
+  Lines { positions, pixel: all_tracks.mul(offsets.denominator) }
+}
+
+pub fn Lines.is_under_a_pixel(self, span: Span) -> Bool {
+  @positions[span.end].sub(@positions[span.start]).compare(@pixel) < 0
+}
