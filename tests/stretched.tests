@@ -1,0 +1,56 @@
+// Checks the warning about a layout that needs more than it fits in, to keep its lines in order.
+
+import gridstyles { FixedSize, Layout, styles }
+import ./cases { fixed, page_of, starting_at, warnings_of, weighted }
+
+fn beside_a_tenth(height: FixedSize) -> Layout {
+  left = Layout.sized_rows([fixed(height, "a"), weighted(1, "b")])
+  :columns([(1, left), (3, :sized_rows([weighted(1, "c"), weighted(9, "d")]))])
+}
+
+test "a layout that's made taller than it fits in is warned about, and keeps its minimum" {
+  page = page_of(beside_a_tenth(300))
+  expect styles(page).css.contains("min-height: 3000px;")
+  expect warnings_of(page) == [
+    `the layout from 0px fits a height of 300px, but needs 3000px to keep the edges of "a" and "c" in order`,
+  ]
+}
+
+test "a layout may need as much as its least screen, or as much as it fits in" {
+  expect warnings_of(page_of(beside_a_tenth(32))) == []
+  expect warnings_of(page_of(:sized_rows([fixed(2000, "a"), fixed(1000, "b")]))) == []
+  expect warnings_of(starting_at(4816, with_gutters())) == []
+}
+
+fn with_gutters() -> Layout {
+  top = Layout.sized_columns([weighted(1, "a"), (:pixels(16), :empty), weighted(2, "b")])
+  bottom = Layout.sized_columns([weighted(33, "c"), (:pixels(16), :empty), weighted(67, "d")])
+  :rows([(1, top), (1, bottom)])
+}
+
+test "a layout that's made too wide is told which regions to change, in the grid's order" {
+  expect warnings_of(page_of(with_gutters())) == [
+    "the layout from 0px scrolls sideways, since it needs 4816px",
+    `the layout from 0px fits a width of 16px, but needs 4816px to keep the edges of "d" and "a" in order`,
+  ]
+}
+
+test "a breakpoint is judged by the width where it starts" {
+  cards = Layout.sized_columns(["a", "b", "c", "d"].map(name => weighted(1, name)))
+  details = Layout.sized_columns([weighted(1, "table"), fixed(320, "feed")])
+  layout =
+    Layout.sized_columns([fixed(240, "menu"), (:weight(1), :rows([(1, cards), (3, details)]))])
+  expect warnings_of(starting_at(1200, layout)) == [
+    "the layout from 1200px scrolls sideways, since it needs 1520px",
+    `the layout from 1200px fits a width of 560px, but needs 1520px to keep the edges of "c" and "table" in order`,
+  ]
+}
+
+test "of two pairs of lines that pass each other, the first is named" {
+  top = Layout.sized_columns([fixed(200, "a"), weighted(1, "b"), fixed(200, "c")])
+  bottom = Layout.sized_columns([weighted(1, "d"), weighted(2, "e"), weighted(1, "f")])
+  expect warnings_of(page_of(:rows([(1, top), (1, bottom)]))) == [
+    "the layout from 0px scrolls sideways, since it needs 800px",
+    `the layout from 0px fits a width of 400px, but needs 800px to keep the edges of "a" and "d" in order`,
+  ]
+}
