@@ -133,10 +133,10 @@ pub fn is_crowded(layout: Layout) -> Bool {
   false
 }
 
-// The container's edges and every region's, along one axis.
-fn Drawing.edges(self, is_vertical: Bool, size: Fraction) -> List<Fraction> {
+// The container's two edges and then each region's two, at this width or height.
+pub fn edges_at(size: Fraction, is_vertical: Bool, layout: Layout) -> List<Fraction> {
   var edges: List<Fraction> = [whole(0), size]
-  for region in @regions {
+  for region in requested_in(Container { width: size, height: size }, layout) {
     share = if is_vertical { region.y } else { region.x }
     edges.extend([share.offset, share.offset.plus(share.size)])
   }
@@ -144,17 +144,21 @@ fn Drawing.edges(self, is_vertical: Bool, size: Fraction) -> List<Fraction> {
   edges
 }
 
+pub fn very_large() -> Fraction { of(Integer.from_int(2).pow(2_000)) }
+
+// At this width or height, every split's fixed parts fit in its box.
+pub fn fits(size: Fraction, is_vertical: Bool, layout: Layout) -> Bool {
+  leftovers = drawing(layout, Container { width: size, height: size }).leftovers
+  not leftovers.any(left => left.is_row == is_vertical and left.size.is_below(whole(0)))
+}
+
 // At this width or height, every split's fixed parts fit in its box, and no two edges are in the
 // opposite order to the one that they have in a very large container.
 pub fn is_large_enough(size: Fraction, is_vertical: Bool, layout: Layout) -> Bool {
-  here = drawing(layout, Container { width: size, height: size })
-  if here.leftovers.any(left => left.is_row == is_vertical and left.size.is_below(whole(0))) {
-    return false
-  }
+  if not fits(size, is_vertical, layout) { return false }
 
-  huge = of(Integer.from_int(2).pow(2_000))
-  edges = here.edges(is_vertical, size)
-  later = drawing(layout, Container { width: huge, height: huge }).edges(is_vertical, huge)
+  edges = edges_at(size, is_vertical, layout)
+  later = edges_at(very_large(), is_vertical, layout)
   for i in 0..edges.size {
     for j in 0..edges.size {
       if edges[j].is_below(edges[i]) and later[i].is_below(later[j]) { return false }

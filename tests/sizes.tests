@@ -1,5 +1,6 @@
 // Compares each layout's warnings about sizes with ones that are worked out with plain fractions.
 
+import big { Integer }
 import gridstyles { Layout, Page, flatten, styles }
 import random
 import ./cases { warnings_of }
@@ -25,6 +26,61 @@ fn squeezed_in(container: Container, layout: Layout) -> List<Text> {
   names
 }
 
+// Finds the least whole size that the layout fits in, by bisection.
+fn least_fit(enough: Integer, is_vertical: Bool, layout: Layout) -> Integer {
+  var low = Integer.from_int(0), high = enough
+  while low != high {
+    middle = low.add(high).shr(1)
+    if model.fits(model.of(middle), is_vertical, layout) {
+      high = middle
+    } else {
+      low = middle.add_int(1)
+    }
+  }
+
+  low
+}
+
+// An edge's place at the size in question, and in a very large container.
+data Edge { owner: Text, here: Fraction, later: Fraction }
+
+// Names the first two neighboring lines that have passed each other at this size.
+fn crossed_at(size: Fraction, is_vertical: Bool, layout: Layout) -> Text {
+  here = model.edges_at(size, is_vertical, layout)
+  later = model.edges_at(model.very_large(), is_vertical, layout)
+  regions = model.requested(layout)
+  var lines = List<Edge>()
+  for i in 2..here.size {
+    lines.push(Edge { owner: regions[i / 2 - 1].name, here: here[i], later: later[i] })
+  }
+
+  for i in 0..2 {
+    lines.push(Edge { owner: "the container", here: here[i], later: later[i] })
+  }
+
+  // The sort is stable, so each line keeps the first region that has an edge on it.
+  lines.sort_with((a, b) => a.later.is_below(b.later))
+  lines.dedup_by(line => line.later)
+  for i in 1..lines.size {
+    if lines[i].here.is_below(lines[i - 1].here) {
+      return "\"{lines[i - 1].owner}\" and \"{lines[i].owner}\""
+    }
+  }
+
+  panic("no lines have passed each other")
+}
+
+fn stretching(smallest: Fraction, screen: Fraction, is_vertical: Bool, layout: Layout) -> Text? {
+  if not screen.is_below(smallest) { return none }
+
+  fit = least_fit(smallest.top, is_vertical, layout)
+  if fit == smallest.top { return none }
+
+  side = if is_vertical { "height" } else { "width" }
+  names = crossed_at(smallest.minus(whole(1)), is_vertical, layout)
+  "fits a {side} of {fit}px, but needs {smallest.top}px to keep the edges of {names} in order"
+}
+
 fn listed(names: [Text]) -> Text { `["` + names.join(`", "`) + `"]` }
 
 // Only the smallest size comes from the package, and fixed.tests checks that.
@@ -48,6 +104,9 @@ fn deserved(page: Page, min_width: Int, layout: Layout) -> List<Text> {
   if screen.width.is_below(smallest.width) {
     faults.push("scrolls sideways, since it needs {smallest.width.top}px")
   }
+
+  if stretching(smallest.width, screen.width, false, layout) is some(fault) { faults.push(fault) }
+  if stretching(smallest.height, screen.height, true, layout) is some(fault) { faults.push(fault) }
 
   width = larger(screen.width, smallest.width)
   height = larger(screen.height, smallest.height)
