@@ -26,8 +26,8 @@
    were classes, byte for byte, apart from the warnings of rule 10.
 9. With classes, each region has the same place, and is hidden at the same screen widths, as with
    attributes.
-10. I'm warned about each layout whose fixed parts squeeze a region, just as README.md defines that,
-    and at no other time. A layout with no fixed part never gets such a warning.
+10. I'm warned about each layout whose fixed parts stretch it or squeeze a region, just as README.md
+    defines those, and at no other time. A layout with no fixed part never gets such a warning.
 
 ## Other rules
 - The visual order is by rows, unless the page asks for nesting. By rows, it goes by the grid's
@@ -40,8 +40,8 @@
   split's fixed parts fit in its box, and no grid line has passed another. Fixed blanks count too.
 - A layout is refused if a box that doesn't grow with the container is too small for its fixed
   parts, or if they fill it and it also has weighted parts. That goes for a box of blanks too.
-- A layout gets one warning if its smallest width is more than both 320 and the width where it
-  starts.
+- A layout gets one warning about scrolling sideways if its smallest width is more than both 320 and
+  the width where it starts.
 - A fixed blank takes from the weighted parts beside it, as a fixed region does. A blank that's left
   under a pixel gets no warning.
 - A split with no parts is blank space, like `:empty`.

@@ -30,6 +30,8 @@ pub type PageError = pages.PageError
 pub type Warning = warnings.Warning
 pub type OrderMismatch = warnings.OrderMismatch
 pub type Overflow = warnings.Overflow
+pub type Stretching = sizing.Stretching
+pub type Axis = layouts.Axis
 pub type Squeezing = sizing.Squeezing
 pub type SqueezedRegion = sizing.SqueezedRegion
 

@@ -9,6 +9,7 @@ import ./whole { larger_of }
 
 // What the fixed parts demand along one axis, which a Grid doesn't show.
 pub data Demand {
+  fitting_size: Integer,   // The least whole size of container from which they all fit.
   takes_from: List<Bool>,  // For each region, in the layout's order.
 }
 
@@ -21,8 +22,13 @@ pub fn Demands.along(self, axis: Axis) -> read Demand {
   }
 }
 
+// Fails if some box has no room for its parts, however large the container is.
+pub fn demand(tree: Tree, axis: Axis) -> Demand fails LayoutError {
+  Demand { fitting_size: smallest_container(tree, axis), takes_from: takes_from(tree, axis, false) }
+}
+
 // Returns whether fixed parts have taken something from each region's size along the axis.
-pub fn takes_from(tree: Tree, axis: Axis, takes_from_box: Bool = false) -> List<Bool> {
+fn takes_from(tree: Tree, axis: Axis, takes_from_box: Bool) -> List<Bool> {
   :split(along, parts) = tree else return if tree is :region(_) { [takes_from_box] } else { [] }
 
   takes_here = along == axis and parts.any(part => part.0 is :pixels(_))
@@ -38,7 +44,7 @@ pub fn takes_from(tree: Tree, axis: Axis, takes_from_box: Bool = false) -> List<
 
 // Returns the least whole size from which everything fits along the axis. It fails if some box has
 // no room for its parts, however large the container is.
-pub fn smallest_container(tree: Tree, axis: Axis) -> Integer fails LayoutError {
+fn smallest_container(tree: Tree, axis: Axis) -> Integer fails LayoutError {
   claim if has_room(tree, axis, true, 0, 1) { succeeds } else { fails :no_room }
   claim if succeeds {
     result.value() >= 0 and every size: ContainerSize {

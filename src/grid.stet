@@ -3,7 +3,7 @@
 part proofs/grid
 
 import big { Integer }
-import ./fit { Demand, Demands }
+import ./fit { Demands }
 import ./geometry { Interval, Tile }
 import ./layout { Axis, Layout, LayoutError, check }
 import ./length { Length }
@@ -165,8 +165,7 @@ pub fn flatten(layout: Layout) -> (Grid, Demands) fails LayoutError {
   claim if is_crowded(layout) { fails } else { never fails :no_room }
 
   tree = check(layout)
-  width_to_fit = fit.smallest_container(tree, :x)
-  height_to_fit = fit.smallest_container(tree, :y)
+  demands = Demands { x: fit.demand(tree, :x), y: fit.demand(tree, :y) }
   (canvas, scale) = geometry.canvas(tree)
   tiles = geometry.tiles(tree, canvas, scale)
   verticals = dividing_lines(canvas.x, tiles, :x)
@@ -210,14 +209,11 @@ pub fn flatten(layout: Layout) -> (Grid, Demands) fails LayoutError {
     )
   }
 
-  smallest_width = whole.larger_of(width_to_fit, smallest_in_order(verticals))
-  smallest_height = whole.larger_of(height_to_fit, smallest_in_order(horizontals))
+  smallest_width = whole.larger_of(demands.x.fitting_size, smallest_in_order(verticals))
+  smallest_height = whole.larger_of(demands.y.fitting_size, smallest_in_order(horizontals))
   (
     Grid { columns, rows, column_offsets, row_offsets, smallest_width, smallest_height, regions },
-    Demands {
-      x: Demand { takes_from: fit.takes_from(tree, :x) },
-      y: Demand { takes_from: fit.takes_from(tree, :y) },
-    },
+    demands,
   )
 }
 

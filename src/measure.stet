@@ -16,6 +16,10 @@ pub fn offsets_along(axis: Axis, grid: Grid) -> read Offsets {
   if axis is :x { grid.column_offsets } else { grid.row_offsets }
 }
 
+pub fn smallest_along(axis: Axis, grid: Grid) -> read Integer {
+  if axis is :x { grid.smallest_width } else { grid.smallest_height }
+}
+
 pub fn span_along(axis: Axis, region: Placement) -> Span {
   if axis is :x { region.columns } else { region.rows }
 }
@@ -35,4 +39,13 @@ pub fn lines_along(axis: Axis, grid: Grid, size: Integer) -> Lines {
 
 pub fn Lines.is_under_a_pixel(self, span: Span) -> Bool {
   @positions[span.end].sub(@positions[span.start]).compare(@pixel) < 0
+}
+
+// Returns the first line that has passed the one after it.
+pub fn Lines.first_crossing(self) -> Size? {
+  for line in 1..@positions.size {
+    if @positions[line].compare(@positions[line - 1]) < 0 { return line - 1 }
+  }
+
+  none
 }

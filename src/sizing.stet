@@ -1,13 +1,25 @@
 // Finds where fixed parts make a layout a poor fit for the least screen that it's used on.
 
 import big { Integer }
+import ./grid { Grid }
 import ./layout { Axis }
-import ./measure { lines_along, span_along }
+import ./measure { lines_along, smallest_along, span_along }
 import ./page { Screen }
 import ./whole { larger_of }
 
 // No screen is expected to be narrower or shorter than this, in pixels.
 const smallest_screen = 320
+
+// The layout that starts at `min_width` needs a larger container than its parts fit in, to keep an
+// edge of `first_region` from passing an edge of `second_region`.
+pub data Stretching {
+  min_width: Int,
+  axis: Axis,  // The sizes are widths for :x, and heights for :y.
+  fitting_size: Integer,
+  smallest_size: Integer,
+  first_region: Text,
+  second_region: Text,
+}
 
 // Fixed parts have taken from its width and left it under a pixel, or from its height, or both.
 pub data SqueezedRegion { name: Text, is_too_narrow: Bool, is_too_short: Bool }
@@ -25,6 +37,34 @@ pub fn least_screen(axis: Axis, screen: Screen) -> Integer {
   Integer.from_int(
     if axis is :x { max(screen.min_width, smallest_screen) } else { smallest_screen }
   )
+}
+
+// Returns none if the layout needs no more than its least screen, or no more than it fits in.
+pub fn stretching(axis: Axis, screen: Screen) -> Stretching? {
+  fitting_size = screen.demands.along(axis).fitting_size
+  smallest_size = smallest_along(axis, screen.grid)
+  if smallest_size.compare(larger_of(least_screen(axis, screen), fitting_size)) <= 0 { return none }
+
+  lines = lines_along(axis, screen.grid, smallest_size.sub_int(1))
+  line = lines.first_crossing() else panic("a size that fits is only too small if lines cross")
+  Stretching {
+    min_width: screen.min_width,
+    axis,
+    fitting_size,
+    smallest_size,
+    first_region: first_region_on(line, axis, screen.grid),
+    second_region: first_region_on(line + 1, axis, screen.grid),
+  }
+}
+
+// The container's own edges may have no region, but nothing passes those while the parts fit.
+fn first_region_on(line: Int, axis: Axis, grid: Grid) -> Text {
+  for region in grid.regions {
+    span = span_along(axis, region)
+    if span.start == line or span.end == line { return region.name }
+  }
+
+  panic("each line between two tracks is the edge of some region")
 }
 
 // Returns none if no region is squeezed.

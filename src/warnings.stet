@@ -4,9 +4,9 @@ part proofs/warnings
 
 import big { Integer }
 import ./grid { Grid, Placement }
-import ./layout { Layout }
+import ./layout { Layout, in_quotes }
 import ./page { Page, Screen, are_in_order, are_listed, are_screens_of }
-import ./sizing { Squeezing }
+import ./sizing { Squeezing, Stretching }
 
 // CSS only asks browsers to handle this many lines, and lets them pile up whatever lies beyond.
 const portable_lines = 10_000
@@ -21,6 +21,7 @@ pub type Warning =
   | out_of_order(OrderMismatch)
   | too_many_tracks(Int)  // Holds the layout's min_width.
   | too_wide(Overflow)
+  | stretched(Stretching)
   | squeezed(Squeezing)
 
 Warning is Shown {
@@ -36,6 +37,19 @@ Warning is Shown {
       :too_wide(Overflow { min_width, smallest_width }) => {
         "the layout from {min_width}px scrolls sideways, since it needs {smallest_width}px"
       }
+      :stretched(Stretching {
+        min_width,
+        axis,
+        fitting_size,
+        smallest_size,
+        first_region,
+        second_region,
+      }) => {
+        side: LogLine = if axis is :x { "width" } else { "height" }
+        sizes: LogLine = "fits a {side} of {fitting_size}px, but needs {smallest_size}px"
+        edges: LogLine = "the edges of {in_quotes(first_region)} and {in_quotes(second_region)}"
+        "the layout from {min_width}px {sizes} to keep {edges} in order"
+      }
       :squeezed(Squeezing { min_width, container_width, container_height, regions }) => {
         names = regions.map(region => region.name)
         container: LogLine = "a container of {container_width}px by {container_height}px"
@@ -50,6 +64,7 @@ spec fn width_of(warning: Warning) -> Int {
     :out_of_order(mismatch) => mismatch.min_width
     :too_many_tracks(min_width) => min_width
     :too_wide(overflow) => overflow.min_width
+    :stretched(stretching) => stretching.min_width
     :squeezed(squeezing) => squeezing.min_width
   }
 }
@@ -157,6 +172,8 @@ fn for_screen(page: Page, screen: Screen) -> List<Warning> {
     warnings.push(:too_wide(Overflow { min_width: screen.min_width, smallest_width }))
   }
 
+  if sizing.stretching(:x, screen) is some(width) { warnings.push(:stretched(width)) }
+  if sizing.stretching(:y, screen) is some(height) { warnings.push(:stretched(height)) }
   if sizing.squeezing(screen) is some(squeezing) { warnings.push(:squeezed(squeezing)) }
 
   warnings

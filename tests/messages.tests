@@ -2,6 +2,7 @@
 
 import gridstyles { Layout, LayoutError, Page, PageError, Warning, Weight, styles }
 import system { FakeLog }
+import ./cases { fixed, page_of, weighted }
 
 fn logged<T: Shown>(message: T) -> Text {
   with Log = FakeLog.new() {
@@ -31,6 +32,20 @@ test "an error is logged as a sentence" {
 test "a name can't add a line of its own to a printed warning" {
   warning = styles(upside_down(["a", "b\nerror: the disk is full"])).warnings[0]
   expect "{warning}".lines().size == 1
+}
+
+test "a warning about sizes quotes, escapes and shortens a name as an error does" {
+  name = each("plain", "", "b\nerror: \"full\"", "é".repeat(2_000))
+  quoted = "{LayoutError.repeated_region(name)}"
+    .replace("the region ", "")
+    .replace(" appears more than once", "")
+
+  squeezed = page_of(:sized_rows([fixed(400, "a"), weighted(1, name)]))
+  expect logged(styles(squeezed).warnings[0]).contains("leaves [{quoted}] under")
+
+  tenth = Layout.sized_rows([weighted(1, "a"), weighted(9, "c")])
+  stretched = page_of(:columns([(1, :sized_rows([fixed(300, name)])), (1, tenth)]))
+  expect logged(styles(stretched).warnings[0]).contains("edges of {quoted} and")
 }
 
 fn expect_one_whole_line<T: Shown>(message: T) {

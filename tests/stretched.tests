@@ -1,6 +1,7 @@
 // Checks the warning about a layout that needs more than it fits in, to keep its lines in order.
 
-import gridstyles { FixedSize, Layout, styles }
+import big { Integer }
+import gridstyles { FixedSize, Layout, Page, Stretching, styles }
 import ./cases { fixed, page_of, starting_at, warnings_of, weighted }
 
 fn beside_a_tenth(height: FixedSize) -> Layout {
@@ -53,4 +54,35 @@ test "of two pairs of lines that pass each other, the first is named" {
     "the layout from 0px scrolls sideways, since it needs 800px",
     `the layout from 0px fits a width of 400px, but needs 800px to keep the edges of "a" and "d" in order`,
   ]
+}
+
+test "one pixel more than it fits in is enough for a warning" {
+  left = Layout.sized_rows([fixed(400, "a"), weighted(1, "b")])
+  right = Layout.sized_rows([weighted(1, "c"), fixed(1, "d")])
+  expect warnings_of(page_of(:columns([(1, left), (1, right)]))) == [
+    `the layout from 0px fits a height of 400px, but needs 401px to keep the edges of "a" and "c" in order`,
+  ]
+}
+
+test "a program can read the direction, the sizes and the names" {
+  page = Page { ..starting_at(5000, beside_a_tenth(300)), reading: :by_nesting }
+  expect styles(page).warnings == [
+    :stretched(Stretching {
+      min_width: 5000,
+      axis: :y,
+      fitting_size: Integer.from_int(300),
+      smallest_size: Integer.from_int(3000),
+      first_region: "a",
+      second_region: "c",
+    }),
+  ]
+}
+
+test "the order is the older warnings, and then width, height and squeezed regions" {
+  left = Layout.sized_rows([(:pixels(300), with_gutters()), weighted(1, "e"), weighted(9999, "f")])
+  layout: Layout = :columns([(1, left), (1, :sized_rows([weighted(1, "g"), weighted(9, "h")]))])
+  page = page_of(layout)
+  expect styles(Page { ..page, keyboard_order: page.keyboard_order.reversed() }).warnings
+      is [:out_of_order(_), :too_wide(_), :stretched(width), :stretched(height), :squeezed(_)]
+    and (width.axis, height.axis) == (:x, :y)
 }

@@ -122,17 +122,21 @@ test "a grid with more lines than a browser has to handle is warned about" {
 
 expect messages(page_of(cases.dashboard())) == []
 
-expect messages(page_of(cases.toolbar()))
-  == ["the layout from 0px scrolls sideways, since it needs 336px"]
+expect messages(page_of(cases.toolbar())) == [
+  "the layout from 0px scrolls sideways, since it needs 336px",
+  `the layout from 0px fits a width of 240px, but needs 336px to keep the edges of "left" and "search" in order`,
+]
 
 expect messages(starting_at(720, cases.toolbar())) == []
 
-expect messages(starting_at(959, cases.growing_logo()))
-  == ["the layout from 959px scrolls sideways, since it needs 960px"]
+expect messages(starting_at(959, cases.growing_logo())) == [
+  "the layout from 959px scrolls sideways, since it needs 960px",
+  `the layout from 959px fits a width of 240px, but needs 960px to keep the edges of "menu" and "logo" in order`,
+]
 
 expect messages(starting_at(960, cases.growing_logo())) == []
 
-test "a layout that fits in 320 pixels isn't too wide, and none is too tall" {
+test "a layout that fits in 320 pixels isn't too wide, however tall it is" {
   start = each(1, 319, 320)
   expect messages(starting_at(start, :sized_columns([fixed(320, "a")]))) == []
   expect messages(starting_at(start, :sized_columns([fixed(321, "a")]))).size == 1
