@@ -28,13 +28,19 @@ pub fn lines_along(axis: Axis, grid: Grid, size: Integer) -> Lines {
   tracks = tracks_along(axis, grid)
   offsets = offsets_along(axis, grid)
   all_tracks = whole.sum(tracks)
-  share = size.mul(offsets.denominator)
+
+  // These two often have most of their digits as a common factor. Leaving that out keeps the
+  // multipliers below small, which saves seconds on a grid with very long numbers.
+  common = whole.gcd(all_tracks, offsets.denominator)
+  per_share = size.mul(whole.exact_quotient(offsets.denominator, common))
+  per_offset = whole.exact_quotient(all_tracks, common)
   var positions: List<Integer> = [whole.zero()]
   for at, track in tracks {
-    positions.push(positions[at].add(track.mul(share)).add(offsets.numerators[at].mul(all_tracks)))
+    length = track.mul(per_share).add(offsets.numerators[at].mul(per_offset))
+    positions.push(positions[at].add(length))
   }
 
-  Lines { positions, pixel: all_tracks.mul(offsets.denominator) }
+  Lines { positions, pixel: offsets.denominator.mul(per_offset) }
 }
 
 pub fn Lines.is_under_a_pixel(self, span: Span) -> Bool {
