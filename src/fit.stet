@@ -1,10 +1,15 @@
 // What a layout's fixed parts demand: how large a container has to be for them to fit, and which
 // regions they take their room from.
 
+part proofs/fit
+
 import big { Integer }
-import ./layout { Axis, LayoutError, Tree, total_pixels, total_weight }
+import ./layout { Axis, Extent, LayoutError, Tree, total_pixels, total_weight }
 import ./length { Length }
-import ./requests { ContainerSize, fits, has_room }
+import ./requests {
+  ContainerSize, Portion, Request, fits, has_room, pixels_of, portion_of, requested_by_first,
+  requested_in,
+}
 import ./whole { larger_of }
 
 // What the fixed parts demand along one axis, which a Grid doesn't show.
@@ -22,21 +27,60 @@ pub fn Demands.along(self, axis: Axis) -> read Demand {
   }
 }
 
+spec fn Demand.is_of(self, tree: Tree, axis: Axis) -> Bool {
+  are_taken_from(@takes_from, requested_in(tree), axis, false)
+    and @fitting_size.value() >= 0
+    and every size: ContainerSize {
+      fits(tree, axis, size.pixels, 1) == (size.pixels >= @fitting_size.value())
+    }
+}
+
+pub spec fn Demands.are_of(self, tree: Tree) -> Bool { @x.is_of(tree, :x) and @y.is_of(tree, :y) }
+
+// What's taken from a box is also taken from each region that has a share of it.
+spec fn is_taken_from(portion: Portion, takes_from_box: Bool) -> Bool {
+  portion.taken > 0 or (takes_from_box and portion.share() > 0)
+}
+
+spec fn are_taken_from(answers: [Bool], asked: [Request], axis: Axis, from_box: Bool) -> Bool {
+  answers.size == asked.size
+    and every i in 0..asked.size { answers[i] == is_taken_from(asked[i].along(axis), from_box) }
+}
+
 // Fails if some box has no room for its parts, however large the container is.
 pub fn demand(tree: Tree, axis: Axis) -> Demand fails LayoutError {
+  claim if has_room(tree, axis, true, 0, 1) { succeeds } else { fails :no_room }
+  claim if succeeds { result.is_of(tree, axis) }
+
   Demand { fitting_size: smallest_container(tree, axis), takes_from: takes_from(tree, axis, false) }
 }
 
 // Returns whether fixed parts have taken something from each region's size along the axis.
 fn takes_from(tree: Tree, axis: Axis, takes_from_box: Bool) -> List<Bool> {
+  claim are_taken_from(result, requested_in(tree), axis, takes_from_box)
+
   :split(along, parts) = tree else return if tree is :region(_) { [takes_from_box] } else { [] }
 
   takes_here = along == axis and parts.any(part => part.0 is :pixels(_))
+  proof fixed_parts_have_pixels(parts)
   var regions = List<Bool>()
-  for (extent, part) in parts {
+  for at, (extent, part) in parts {
+    invariant are_taken_from(regions, requested_by_first(at, parts, along), axis, takes_from_box)
+
     // A fixed part keeps its pixels, whatever was taken from the box that it's in.
     is_fixed = along == axis and extent is :pixels(_)
-    regions.append(takes_from(part, axis, (takes_from_box or takes_here) and not is_fixed))
+    added = takes_from(part, axis, (takes_from_box or takes_here) and not is_fixed)
+    spec portion = portion_of(parts, at)
+    spec asked = requested_in(part)
+    prove portion.is_well_formed() and (portion.share() > 0) == (extent is :weight(_))
+    prove (portion.taken > 0) == (extent is :weight(_) and pixels_of(parts) > 0)
+    prove every i in 0..added.size {
+      added[i] == is_taken_from(asked[i].inside(portion, along).along(axis), takes_from_box)
+    } by {
+      taking_nests(asked[i].along(axis), portion)
+    }
+
+    regions.append(added)
   }
 
   regions

@@ -51,7 +51,7 @@ pub spec fn Grid.has_separate_regions(self) -> Bool {
 pub spec fn total(tracks: [Integer]) -> Int { tracks.sum(track => track.value()) }
 
 // The tracks add up to the container, and each has some size if that's very large.
-spec fn fill_container(tracks: [Integer], offsets: Offsets) -> Bool {
+pub spec fn fill_container(tracks: [Integer], offsets: Offsets) -> Bool {
   total(tracks) > 0
     and offsets.numerators.size == tracks.size
     and offsets.denominator.value() > 0
@@ -157,6 +157,7 @@ pub fn flatten(layout: Layout) -> (Grid, Demands) fails LayoutError {
     result.0.has_no_spare_tracks() and result.0.is_in_lowest_terms()
   }
 
+  claim if succeeds { result.1.are_of(tree_of(layout)) }
   claim if have_distinct_names(requested(layout)) and not is_crowded(layout) {
     succeeds or fails :too_deep
   }

@@ -4,7 +4,7 @@ import ./css
 import ./fit { Demands }
 import ./grid { Grid, Placement }
 import ./layout { Layout, LayoutError, in_quotes }
-import ./requests { have_distinct_names, is_crowded, is_too_deep, requested }
+import ./requests { have_distinct_names, is_crowded, is_too_deep, requested, tree_of }
 
 // A width in CSS pixels. The base layout is the one that starts at 0.
 pub type Width = Int where it >= 1
@@ -141,7 +141,7 @@ pub spec fn are_screens_of(screens: [Screen], page: Page) -> Bool {
 }
 
 pub spec fn Screen.is_of(self, min_width: Int, layout: Layout) -> Bool {
-  @min_width == min_width and @grid.is_flattened(layout)
+  @min_width == min_width and @grid.is_flattened(layout) and @demands.are_of(tree_of(layout))
 }
 
 // The names include each region of each screen, and have no repeats.

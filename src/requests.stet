@@ -7,14 +7,21 @@ import ./layout { Axis, Extent, Layout, Tree }
 // A place along a side: `share` times the side's length, plus `pixels`.
 pub spec data Edge { share: Int, pixels: Int }
 
-// The stretch of a side that runs from start/whole to end/whole.
-pub spec data Portion { start: Edge, end: Edge, whole: Int }
+// The stretch of a side that runs from start/whole to end/whole. It would be taken/whole pixels
+// longer if fixed parts took nothing from weighted ones.
+pub spec data Portion { start: Edge, end: Edge, taken: Int, whole: Int }
 
 // The two terms of a portion's length, times its `whole`.
-spec fn Portion.share(self) -> Int { @end.share - @start.share }
+pub spec fn Portion.share(self) -> Int { @end.share - @start.share }
 spec fn Portion.pixels(self) -> Int { @end.pixels - @start.pixels }
 
 pub spec data Request { name: Text, x: Portion, y: Portion }
+
+pub spec fn Request.along(self, axis: Axis) -> Portion {
+  if axis is :x { @x } else { @y }
+}
+
+pub spec fn Portion.is_well_formed(self) -> Bool { @whole > 0 and @share() >= 0 and @taken >= 0 }
 
 // The sized splits mean the same as the others, where a plain number is a weight.
 pub spec fn tree_of(layout: Layout) -> Tree {
@@ -38,9 +45,15 @@ pub spec fn parts_of(layout: Layout) -> [(Extent, Tree)] {
 pub spec fn requested(layout: Layout) -> [Request] { requested_in(tree_of(layout)) }
 
 pub spec fn requested_in(tree: Tree) -> [Request] {
-  claim every request in result { request.x.whole > 0 and request.y.whole > 0 }
+  claim every request in result { request.x.is_well_formed() and request.y.is_well_formed() }
 
-  all = Portion { start: Edge { share: 0, pixels: 0 }, end: Edge { share: 1, pixels: 0 }, whole: 1 }
+  all = Portion {
+    start: Edge { share: 0, pixels: 0 },
+    end: Edge { share: 1, pixels: 0 },
+    taken: 0,
+    whole: 1,
+  }
+
   match tree {
     :region(name) => [Request { name, x: all, y: all }]
     :empty => []
@@ -50,7 +63,7 @@ pub spec fn requested_in(tree: Tree) -> [Request] {
 
 // Returns what's asked for by the first `count` parts of a split.
 pub spec fn requested_by_first(count: Int, parts: [(Extent, Tree)], axis: Axis) -> [Request] {
-  claim every request in result { request.x.whole > 0 and request.y.whole > 0 }
+  claim every request in result { request.x.is_well_formed() and request.y.is_well_formed() }
 
   if count <= 0 or count > parts.size { return [] }
 
@@ -107,6 +120,7 @@ pub spec fn portion_of(parts: [(Extent, Tree)], at: Int) -> Portion {
   Portion {
     start: edge_after(parts[..at], parts),
     end: edge_after(parts[..at + 1], parts),
+    taken: if parts[at].0 is :weight(weight) { weight * pixels_of(parts) } else { 0 },
     whole: share_count(parts),
   }
 }
@@ -174,6 +188,7 @@ pub spec fn Portion.inside(self, outer: Portion) -> Portion {
   Portion {
     start: @start.inside(outer, @whole),
     end: @end.inside(outer, @whole),
+    taken: outer.taken * @share() + outer.whole * @taken,
     whole: outer.whole * @whole,
   }
 }

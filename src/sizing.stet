@@ -3,7 +3,7 @@
 import big { Integer }
 import ./grid { Grid }
 import ./layout { Axis }
-import ./measure { lines_along, smallest_along, span_along }
+import ./measure { is_measurable, lines_along, smallest_along, span_along }
 import ./page { Screen }
 import ./whole { larger_of }
 
@@ -32,6 +32,13 @@ pub data Squeezing {
   regions: List<SqueezedRegion>,  // In the order that the layout names them.
 }
 
+pub spec fn can_be_judged(screen: Screen) -> Bool {
+  is_measurable(screen.grid)
+    and screen.grid.has_separate_regions()
+    and screen.demands.x.takes_from.size == screen.grid.regions.size
+    and screen.demands.y.takes_from.size == screen.grid.regions.size
+}
+
 // Returns the width or height of the least screen that a layout is used on.
 pub fn least_screen(axis: Axis, screen: Screen) -> Integer {
   Integer.from_int(
@@ -41,6 +48,8 @@ pub fn least_screen(axis: Axis, screen: Screen) -> Integer {
 
 // Returns none if the layout needs no more than its least screen, or no more than it fits in.
 pub fn stretching(axis: Axis, screen: Screen) -> Stretching? {
+  proved require can_be_judged(screen)
+
   fitting_size = screen.demands.along(axis).fitting_size
   smallest_size = smallest_along(axis, screen.grid)
   if smallest_size.compare(larger_of(least_screen(axis, screen), fitting_size)) <= 0 { return none }
@@ -69,6 +78,8 @@ fn first_region_on(line: Int, axis: Axis, grid: Grid) -> Text {
 
 // Returns none if no region is squeezed.
 pub fn squeezing(screen: Screen) -> Squeezing? {
+  proved require can_be_judged(screen)
+
   container_width = larger_of(least_screen(:x, screen), screen.grid.smallest_width)
   container_height = larger_of(least_screen(:y, screen), screen.grid.smallest_height)
   narrow = squeezed_along(:x, screen, container_width)
@@ -90,6 +101,8 @@ pub fn squeezing(screen: Screen) -> Squeezing? {
 
 // Returns whether each region is squeezed along the axis, in a container of this size.
 fn squeezed_along(axis: Axis, screen: Screen, size: Integer) -> List<Bool> {
+  proved require can_be_judged(screen)
+
   takes_from = screen.demands.along(axis).takes_from
 
   // Measuring can take very large numbers, which a layout with no fixed part shouldn't pay for.

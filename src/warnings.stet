@@ -148,7 +148,7 @@ pub fn for_page(page: Page, screens: [Screen]) -> List<Warning> {
 
 fn for_screen(page: Page, screen: Screen) -> List<Warning> {
   proved require screen.grid.has_separate_regions(), screen.grid.has_distinct_names()
-  proved require are_listed([screen], page.keyboard_order)
+  proved require are_listed([screen], page.keyboard_order), sizing.can_be_judged(screen)
   claim every warning in result { width_of(warning) == screen.min_width }
   claim are_right_about(result, screen.min_width, screen.grid, page)
 

@@ -14,6 +14,8 @@ pub fn zero() -> Integer { Integer.from_int(0) }
 pub fn one() -> Integer { Integer.from_int(1) }
 
 pub fn sum(numbers: [Integer]) -> Integer {
+  claim result.value() == numbers.sum(number => number.value())
+
   var total = zero()
   for number in numbers { total = total.add(number) }
   total
