@@ -1,9 +1,10 @@
 // Finds where fixed parts make a layout a poor fit for the least screen that it's used on.
 
 import big { Integer }
-import ./grid { Grid }
+import ./fit { Demands }
+import ./grid { Grid, Placement }
 import ./layout { Axis }
-import ./measure { is_measurable, lines_along, smallest_along, span_along }
+import ./measure { is_measurable, is_nearer_than, lines_along, smallest_along, span_along }
 import ./page { Screen }
 import ./whole { larger_of }
 
@@ -32,6 +33,89 @@ pub data Squeezing {
   regions: List<SqueezedRegion>,  // In the order that the layout names them.
 }
 
+// The specs write out the least screen and each axis's fields, to share no helper with the code.
+pub spec fn is_stretched(axis: Axis, min_width: Int, grid: Grid, demands: Demands) -> Bool {
+  match axis {
+    :x => grid.smallest_width.value() > max(demands.x.fitting_size.value(), max(320, min_width))
+    :y => grid.smallest_height.value() > max(demands.y.fitting_size.value(), 320)
+  }
+}
+
+// It has the layout's sizes, and names the first two lines that cross just below the smallest.
+pub spec fn describes_stretching(found: Stretching, grid: Grid, demands: Demands) -> Bool {
+  axis = found.axis
+  below = found.smallest_size.value() - 1
+  found.fitting_size == (if axis is :x { demands.x.fitting_size } else { demands.y.fitting_size })
+    and found.smallest_size == (if axis is :x { grid.smallest_width } else { grid.smallest_height })
+    and any line in 0..(if axis is :x { grid.columns.size } else { grid.rows.size }) {
+      is_nearer_than(0, line, line + 1, axis, grid, below)
+        and (every earlier in 0..line {
+          not is_nearer_than(0, earlier, earlier + 1, axis, grid, below)
+        })
+        and is_first_on(found.first_region, line, axis, grid.regions)
+        and is_first_on(found.second_region, line + 1, axis, grid.regions)
+    }
+}
+
+spec fn is_first_on(name: Text, line: Int, axis: Axis, regions: [Placement]) -> Bool {
+  any at in 0..regions.size {
+    regions[at].name == name
+      and is_on(regions[at], line, axis)
+      and every earlier in 0..at { not is_on(regions[earlier], line, axis) }
+  }
+}
+
+spec fn is_on(region: Placement, line: Int, axis: Axis) -> Bool {
+  span = if axis is :x { region.columns } else { region.rows }
+  span.start == line or span.end == line
+}
+
+// The least screen, enlarged where needed to the layout's smallest size.
+spec fn judged_size(axis: Axis, min_width: Int, grid: Grid) -> Int {
+  match axis {
+    :x => max(max(320, min_width), grid.smallest_width.value())
+    :y => max(320, grid.smallest_height.value())
+  }
+}
+
+spec fn is_squeezed(at: Int, axis: Axis, min_width: Int, grid: Grid, demands: Demands) -> Bool {
+  region = grid.regions.get(at) else return false
+  span = if axis is :x { region.columns } else { region.rows }
+  takes_from = if axis is :x { demands.x.takes_from } else { demands.y.takes_from }
+  at < takes_from.size
+    and takes_from[at]
+    and is_nearer_than(1, span.start, span.end, axis, grid, judged_size(axis, min_width, grid))
+}
+
+// Returns those that are squeezed, of the layout's first `count` regions.
+spec fn squeezed_among(
+  count: Int,
+  min_width: Int,
+  grid: Grid,
+  demands: Demands,
+) -> [SqueezedRegion] {
+  if count <= 0 or count > grid.regions.size { return [] }
+
+  before = squeezed_among(count - 1, min_width, grid, demands)
+  last = SqueezedRegion {
+    name: grid.regions[count - 1].name,
+    is_too_narrow: is_squeezed(count - 1, :x, min_width, grid, demands),
+    is_too_short: is_squeezed(count - 1, :y, min_width, grid, demands),
+  }
+
+  if last.is_too_narrow or last.is_too_short { before + [last] } else { before }
+}
+
+pub spec fn describes_squeezing(found: Squeezing, grid: Grid, demands: Demands) -> Bool {
+  found.container_width.value() == judged_size(:x, found.min_width, grid)
+    and found.container_height.value() == judged_size(:y, found.min_width, grid)
+    and found.regions == squeezed_among(grid.regions.size, found.min_width, grid, demands)
+}
+
+pub spec fn has_squeezed_region(min_width: Int, grid: Grid, demands: Demands) -> Bool {
+  squeezed_among(grid.regions.size, min_width, grid, demands).size > 0
+}
+
 pub spec fn can_be_judged(screen: Screen) -> Bool {
   is_measurable(screen.grid)
     and screen.grid.has_separate_regions()
@@ -49,6 +133,12 @@ pub fn least_screen(axis: Axis, screen: Screen) -> Integer {
 // Returns none if the layout needs no more than its least screen, or no more than it fits in.
 pub fn stretching(axis: Axis, screen: Screen) -> Stretching? {
   proved require can_be_judged(screen)
+  claim (result is not none) == is_stretched(axis, screen.min_width, screen.grid, screen.demands)
+  claim if result is some(found) {
+    found.min_width == screen.min_width
+      and found.axis == axis
+      and describes_stretching(found, screen.grid, screen.demands)
+  }
 
   fitting_size = screen.demands.along(axis).fitting_size
   smallest_size = smallest_along(axis, screen.grid)
@@ -68,6 +158,8 @@ pub fn stretching(axis: Axis, screen: Screen) -> Stretching? {
 
 // The container's own edges may have no region, but nothing passes those while the parts fit.
 fn first_region_on(line: Int, axis: Axis, grid: Grid) -> Text {
+  claim is_first_on(result, line, axis, grid.regions)
+
   for region in grid.regions {
     span = span_along(axis, region)
     if span.start == line or span.end == line { return region.name }
@@ -79,6 +171,10 @@ fn first_region_on(line: Int, axis: Axis, grid: Grid) -> Text {
 // Returns none if no region is squeezed.
 pub fn squeezing(screen: Screen) -> Squeezing? {
   proved require can_be_judged(screen)
+  claim (result is not none) == has_squeezed_region(screen.min_width, screen.grid, screen.demands)
+  claim if result is some(found) {
+    found.min_width == screen.min_width and describes_squeezing(found, screen.grid, screen.demands)
+  }
 
   container_width = larger_of(least_screen(:x, screen), screen.grid.smallest_width)
   container_height = larger_of(least_screen(:y, screen), screen.grid.smallest_height)
@@ -86,6 +182,8 @@ pub fn squeezing(screen: Screen) -> Squeezing? {
   short = squeezed_along(:y, screen, container_height)
   var regions = List<SqueezedRegion>()
   for at, region in screen.grid.regions {
+    invariant regions == squeezed_among(at, screen.min_width, screen.grid, screen.demands)
+
     if narrow[at] or short[at] {
       regions.push(SqueezedRegion {
         name: region.name,

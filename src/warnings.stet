@@ -3,9 +3,11 @@
 part proofs/warnings
 
 import big { Integer }
+import ./fit { Demands }
 import ./grid { Grid, Placement }
-import ./layout { Layout, in_quotes }
+import ./layout { Axis, Layout, in_quotes }
 import ./page { Page, Screen, are_in_order, are_listed, are_screens_of }
+import ./requests { tree_of }
 import ./sizing { Squeezing, Stretching }
 
 // CSS only asks browsers to handle this many lines, and lets them pile up whatever lies beyond.
@@ -89,8 +91,46 @@ spec fn jumps_back(regions: [Placement], page: Page) -> Bool {
   }
 }
 
+spec fn are_right_about_stretching(
+  warnings: [Warning],
+  axis: Axis,
+  min_width: Int,
+  grid: Grid,
+  demands: Demands,
+) -> Bool {
+  (any warning in warnings {
+    warning is :stretched(found) and found.min_width == min_width and found.axis == axis
+  }) == sizing.is_stretched(axis, min_width, grid, demands)
+    and every warning in warnings {
+      if warning is :stretched(found) and found.min_width == min_width {
+        sizing.describes_stretching(found, grid, demands)
+      }
+    }
+}
+
+spec fn are_right_about_squeezing(
+  warnings: [Warning],
+  min_width: Int,
+  grid: Grid,
+  demands: Demands,
+) -> Bool {
+  (any warning in warnings { warning is :squeezed(found) and found.min_width == min_width })
+      == sizing.has_squeezed_region(min_width, grid, demands)
+    and every warning in warnings {
+      if warning is :squeezed(found) and found.min_width == min_width {
+        sizing.describes_squeezing(found, grid, demands)
+      }
+    }
+}
+
 // The grid that starts at this width has each kind of warning exactly if it deserves it.
-spec fn are_right_about(warnings: [Warning], min_width: Int, grid: Grid, page: Page) -> Bool {
+spec fn are_right_about(
+  warnings: [Warning],
+  min_width: Int,
+  grid: Grid,
+  demands: Demands,
+  page: Page,
+) -> Bool {
   (any warning in warnings {
     warning is :out_of_order(mismatch) and mismatch.min_width == min_width
   }) == jumps_back(grid.regions, page)
@@ -104,11 +144,18 @@ spec fn are_right_about(warnings: [Warning], min_width: Int, grid: Grid, page: P
         overflow.smallest_width == grid.smallest_width
       }
     }
+    and are_right_about_stretching(warnings, :x, min_width, grid, demands)
+    and are_right_about_stretching(warnings, :y, min_width, grid, demands)
+    and are_right_about_squeezing(warnings, min_width, grid, demands)
 }
 
 spec fn cover(warnings: [Warning], min_width: Int, layout: Layout, page: Page) -> Bool {
   any grid: Grid {
-    grid.is_flattened(layout) and are_right_about(warnings, min_width, grid, page)
+    any demands: Demands {
+      grid.is_flattened(layout)
+        and demands.are_of(tree_of(layout))
+        and are_right_about(warnings, min_width, grid, demands, page)
+    }
   }
 }
 
@@ -133,7 +180,7 @@ pub fn for_page(page: Page, screens: [Screen]) -> List<Warning> {
   var warnings = List<Warning>()
   for at, screen in screens {
     invariant every done in screens[..at] {
-      are_right_about(warnings, done.min_width, done.grid, page)
+      are_right_about(warnings, done.min_width, done.grid, done.demands, page)
     }
 
     invariant every warning in warnings {
@@ -150,7 +197,7 @@ fn for_screen(page: Page, screen: Screen) -> List<Warning> {
   proved require screen.grid.has_separate_regions(), screen.grid.has_distinct_names()
   proved require are_listed([screen], page.keyboard_order), sizing.can_be_judged(screen)
   claim every warning in result { width_of(warning) == screen.min_width }
-  claim are_right_about(result, screen.min_width, screen.grid, page)
+  claim are_right_about(result, screen.min_width, screen.grid, screen.demands, page)
 
   var warnings = List<Warning>()
   visual = visual_order(screen.grid, page)
