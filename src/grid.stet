@@ -61,7 +61,12 @@ pub spec fn fill_container(tracks: [Integer], offsets: Offsets) -> Bool {
 
 // It's that portion in a container of any size, since the proportions give just the share of the
 // container that was asked for, and the offsets give just the pixels.
-spec fn Span.is_portion(self, portion: Portion, tracks: [Integer], offsets: Offsets) -> Bool {
+internal spec fn Span.is_portion(
+  self,
+  portion: Portion,
+  tracks: [Integer],
+  offsets: Offsets,
+) -> Bool {
   pixels = offsets.numerators
   @start <= @end <= tracks.size == pixels.size
     and portion.is_met_by(total(tracks[..@start]), total(tracks[..@end]), total(tracks), 0)

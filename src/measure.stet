@@ -2,9 +2,10 @@
 
 part proofs/measure
 
-import big { Integer }
+import big { Integer, multiply_both_sides }
 import ./grid { Grid, Offsets, Placement, Span, fill_container, total }
 import ./layout { Axis }
+import ./requests { Portion }
 import ./whole
 
 // Each line's distance from the container's start, where a pixel is `pixel` long.

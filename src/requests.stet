@@ -13,7 +13,7 @@ pub spec data Portion { start: Edge, end: Edge, taken: Int, whole: Int }
 
 // The two terms of a portion's length, times its `whole`.
 pub spec fn Portion.share(self) -> Int { @end.share - @start.share }
-spec fn Portion.pixels(self) -> Int { @end.pixels - @start.pixels }
+pub spec fn Portion.pixels(self) -> Int { @end.pixels - @start.pixels }
 
 pub spec data Request { name: Text, x: Portion, y: Portion }
 
@@ -21,7 +21,11 @@ pub spec fn Request.along(self, axis: Axis) -> Portion {
   if axis is :x { @x } else { @y }
 }
 
-pub spec fn Portion.is_well_formed(self) -> Bool { @whole > 0 and @share() >= 0 and @taken >= 0 }
+// Among other things, it would have some length in any container, but for what's taken from it.
+pub spec fn Portion.is_well_formed(self) -> Bool {
+  own_pixels = @pixels() + @taken
+  @whole > 0 and @share() >= 0 and @taken >= 0 and own_pixels >= 0 and @share() + own_pixels > 0
+}
 
 // The sized splits mean the same as the others, where a plain number is a weight.
 pub spec fn tree_of(layout: Layout) -> Tree {
@@ -68,6 +72,13 @@ pub spec fn requested_by_first(count: Int, parts: [(Extent, Tree)], axis: Axis) 
   if count <= 0 or count > parts.size { return [] }
 
   portion = portion_of(parts, count - 1)
+  prove portion.is_well_formed()
+  prove every request in requested_in(parts[count - 1].1) {
+    request.along(axis).inside(portion).is_well_formed()
+  } by {
+    stays_well_formed(request.along(axis), portion)
+  }
+
   requested_by_first(count - 1, parts, axis)
     + requested_in(parts[count - 1].1).map(request => request.inside(portion, axis))
 }
@@ -230,6 +241,16 @@ pub proof fn portions_nest(
   multiply_both_sides(outer.whole, end * inner.whole, inner.end.along(to - from, pixel))
   multiply_both_sides(inner.start.share, (to - from) * outer.whole, stretch)
   multiply_both_sides(inner.end.share, (to - from) * outer.whole, stretch)
+}
+
+proof fn stays_well_formed(inner: Portion, outer: Portion) {
+  require inner.is_well_formed(), outer.is_well_formed()
+  claim inner.inside(outer).is_well_formed()
+
+  nested = inner.inside(outer)
+  prove nested.share() == inner.share() * outer.share()
+  prove nested.pixels() + nested.taken
+    == (outer.pixels() + outer.taken) * inner.share() + outer.whole * (inner.pixels() + inner.taken)
 }
 
 pub proof fn first_parts_come_first(fewer: Int, more: Int, parts: [(Extent, Tree)], axis: Axis) {

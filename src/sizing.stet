@@ -1,11 +1,14 @@
 // Finds where fixed parts make a layout a poor fit for the least screen that it's used on.
 
+part proofs/sizing
+
 import big { Integer }
 import ./fit { Demands }
 import ./grid { Grid, Placement }
-import ./layout { Axis }
+import ./layout { Axis, Layout }
 import ./measure { is_measurable, is_nearer_than, lines_along, smallest_along, span_along }
 import ./page { Screen }
+import ./requests { requested }
 import ./whole { larger_of }
 
 // No screen is expected to be narrower or shorter than this, in pixels.
