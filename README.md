@@ -171,6 +171,25 @@ above 0 is the container's minimum, at just that layout's screen widths, so a sm
 scrolls. If the container has padding or a border, leave its `box-sizing` as `content-box`, or those
 come out of the minimum.
 
+**A minimum of your own.** The container has just one `min-height`, so yours and the layout's compete,
+and so do your `min-width` and the layout's. The layout's isn't `!important`, and its selector is as
+specific as one class. So the more specific rule wins, or else the later one, even if it's smaller.
+The `min-height: 64px` above replaces an earlier `.home { min-height: 100vh }`, and a later one
+replaces it. To keep both, put a rule with `max()` after the package's CSS:
+
+```css
+.home { min-height: max(100vh, 64px); }
+```
+
+With attributes, select `[data-grid="home"]`. The 64 is the layout's `smallest_height`, which
+`flatten` returns. If a breakpoint's layout has a different one, follow that rule with another:
+
+```css
+@media (width >= 720px) {
+  .home { min-height: max(100vh, 400px); }
+}
+```
+
 **No room.** Some boxes don't grow with the container, such as the inside of a fixed part. A layout
 is refused with `:no_room` if such a box is too small for its own fixed parts, or if they fill it
 and it also has weighted parts.
