@@ -113,7 +113,7 @@ Only the selectors change, in the base styles and at every breakpoint:
 ```
 
 The container has the page's name as a class, and each region is the direct child that has the
-region's name as one. They may have other classes too.
+region's name as one. They may have other classes too, within the limits below.
 
 ```html
 <!doctype html>
@@ -131,9 +131,12 @@ needs that, so `w-1/2` is selected by `.w-1\2f 2`. With classes, two more kinds 
 | `:not_a_class` | A name is empty, or has a space, tab, line break or form feed, so no element can have it as a class. |
 | `:shares_page_class` | A region has the page's name, so it would get the container's styles too. |
 
-The package can't see your markup, so check two things there. Every element that has the page's
-class becomes a container, even a `<body class="home">`. And without `<!doctype html>`, browsers
-ignore the case of a class, so they can't tell `Nav` from `nav`.
+The package can't see your markup, so check three things there:
+- A region's other classes mustn't include another region's name, or the page's. With menu and then
+  main as columns, `<nav class="menu main">` gets main's place, and lands on top of it.
+- Every element that has the page's class becomes a container, even a `<body class="home">`.
+- Without `<!doctype html>`, browsers ignore the case of a class, so they can't tell `Nav` from
+  `nav`.
 
 ## Fixed parts
 To fix a part's size, use `:sized_rows` or `:sized_columns`, where each part has either `:pixels` or
