@@ -3,7 +3,8 @@
 A Stet package that turns nested rows, columns and named regions into one flat CSS grid. Give it a
 layout for each range of screen widths, and it writes the base styles and only the overrides that
 are needed. Parts may be proportional or have a fixed size in pixels. It warns you where a keyboard
-would visit the regions in a different order than they appear.
+would visit the regions in a different order than they appear, and where fixed parts squeeze a
+region or stretch the page.
 
 ## Getting started
 Add the package with `stet add PATH/TO/THIS/FOLDER local/gridstyles`. Each part of a split is a
@@ -174,8 +175,37 @@ above 0 is the container's minimum, at just that layout's screen widths, so a sm
 scrolls. If the container has padding or a border, leave its `box-sizing` as `content-box`, or those
 come out of the minimum.
 
-**A minimum of your own.** The container has just one `min-height`, so yours and the layout's compete,
-and so do your `min-width` and the layout's. The layout's isn't `!important`, and its selector is as
+**Least screen.** A layout's least screen is 320 high, and as wide as the larger of 320 and the
+width where it starts. The next two warnings go by it, and a layout with no fixed part gets neither.
+
+**Stretched layouts.** A layout *fits* from the least whole size at which every split's fixed parts,
+blanks included, fit in its box. Keeping its lines in order can take far more, especially with fixed
+blanks as gutters. It gets `:stretched` if its smallest width is more than both the width that it
+fits from and its least screen's, and likewise for its height:
+
+```text
+the layout from 0px fits a height of 300px, but needs 3000px to keep the edges of "a" and "c" in order
+```
+
+The names come from the first two neighboring lines, from the top or the left, that have passed each
+other at one pixel below the smallest size. For each, in the grid's order, the warning names the
+layout's first region that has an edge on it.
+
+**Squeezed regions.** A layout is judged in a container the size of its least screen, enlarged where
+needed to its smallest width and height. A region is squeezed if it's under one pixel wide or high
+there, and fixed parts have taken something from that same width or height. A fixed part takes from
+the weighted parts of its split, and so from whatever has a share of those. One `:squeezed` lists
+them all:
+
+```text
+the layout from 0px leaves ["main"] under a pixel in a container of 320px by 320px
+```
+
+This knows neither your real container nor what the content needs. A region may still vanish in a
+container that's smaller than the screen, and one that's a single pixel wide gets no warning.
+
+**A minimum of your own.** The container has just one `min-height`, so yours and the layout's
+compete. The same goes for `min-width`. The layout's isn't `!important`, and its selector is as
 specific as one class. So the more specific rule wins, or else the later one, even if it's smaller.
 The `min-height: 64px` above replaces an earlier `.home { min-height: 100vh }`, and a later one
 replaces it. To keep both, put a rule with `max()` after the package's CSS:
@@ -236,13 +266,17 @@ A `Warning` gives the width where its layout starts, and is one of these:
 | `:out_of_order` | The visual order isn't the keyboard's. It has both orders. |
 | `:too_many_tracks` | The grid is beyond the 10,000 lines that CSS asks browsers to handle. |
 | `:too_wide` | It will scroll sideways, since its `smallest_width` is more than both 320 and the width where it starts. |
+| `:stretched` | It fits in `fitting_size`, but needs `smallest_size` to keep the edges of `first_region` and `second_region` in order. Its `axis` is `:x` for a width, or `:y` for a height. |
+| `:squeezed` | It leaves `regions` under a pixel in `container_width` by `container_height`. They're in the layout's order, and each has its `name`, `is_too_narrow` and `is_too_short`. |
+
+A layout's warnings come in that order, with a stretched width before a stretched height.
 
 `styles` fails with a `PageError` if a layout repeats a name, uses one that isn't in
 `keyboard_order`, is nested over 1,000 levels deep or has a box with no room, if `keyboard_order`
 repeats a name, if two breakpoints have the same width, or if a name has a NUL. With classes, it
 also fails with `:not_a_class` or `:shares_page_class`, if the page has no other mistake.
 Warnings and errors print and log as sentences of one line. Each name in them is quoted and escaped,
-and is cut short after 1,000 bytes.
+and is cut short after 1,000 bytes. So is a number that long, though the warning's field has it all.
 
 **`flatten(layout)`** returns the `Grid` of one layout, for drawing it yourself. It fails with a
 `LayoutError` for a repeated name, too deep a nesting or a box with no room.
@@ -297,6 +331,10 @@ gets each of these when it should, and at no other time:
   `reading`.
 - `:too_many_tracks`, if it has over 10,000 lines across or down.
 - `:too_wide`, with its smallest width, if that's more than both 320 and the width where it starts.
+- `:stretched`, for each of its width and height, with the right sizes and the right two names.
+- `:squeezed`, with the container's size and just the squeezed regions, in the layout's order, each
+  with the ways that it's squeezed. Those include every region that has no width or no height in
+  that container.
 
 **Refusals.** A page or layout is refused if it has one of the mistakes in the Reference, and
 otherwise it's accepted.
@@ -316,9 +354,11 @@ panics aren't all ruled out, as the end of the next list says.
 - Writing tracks that have fixed parts: the choice between `fr` and percentages, the sum inside each
   `calc()`, and the decimals. The model browser lays out generated layouts from their smallest size
   up, and they're compared with plain fractions.
-- That a page with attributes gets the same CSS, warnings and errors as before there were classes,
-  and if it has no fixed part, as before there were those. The tests have examples, and for each
+- That apart from `:stretched` and `:squeezed`, a page gets the same CSS, warnings and errors as
+  before there were those. With attributes, they're also the same as before there were classes, and
+  with no fixed part either, as before there were those. The tests have examples, and for each
   change, 30,000 random pages were compared once with the earlier version.
+- That a layout with no fixed part is never stretched or squeezed.
 - That with classes, the text differs only in its selectors, and the warnings are the same.
   Generated pages are written both ways and compared.
 - That a selector matches its own element and no other, with hostile and generated names.
@@ -326,6 +366,6 @@ panics aren't all ruled out, as the end of the next list says.
   order.
 - Which error a mistake gets, and the wording of errors and warnings.
 - That a call doesn't panic for some other reason. A few steps check what they assume on every call,
-  such as that a list of tracks isn't empty and a divisor isn't 0. Nor is it proved that 1,000
-  levels of nesting fit on the stack. They do in a native program, but a browser's stack is smaller,
-  and hasn't been tried.
+  such as that a list of tracks isn't empty, a divisor isn't 0, and a stretched layout has two
+  crossed lines with a region on each. Nor is it proved that 1,000 levels of nesting fit on the
+  stack. They do in a native program, but a browser's stack is smaller, and hasn't been tried.
