@@ -2,7 +2,7 @@
 
 part proofs/measure
 
-import big { Integer, multiply_both_sides }
+import big { Integer }
 import ./grid { Grid, Offsets, Placement, Span, fill_container, total }
 import ./layout { Axis }
 import ./requests { Portion }
@@ -83,9 +83,6 @@ pub fn lines_along(axis: Axis, grid: Grid, size: Integer) -> Lines {
 
     length = track.mul(per_share).add(offsets.numerators[at].mul(per_offset))
     proof one_more_track(at, tracks, offsets, size.value())
-    prove length.value() * common.value()
-      == track.value() * size.value() * offsets.denominator.value()
-        + offsets.numerators[at].value() * total(tracks)
     prove (positions[at].value() + length.value()) * common.value()
       == position(at + 1, tracks, offsets, size.value())
     positions.push(positions[at].add(length))

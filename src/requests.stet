@@ -247,6 +247,7 @@ proof fn stays_well_formed(inner: Portion, outer: Portion) {
   require inner.is_well_formed(), outer.is_well_formed()
   claim inner.inside(outer).is_well_formed()
 
+  // The nested portion's share and its own pixels are made of terms that aren't negative.
   nested = inner.inside(outer)
   prove nested.share() == inner.share() * outer.share()
   prove nested.pixels() + nested.taken

@@ -15,6 +15,4 @@ proof fn taking_nests(inner: Portion, outer: Portion) {
   claim (inner.inside(outer).share() > 0) == (inner.share() > 0 and outer.share() > 0)
   claim (inner.inside(outer).taken > 0)
     == (inner.taken > 0 or (outer.taken > 0 and inner.share() > 0))
-
-  prove inner.inside(outer).share() == inner.share() * outer.share()
 }

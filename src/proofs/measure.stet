@@ -7,10 +7,6 @@ proof fn one_more_track(at: Int, tracks: [Integer], offsets: Offsets, size: Int)
   claim position(at + 1, tracks, offsets, size) - position(at, tracks, offsets, size)
     == tracks[at].value() * size * offsets.denominator.value()
       + offsets.numerators[at].value() * total(tracks)
-
-  prove total(tracks[..at + 1]) == total(tracks[..at]) + tracks[at].value()
-  prove total(offsets.numerators[..at + 1])
-    == total(offsets.numerators[..at]) + offsets.numerators[at].value()
 }
 
 proof fn scaling_keeps_order(start: Int, end: Int, pixel: Int, factor: Int) {
@@ -36,21 +32,6 @@ pub proof fn measures_portion(
   claim (distance < total(tracks) * denominator)
     == (portion.share() * size + portion.pixels() < portion.whole)
 
-  shares = total(tracks[..span.end]) - total(tracks[..span.start])
-  pixels = total(offsets.numerators[..span.end]) - total(offsets.numerators[..span.start])
-  multiply_both_sides(size * denominator, shares * portion.whole, portion.share() * total(tracks))
-  multiply_both_sides(total(tracks), pixels * portion.whole, portion.pixels() * denominator)
   prove distance * portion.whole
     == (portion.share() * size + portion.pixels()) * total(tracks) * denominator
-  same_fraction(
-    distance,
-    total(tracks) * denominator,
-    portion.share() * size + portion.pixels(),
-    portion.whole,
-  )
-}
-
-proof fn same_fraction(a: Int, b: Int, c: Int, d: Int) {
-  require b > 0, d > 0, a * d == c * b
-  claim (a < b) == (c < d)
 }
