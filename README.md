@@ -232,7 +232,7 @@ A `Layout` is one of these:
 
 | Layout | What it is |
 |-|-|
-| `:region(name)` | A named region. A name may appear once in each layout. |
+| `:region(name)` | A named region. A name may appear once in each layout, so even two boxes that touch can't share one. |
 | `:rows([(weight, layout), …])` | A box that's split from top to bottom. |
 | `:columns([(weight, layout), …])` | A box that's split from left to right. |
 | `:sized_rows([(extent, layout), …])` | Rows, where each `Extent` is `:pixels(height)` or `:weight(weight)`. |
@@ -299,7 +299,8 @@ width * columns[i] / (sum of columns) + column_offsets.numerators[i] / column_of
 denominator, and if many splits have large, unrelated totals, then time and memory grow at least as
 the square of their number. With weights of 19 digits, 1,000 such rows can make 16 MB of CSS, and
 4,000 can take 600 MB even if they reduce to two columns. With fixed parts, 1,000 levels of such
-weights can take 40 seconds. So limit the size of a layout that comes from someone you don't trust.
+weights can take 40 seconds. A page is never refused for its cost, so limit the size of a layout
+that comes from someone you don't trust.
 
 ## What's proved
 The proofs cover every input, but only calls that return. They rely on the claims of Stet's `big`
