@@ -35,6 +35,13 @@ expect rows_at(800, cases.only_fixed()) == pixels([64, 300, 436])
 expect rows_at(800, cases.two_stacks()) == pixels([100, 300, 400])
 expect rows_at(800, inside_fixed([fixed(40, "a"), fixed(24, "b")])) == pixels([40, 24, 736])
 
+test "a fixed part inside a weighted one is an offset, which the track after it gives back" {
+  grid = flatten(cases.fixed_inside_weighted())
+  expect "{grid.columns}" == "[1, 0, 2]"
+  expect "{grid.column_offsets.numerators}" == "[0, 101, -101]"
+  expect grid.column_offsets.denominator.to_int() == 1
+}
+
 test "edges that agree at every size share a line, however they're written" {
   top = Layout.sized_columns([fixed(50, "a"), weighted(1, "b")])
   halves: Layout = :columns([(1, :region("c")), (1, :region("d"))])

@@ -1,6 +1,7 @@
 // Checks that a mistake is refused wherever it is in a page, and that the error says where.
 
 import gridstyles { Breakpoint, Layout, Page, flatten, styles }
+import ./cases { fixed, weighted }
 import ./model { Cuts, Narrow }
 
 // Puts `added` beside one of the page's layouts, and returns the width at which that one starts.
@@ -55,4 +56,38 @@ test "a layout that's too deep is refused before anything else walks it" {
   breakpoints = [Breakpoint { min_width: 600, layout }]
   page = Page { name: "p", keyboard_order: ["core"], base: :empty, breakpoints }
   expect styles(page) fails :bad_layout(600, :too_deep)
+}
+
+// A part of 11 pixels is inside one of 10, above a region with this name.
+fn crowded_above(name: Str) -> Page {
+  crowded = Layout.sized_rows([fixed(11, "a")])
+  base = Layout.sized_rows([(:pixels(10), crowded), weighted(1, name)])
+  Page { name: "p", keyboard_order: ["a"], base }
+}
+
+test "a repeated region is reported before a lack of room, and that before an unlisted region" {
+  expect styles(crowded_above("a")) fails :bad_layout(0, :repeated_region("a"))
+  expect styles(crowded_above("z")) fails :bad_layout(0, :no_room)
+}
+
+test "a name that's listed twice is reported before a mistake in a layout" {
+  page = Page { name: "p", keyboard_order: ["a", "a"], base: :region("z") }
+  expect styles(page) fails :listed_twice("a")
+}
+
+test "breakpoints are checked in the order that they're given, before their widths are compared" {
+  breakpoints = [
+    Breakpoint { min_width: 900, layout: :region("y") },
+    Breakpoint { min_width: 600, layout: :region("z") },
+    Breakpoint { min_width: 600, layout: :region("a") },
+  ]
+
+  page = Page { name: "p", keyboard_order: ["a"], base: :region("a"), breakpoints }
+  expect styles(page) fails :unlisted_region(900, "y")
+}
+
+test "of two names that classes rule out, the first in the keyboard's order is reported" {
+  page = Page { name: "home", keyboard_order: ["home", "a b"], base: :empty, selectors: :classes }
+  expect styles(page) fails :shares_page_class("home")
+  expect styles(Page { ..page, keyboard_order: ["a b", "home"] }) fails :not_a_class("a b")
 }

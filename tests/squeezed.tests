@@ -56,6 +56,14 @@ test "fixed parts can squeeze a region inside another fixed part" {
   expect squeezed_names(:sized_columns([(:pixels(100), inner), weighted(1, "d")])) == ["b", "c"]
 }
 
+test "inside a fixed part, a region of exactly one pixel isn't squeezed, but its halves are" {
+  halves: Layout = :columns([(1, :region("b")), (1, :region("c"))])
+  left_over: Layout = :rows([(1, halves), (1, :region("d"))])
+  inner = Layout.sized_columns([fixed(99, "a"), (:weight(1), left_over)])
+  expect warnings_of(page_of(:sized_columns([(:pixels(100), inner), weighted(1, "e")])))
+    == [`the layout from 0px leaves ["b", "c"] under a pixel in a container of 320px by 320px`]
+}
+
 test "a region that only shares a tiny fixed part has had nothing taken from it" {
   halves = Layout.sized_columns([weighted(1, "a"), weighted(1, "b")])
   inner = Layout.sized_columns([(:pixels(1), halves), fixed(100, "c")])

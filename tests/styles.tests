@@ -84,6 +84,19 @@ test "a breakpoint that looks the same as the last layout adds nothing" {
   expect styles(Page { ..page, breakpoints }).css == styles(page).css
 }
 
+test "a blank page gets one rule, for a grid of one cell, and no warning" {
+  blank = styles(Page { name: "p", keyboard_order: [], base: :empty })
+  expect blank.warnings == []
+  expect blank.css == """
+    [data-grid="p"] \{
+      display: grid;
+      grid-template-columns: minmax(0, 1fr);
+      grid-template-rows: minmax(0, 1fr);
+    }
+
+    """
+}
+
 test "a page with a mistake gets no styles" {
   expect styles(Page {
     name: "p",

@@ -27,6 +27,12 @@ expect template("rows", cases.only_fixed()) == "64px 300px minmax(0, 1fr)"
 expect template("rows", cases.inside_fixed([fixed(40, "a"), fixed(24, "b")]))
   == "40px 24px minmax(0, 1fr)"
 
+test "a fixed part inside a weighted one makes the other tracks percentages, and sets a minimum" {
+  css = styles(page_of(cases.fixed_inside_weighted())).css
+  expect css.contains("grid-template-columns: calc(100% / 3) 101px calc((200% - 303px) / 3);")
+  expect css.contains("min-width: 152px;")
+}
+
 test "fixed parts in different boxes still get proportional tracks, if those are exact" {
   left = Layout.sized_columns([fixed(10, "a"), weighted(1, "b")])
   right = Layout.sized_columns([weighted(1, "c"), fixed(20, "d")])

@@ -1,4 +1,7 @@
-import gridstyles { Breakpoint, Layout, OrderMismatch, Page, Reading, Warning, Weight, styles }
+import big { Integer }
+import gridstyles {
+  Breakpoint, Layout, OrderMismatch, Overflow, Page, Reading, Warning, Weight, styles,
+}
 import random
 import ./cases { fixed, page_of, starting_at }
 import ./model { Cut, Cuts, Narrow, Seen }
@@ -118,6 +121,19 @@ test "a grid with more lines than a browser has to handle is warned about" {
   warning = "the layout from 0px has more than the 10000 grid lines that every browser can place"
   expect messages(Page { name: "p", keyboard_order, base }).join("")
     == if count == 9_999 { "" } else { warning }
+}
+
+test "the blank after a row of fixed parts is a track too, and may be one too many" {
+  count = each(9_998, 9_999)
+  page = page_of(:sized_columns(model.numbered(count).map(name => fixed(1, name))))
+  too_wide = Warning.too_wide(Overflow { min_width: 0, smallest_width: Integer.from_int(count) })
+  expected: List<Warning> = if count == 9_999 {
+    [:too_many_tracks(0), too_wide]
+  } else {
+    [too_wide]
+  }
+
+  expect styles(page).warnings == expected
 }
 
 expect messages(page_of(cases.dashboard())) == []

@@ -2,7 +2,7 @@
 
 import gridstyles { Breakpoint, Layout, Page, Weight, flatten, styles }
 import ./browser { Element }
-import ./cases { fixed }
+import ./cases { fixed, weighted }
 import ./model { Container, Cuts, Fixing, Narrow, page_from }
 
 fn layout_at(page: Page, width: F64) -> Layout {
@@ -122,17 +122,36 @@ test "a minimum applies only at the widths of the layouts that need it" {
   }
 }
 
+fn declared_minimums(page: Page) -> List<Text> {
+  browser.parse(styles(page).css)
+    .filter(line => line.property.starts_with("min-"))
+    .map(line => "{line.query else "always"}, {line.property}: {line.value}")
+}
+
 test "each minimum is declared once for each stretch of widths where it's the same" {
   page = Page {
     ..cases.page_of(cases.toolbar()),
     breakpoints: [Breakpoint { min_width: 900, layout: :sized_rows([fixed(64, "logo")]) }],
   }
 
-  declared = browser.parse(styles(page).css)
-    .filter(line => line.property.starts_with("min-"))
-    .map(line => "{line.query else "always"}, {line.property}: {line.value}")
+  expect declared_minimums(page) == ["always, min-height: 64px", "width < 900px, min-width: 336px"]
+}
 
-  expect declared == ["always, min-height: 64px", "width < 900px, min-width: 336px"]
+test "a minimum that comes back at a wider screen is declared again" {
+  base = Layout.sized_rows([fixed(64, "a"), weighted(1, "b")])
+  page = Page {
+    ..cases.page_of(base),
+    breakpoints: [
+      Breakpoint { min_width: 720, layout: :sized_rows([fixed(200, "a"), weighted(1, "b")]) },
+      Breakpoint { min_width: 1200, layout: base },
+    ],
+  }
+
+  expect declared_minimums(page) == [
+    "width < 720px, min-height: 64px",
+    "720px <= width < 1200px, min-height: 200px",
+    "width >= 1200px, min-height: 64px",
+  ]
 }
 
 test "in a tiny window, each width shows its own layout at its smallest size" (
