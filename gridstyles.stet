@@ -64,11 +64,11 @@ pub fn styles(page: Page) -> Styles fails PageError {
 
   claim if succeeds { warnings.are_right_for(result.warnings, page) }
 
-  screens = pages.screens_of(page)
-  sheet = declarations.declare(page.keyboard_order, screens)
+  layouts = pages.flat_layouts_of(page)
+  sheet = declarations.declare(page.keyboard_order, layouts)
   Styles {
     css: stylesheet.write(page.selectors, page.name, sheet),
-    warnings: warnings.for_page(page, screens),
+    warnings: warnings.for_page(page, layouts),
   }
 }
 

@@ -101,8 +101,8 @@ spec fn is_valid_layout(layout: Layout, names: [Text]) -> Bool {
     and every request in requested(layout) { names.has(request.name) }
 }
 
-// One of a page's layouts, flattened.
-pub type Screen {
+// One of a page's layouts, flattened, and the width where it starts.
+pub type FlatLayout {
   pub readonly min_width: Pixels,
   pub readonly grid: Grid,
   pub readonly demands: Demands,
@@ -114,84 +114,84 @@ pub type Screen {
     any region in @grid.regions { region.name == name }
   }
 
-// The first screen starts at 0, and each of the others is wider than those before it.
-pub spec fn are_in_order(screens: [Screen]) -> Bool {
-  screens.size > 0 and screens[0].min_width == 0 and every j in 0..screens.size {
-    every i in 0..j { screens[i].min_width < screens[j].min_width }
+// The first layout starts at 0, and each of the others is wider than those before it.
+pub spec fn are_in_order(layouts: [FlatLayout]) -> Bool {
+  layouts.size > 0 and layouts[0].min_width == 0 and every j in 0..layouts.size {
+    every i in 0..j { layouts[i].min_width < layouts[j].min_width }
   }
 }
 
-// Just the first `count` screens start at or below this width.
-pub spec fn has_reached(width: Int, count: Int, screens: [Screen]) -> Bool {
-  0 <= count <= screens.size
-    and every at in 0..screens.size { (screens[at].min_width <= width) == (at < count) }
+// Just the first `count` layouts start at or below this width.
+pub spec fn has_reached(width: Int, count: Int, layouts: [FlatLayout]) -> Bool {
+  0 <= count <= layouts.size
+    and every at in 0..layouts.size { (layouts[at].min_width <= width) == (at < count) }
 }
 
-// Each of the page's layouts has a screen at its own width, and there are no other screens.
-pub spec fn are_screens_of(screens: [Screen], page: Page) -> Bool {
-  (any screen in screens { screen.is_of(0, page.base) })
+// Each of the page's layouts is among them, at its own width, and there are no others.
+pub spec fn are_layouts_of(layouts: [FlatLayout], page: Page) -> Bool {
+  (any flat in layouts { flat.is_of(0, page.base) })
     and (every breakpoint in page.breakpoints {
-      any screen in screens { screen.is_of(breakpoint.min_width, breakpoint.layout) }
+      any flat in layouts { flat.is_of(breakpoint.min_width, breakpoint.layout) }
     })
-    and every screen in screens {
-      screen.is_of(0, page.base) or any breakpoint in page.breakpoints {
-        screen.is_of(breakpoint.min_width, breakpoint.layout)
+    and every flat in layouts {
+      flat.is_of(0, page.base) or any breakpoint in page.breakpoints {
+        flat.is_of(breakpoint.min_width, breakpoint.layout)
       }
     }
 }
 
-pub spec fn Screen.is_of(self, min_width: Int, layout: Layout) -> Bool {
+pub spec fn FlatLayout.is_of(self, min_width: Int, layout: Layout) -> Bool {
   @min_width == min_width and @grid.is_flattened(layout) and @demands.are_of(tree_of(layout))
 }
 
-// The names include each region of each screen, and have no repeats.
-pub spec fn are_listed(screens: [Screen], names: [Text]) -> Bool {
-  names.all_distinct(name => name) and every screen in screens {
-    every region in screen.grid.regions { names.has(region.name) }
+// The names include each region of each layout, and have no repeats.
+pub spec fn are_listed(layouts: [FlatLayout], names: [Text]) -> Bool {
+  names.all_distinct(name => name) and every flat in layouts {
+    every region in flat.grid.regions { names.has(region.name) }
   }
 }
 
-// Checks a page, and returns its screens from the narrowest to the widest.
-pub fn screens_of(page: Page) -> List<Screen> fails PageError {
+// Checks a page, and returns its layouts, flattened, from the narrowest to the widest.
+pub fn flat_layouts_of(page: Page) -> List<FlatLayout> fails PageError {
   claim if is_valid(page) { succeeds or fails :bad_layout(_, :too_deep) } else { fails }
   claim if has_too_deep_layout(page) { fails } else { never fails :bad_layout(_, :too_deep) }
   claim if succeeds { are_in_order(result) }
   claim if succeeds {
-    are_screens_of(result, page) and are_listed(result, page.keyboard_order)
+    are_layouts_of(result, page) and are_listed(result, page.keyboard_order)
   }
 
   listed = listed_names(page)
-  var screens: List<Screen> = [screen_of(0, page.base, listed)]
+  var layouts: List<FlatLayout> = [flat_layout_of(0, page.base, listed)]
   for at, breakpoint in page.breakpoints {
-    invariant screens.size == at + 1 and screens[0].is_of(0, page.base)
+    invariant layouts.size == at + 1 and layouts[0].is_of(0, page.base)
     invariant every i in 0..at {
-      screens[i + 1].is_of(page.breakpoints[i].min_width, page.breakpoints[i].layout)
+      layouts[i + 1].is_of(page.breakpoints[i].min_width, page.breakpoints[i].layout)
     }
 
     invariant every done in page.breakpoints[..at] {
       is_valid_layout(done.layout, page.keyboard_order) and not is_too_deep(done.layout)
     }
 
-    invariant are_listed(screens, page.keyboard_order)
+    invariant are_listed(layouts, page.keyboard_order)
 
-    screens.push(screen_of(breakpoint.min_width, breakpoint.layout, listed))
+    layouts.push(flat_layout_of(breakpoint.min_width, breakpoint.layout, listed))
   }
 
-  prove every i, breakpoint in page.breakpoints { screens[i + 1].min_width == breakpoint.min_width }
-  prove every i in 1..screens.size { screens[i].min_width == page.breakpoints[i - 1].min_width }
+  prove every i, breakpoint in page.breakpoints { layouts[i + 1].min_width == breakpoint.min_width }
+  prove every i in 1..layouts.size { layouts[i].min_width == page.breakpoints[i - 1].min_width }
   spec are_distinct = page.breakpoints.all_distinct(breakpoint => breakpoint.min_width)
-  prove screens.all_distinct(screen => screen.min_width) == are_distinct
-  screens.sort_by_int(screen => screen.min_width)
-  prove screens.all_distinct(screen => screen.min_width) == are_distinct
-  for i in 1..screens.size {
-    width = screens[i].min_width
-    if width == screens[i - 1].min_width { fail PageError.repeated_width(width) }
+  prove layouts.all_distinct(flat => flat.min_width) == are_distinct
+  layouts.sort_by_int(flat => flat.min_width)
+  prove layouts.all_distinct(flat => flat.min_width) == are_distinct
+  for i in 1..layouts.size {
+    width = layouts[i].min_width
+    if width == layouts[i - 1].min_width { fail PageError.repeated_width(width) }
   }
 
   // This comes last, so that any other mistake gets the error that it gets with attributes.
   if page.selectors is :classes { check_classes(page) }
 
-  screens
+  layouts
 }
 
 fn check_classes(page: Page) {
@@ -235,7 +235,7 @@ fn listed_names(page: Page) -> Set<Text> {
   listed
 }
 
-fn screen_of(min_width: Pixels, layout: Layout, listed: Set<Text>) -> Screen {
+fn flat_layout_of(min_width: Pixels, layout: Layout, listed: Set<Text>) -> FlatLayout {
   claim if have_distinct_names(requested(layout))
       and not is_crowded(layout)
       and every request in requested(layout) { listed.has(request.name) } {
@@ -250,15 +250,15 @@ fn screen_of(min_width: Pixels, layout: Layout, listed: Set<Text>) -> Screen {
     every region in result.grid.regions { listed.has(region.name) }
   }
 
-  (flat, demands) = grid.flatten(layout) catch problem {
+  (flattened, demands) = grid.flatten(layout) catch problem {
     fail PageError.bad_layout(min_width, problem)
   }
 
   // This is most likely a misspelling, which would otherwise hide the region that was meant.
-  if flat.regions.first_where(region => not listed.has(region.name)) is some(unlisted) {
+  if flattened.regions.first_where(region => not listed.has(region.name)) is some(unlisted) {
     fail PageError.unlisted_region(min_width, unlisted.name)
   }
 
-  placements = Map.of(flat.regions, region => (region.name, region))
-  Screen { min_width, grid: flat, demands, placements }
+  placements = Map.of(flattened.regions, region => (region.name, region))
+  FlatLayout { min_width, grid: flattened, demands, placements }
 }

@@ -4,11 +4,11 @@ fn page_with(widths: [Width], layout: Layout = :region("a")) -> Page {
 }
 
 fn complaint(page: Page) -> Text {
-  _ = screens_of(page) catch problem { return "{problem}" }
+  _ = flat_layouts_of(page) catch problem { return "{problem}" }
   "none"
 }
 
-expect screens_of(page_with([900, 1, 600])).map(screen => screen.min_width) == [0, 1, 600, 900]
+expect flat_layouts_of(page_with([900, 1, 600])).map(flat => flat.min_width) == [0, 1, 600, 900]
 expect complaint(page_with([600, 900, 600])) == "two layouts start at 600px"
 
 expect complaint(page_with([600], :region("c")))

@@ -7,7 +7,7 @@ import ./layout { Axis, Extent, Layout, Tree }
 // A place along a side: `share` times the side's length, plus `pixels`.
 pub spec data Edge { share: Int, pixels: Int }
 
-// The stretch of a side that runs from start/whole to end/whole. It would be taken/whole pixels
+// The piece of a side that runs from start/whole to end/whole. It would be taken/whole pixels
 // longer if fixed parts took nothing from weighted ones.
 pub spec data Portion { start: Edge, end: Edge, taken: Int, whole: Int }
 
@@ -213,13 +213,13 @@ spec fn Edge.inside(self, outer: Portion, whole: Int) -> Edge {
 
 pub spec fn Edge.along(self, length: Int, pixel: Int) -> Int { @share * length + @pixels * pixel }
 
-// The stretch from `start` to `end` is exactly this portion of a side that's `length` long, where a
+// The piece from `start` to `end` is exactly this portion of a side that's `length` long, where a
 // pixel is `pixel` long.
 pub spec fn Portion.is_met_by(self, start: Int, end: Int, length: Int, pixel: Int) -> Bool {
   start * @whole == @start.along(length, pixel) and end * @whole == @end.along(length, pixel)
 }
 
-// If the stretch from `from` to `to` is the portion `outer` of a side, and a stretch within that is
+// If the piece from `from` to `to` is the portion `outer` of a side, and a piece within that is
 // its portion `inner`, then the second is the portion `inner.inside(outer)` of the side.
 pub proof fn portions_nest(
   outer: Portion,
@@ -235,12 +235,12 @@ pub proof fn portions_nest(
   claim inner.inside(outer).is_met_by(from + start, from + end, length, pixel)
 
   // Bring each equation to the common denominator, outer.whole * inner.whole.
-  spec stretch = outer.end.along(length, pixel) - outer.start.along(length, pixel)
+  spec outer_length = outer.end.along(length, pixel) - outer.start.along(length, pixel)
   multiply_both_sides(inner.whole, from * outer.whole, outer.start.along(length, pixel))
   multiply_both_sides(outer.whole, start * inner.whole, inner.start.along(to - from, pixel))
   multiply_both_sides(outer.whole, end * inner.whole, inner.end.along(to - from, pixel))
-  multiply_both_sides(inner.start.share, (to - from) * outer.whole, stretch)
-  multiply_both_sides(inner.end.share, (to - from) * outer.whole, stretch)
+  multiply_both_sides(inner.start.share, (to - from) * outer.whole, outer_length)
+  multiply_both_sides(inner.end.share, (to - from) * outer.whole, outer_length)
 }
 
 proof fn stays_well_formed(inner: Portion, outer: Portion) {

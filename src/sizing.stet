@@ -7,7 +7,7 @@ import ./fit { Demands }
 import ./grid { Grid, Placement }
 import ./layout { Axis, Layout }
 import ./measure { is_measurable, is_nearer_than, lines_along, smallest_along, span_along }
-import ./page { Screen }
+import ./page { FlatLayout }
 import ./requests { requested }
 import ./whole { larger_of }
 
@@ -119,43 +119,41 @@ pub spec fn has_squeezed_region(min_width: Int, grid: Grid, demands: Demands) ->
   squeezed_among(grid.regions.size, min_width, grid, demands).size > 0
 }
 
-pub spec fn can_be_judged(screen: Screen) -> Bool {
-  is_measurable(screen.grid)
-    and screen.grid.has_separate_regions()
-    and screen.demands.x.takes_from.size == screen.grid.regions.size
-    and screen.demands.y.takes_from.size == screen.grid.regions.size
+pub spec fn can_be_judged(flat: FlatLayout) -> Bool {
+  is_measurable(flat.grid)
+    and flat.grid.has_separate_regions()
+    and flat.demands.x.takes_from.size == flat.grid.regions.size
+    and flat.demands.y.takes_from.size == flat.grid.regions.size
 }
 
 // Returns the width or height of the least screen that a layout is used on.
-pub fn least_screen(axis: Axis, screen: Screen) -> Integer {
-  Integer.from_int(
-    if axis is :x { max(screen.min_width, smallest_screen) } else { smallest_screen }
-  )
+pub fn least_screen(axis: Axis, flat: FlatLayout) -> Integer {
+  Integer.from_int(if axis is :x { max(flat.min_width, smallest_screen) } else { smallest_screen })
 }
 
 // Returns none if the layout needs no more than its least screen, or no more than it fits in.
-pub fn stretching(axis: Axis, screen: Screen) -> Stretching? {
-  proved require can_be_judged(screen)
-  claim (result is not none) == is_stretched(axis, screen.min_width, screen.grid, screen.demands)
+pub fn stretching(axis: Axis, flat: FlatLayout) -> Stretching? {
+  proved require can_be_judged(flat)
+  claim (result is not none) == is_stretched(axis, flat.min_width, flat.grid, flat.demands)
   claim if result is some(found) {
-    found.min_width == screen.min_width
+    found.min_width == flat.min_width
       and found.axis == axis
-      and describes_stretching(found, screen.grid, screen.demands)
+      and describes_stretching(found, flat.grid, flat.demands)
   }
 
-  fitting_size = screen.demands.along(axis).fitting_size
-  smallest_size = smallest_along(axis, screen.grid)
-  if smallest_size.compare(larger_of(least_screen(axis, screen), fitting_size)) <= 0 { return none }
+  fitting_size = flat.demands.along(axis).fitting_size
+  smallest_size = smallest_along(axis, flat.grid)
+  if smallest_size.compare(larger_of(least_screen(axis, flat), fitting_size)) <= 0 { return none }
 
-  lines = lines_along(axis, screen.grid, smallest_size.sub_int(1))
+  lines = lines_along(axis, flat.grid, smallest_size.sub_int(1))
   line = lines.first_crossing() else panic("a size that fits is only too small if lines cross")
   Stretching {
-    min_width: screen.min_width,
+    min_width: flat.min_width,
     axis,
     fitting_size,
     smallest_size,
-    first_region: first_region_on(line, axis, screen.grid),
-    second_region: first_region_on(line + 1, axis, screen.grid),
+    first_region: first_region_on(line, axis, flat.grid),
+    second_region: first_region_on(line + 1, axis, flat.grid),
   }
 }
 
@@ -172,20 +170,20 @@ fn first_region_on(line: Int, axis: Axis, grid: Grid) -> Text {
 }
 
 // Returns none if no region is squeezed.
-pub fn squeezing(screen: Screen) -> Squeezing? {
-  proved require can_be_judged(screen)
-  claim (result is not none) == has_squeezed_region(screen.min_width, screen.grid, screen.demands)
+pub fn squeezing(flat: FlatLayout) -> Squeezing? {
+  proved require can_be_judged(flat)
+  claim (result is not none) == has_squeezed_region(flat.min_width, flat.grid, flat.demands)
   claim if result is some(found) {
-    found.min_width == screen.min_width and describes_squeezing(found, screen.grid, screen.demands)
+    found.min_width == flat.min_width and describes_squeezing(found, flat.grid, flat.demands)
   }
 
-  container_width = larger_of(least_screen(:x, screen), screen.grid.smallest_width)
-  container_height = larger_of(least_screen(:y, screen), screen.grid.smallest_height)
-  narrow = squeezed_along(:x, screen, container_width)
-  short = squeezed_along(:y, screen, container_height)
+  container_width = larger_of(least_screen(:x, flat), flat.grid.smallest_width)
+  container_height = larger_of(least_screen(:y, flat), flat.grid.smallest_height)
+  narrow = squeezed_along(:x, flat, container_width)
+  short = squeezed_along(:y, flat, container_height)
   var regions = List<SqueezedRegion>()
-  for at, region in screen.grid.regions {
-    invariant regions == squeezed_among(at, screen.min_width, screen.grid, screen.demands)
+  for at, region in flat.grid.regions {
+    invariant regions == squeezed_among(at, flat.min_width, flat.grid, flat.demands)
 
     if narrow[at] or short[at] {
       regions.push(SqueezedRegion {
@@ -197,20 +195,20 @@ pub fn squeezing(screen: Screen) -> Squeezing? {
   }
 
   if regions.is_empty() { return none }
-  Squeezing { min_width: screen.min_width, container_width, container_height, regions }
+  Squeezing { min_width: flat.min_width, container_width, container_height, regions }
 }
 
 // Returns whether each region is squeezed along the axis, in a container of this size.
-fn squeezed_along(axis: Axis, screen: Screen, size: Integer) -> List<Bool> {
-  proved require can_be_judged(screen)
+fn squeezed_along(axis: Axis, flat: FlatLayout, size: Integer) -> List<Bool> {
+  proved require can_be_judged(flat)
 
-  takes_from = screen.demands.along(axis).takes_from
+  takes_from = flat.demands.along(axis).takes_from
 
   // Measuring can take very large numbers, which a layout with no fixed part shouldn't pay for.
   if not takes_from.has(true) { return takes_from }
 
-  lines = lines_along(axis, screen.grid, size)
+  lines = lines_along(axis, flat.grid, size)
   List.filled_by(takes_from.size, at => {
-    takes_from[at] and lines.is_under_a_pixel(span_along(axis, screen.grid.regions[at]))
+    takes_from[at] and lines.is_under_a_pixel(span_along(axis, flat.grid.regions[at]))
   })
 }

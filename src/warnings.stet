@@ -6,7 +6,7 @@ import big { Integer }
 import ./fit { Demands }
 import ./grid { Grid, Placement }
 import ./layout { Axis, Layout, in_quotes }
-import ./page { Page, Screen, are_in_order, are_listed, are_screens_of }
+import ./page { Page, FlatLayout, are_in_order, are_listed, are_layouts_of }
 import ./requests { tree_of }
 import ./sizing { Squeezing, Stretching }
 
@@ -171,57 +171,57 @@ pub spec fn are_right_for(warnings: [Warning], page: Page) -> Bool {
     }
 }
 
-pub fn for_page(page: Page, screens: [Screen]) -> List<Warning> {
-  proved require are_in_order(screens),
-    are_screens_of(screens, page),
-    are_listed(screens, page.keyboard_order)
+pub fn for_page(page: Page, layouts: [FlatLayout]) -> List<Warning> {
+  proved require are_in_order(layouts),
+    are_layouts_of(layouts, page),
+    are_listed(layouts, page.keyboard_order)
   claim are_right_for(result, page)
 
   var warnings = List<Warning>()
-  for at, screen in screens {
-    invariant every done in screens[..at] {
+  for at, flat in layouts {
+    invariant every done in layouts[..at] {
       are_right_about(warnings, done.min_width, done.grid, done.demands, page)
     }
 
     invariant every warning in warnings {
-      any done in screens[..at] { done.min_width == width_of(warning) }
+      any done in layouts[..at] { done.min_width == width_of(warning) }
     }
 
-    warnings.append(for_screen(page, screen))
+    warnings.append(for_layout(page, flat))
   }
 
   warnings
 }
 
-fn for_screen(page: Page, screen: Screen) -> List<Warning> {
-  proved require screen.grid.has_separate_regions(), screen.grid.has_distinct_names()
-  proved require are_listed([screen], page.keyboard_order), sizing.can_be_judged(screen)
-  claim every warning in result { width_of(warning) == screen.min_width }
-  claim are_right_about(result, screen.min_width, screen.grid, screen.demands, page)
+fn for_layout(page: Page, flat: FlatLayout) -> List<Warning> {
+  proved require flat.grid.has_separate_regions(), flat.grid.has_distinct_names()
+  proved require are_listed([flat], page.keyboard_order), sizing.can_be_judged(flat)
+  claim every warning in result { width_of(warning) == flat.min_width }
+  claim are_right_about(result, flat.min_width, flat.grid, flat.demands, page)
 
   var warnings = List<Warning>()
-  visual = visual_order(screen.grid, page)
+  visual = visual_order(flat.grid, page)
 
   // A keyboard skips the regions that are hidden.
-  keyboard = page.keyboard_order.filter(name => screen.placements.has(name))
-  proof keyboard_keeps_order(page.keyboard_order.size, page, screen)
+  keyboard = page.keyboard_order.filter(name => flat.placements.has(name))
+  proof keyboard_keeps_order(page.keyboard_order.size, page, flat)
   proof orders_agree(visual, keyboard, page)
   if visual != keyboard {
-    warnings.push(:out_of_order(OrderMismatch { min_width: screen.min_width, visual, keyboard }))
+    warnings.push(:out_of_order(OrderMismatch { min_width: flat.min_width, visual, keyboard }))
   }
 
-  if max(screen.grid.columns.size, screen.grid.rows.size) + 1 > portable_lines {
-    warnings.push(:too_many_tracks(screen.min_width))
+  if max(flat.grid.columns.size, flat.grid.rows.size) + 1 > portable_lines {
+    warnings.push(:too_many_tracks(flat.min_width))
   }
 
-  smallest_width = screen.grid.smallest_width
-  if smallest_width.compare(sizing.least_screen(:x, screen)) > 0 {
-    warnings.push(:too_wide(Overflow { min_width: screen.min_width, smallest_width }))
+  smallest_width = flat.grid.smallest_width
+  if smallest_width.compare(sizing.least_screen(:x, flat)) > 0 {
+    warnings.push(:too_wide(Overflow { min_width: flat.min_width, smallest_width }))
   }
 
-  if sizing.stretching(:x, screen) is some(width) { warnings.push(:stretched(width)) }
-  if sizing.stretching(:y, screen) is some(height) { warnings.push(:stretched(height)) }
-  if sizing.squeezing(screen) is some(squeezing) { warnings.push(:squeezed(squeezing)) }
+  if sizing.stretching(:x, flat) is some(width) { warnings.push(:stretched(width)) }
+  if sizing.stretching(:y, flat) is some(height) { warnings.push(:stretched(height)) }
+  if sizing.squeezing(flat) is some(squeezing) { warnings.push(:squeezed(squeezing)) }
 
   warnings
 }

@@ -122,7 +122,7 @@ spec fn follows(
         + pixel * pixels_of(first)
 }
 
-// It's the stretch of the side that one of the split's parts gets.
+// It's the interval of the side that one of the split's parts gets.
 spec fn Interval.is_part(
   self,
   at: Int,

@@ -4,10 +4,10 @@ part of sizing
 
 // If a region would have no width or no height on its layout's least screen, it's among those that
 // are warned about, whatever the cause.
-pub proof fn no_region_vanishes_silently(at: Int, axis: Axis, layout: Layout, screen: Screen) {
-  require screen.is_of(screen.min_width, layout), 0 <= at < requested(layout).size
+pub proof fn no_region_vanishes_silently(at: Int, axis: Axis, layout: Layout, flat: FlatLayout) {
+  require flat.is_of(flat.min_width, layout), 0 <= at < requested(layout).size
 
-  spec (min_width, grid, demands) = (screen.min_width, screen.grid, screen.demands)
+  spec (min_width, grid, demands) = (flat.min_width, flat.grid, flat.demands)
   spec portion = requested(layout)[at].along(axis)
   spec size = judged_size(axis, min_width, grid)
   claim if portion.share() * size + portion.pixels() <= 0 {

@@ -8,13 +8,13 @@ spec fn follows_keyboard(names: [Text], page: Page) -> Bool {
   }
 }
 
-proof fn keyboard_keeps_order(count: Int, page: Page, screen: Screen) {
+proof fn keyboard_keeps_order(count: Int, page: Page, flat: FlatLayout) {
   require page.keyboard_order.all_distinct(name => name), 0 <= count <= page.keyboard_order.size
 
-  spec visited = page.keyboard_order[..count].filter(name => screen.placements.has(name))
+  spec visited = page.keyboard_order[..count].filter(name => flat.placements.has(name))
   claim follows_keyboard(visited, page) and every name in visited { turn(name, page) < count }
 
-  if count > 0 { keyboard_keeps_order(count - 1, page, screen) }
+  if count > 0 { keyboard_keeps_order(count - 1, page, flat) }
 }
 
 proof fn orders_agree(visual: [Text], keyboard: [Text], page: Page) {
