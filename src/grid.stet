@@ -215,8 +215,8 @@ pub fn flatten(layout: Layout) -> (Grid, Demands) fails LayoutError {
     )
   }
 
-  smallest_width = whole.larger_of(demands.x.fitting_size, smallest_in_order(verticals))
-  smallest_height = whole.larger_of(demands.y.fitting_size, smallest_in_order(horizontals))
+  smallest_width = whole.larger_of(demands.x.fitting_size, least_size_in_order(verticals))
+  smallest_height = whole.larger_of(demands.y.fitting_size, least_size_in_order(horizontals))
   (
     Grid { columns, rows, column_offsets, row_offsets, smallest_width, smallest_height, regions },
     demands,
@@ -323,7 +323,7 @@ fn tracks_between(lines: [Length], pixel: Integer) -> (List<Integer>, Offsets) {
 }
 
 // Returns the least whole size of container from which no line has passed another.
-fn smallest_in_order(lines: [Length]) -> Integer {
+fn least_size_in_order(lines: [Length]) -> Integer {
   proved require are_rising(lines)
   claim result.value() >= 0
   claim every size: ContainerSize {
@@ -337,7 +337,7 @@ fn smallest_in_order(lines: [Length]) -> Integer {
         == (size.pixels >= smallest.value())
     }
 
-    smallest = whole.larger_of(smallest, lines[i].minus(lines[i - 1]).smallest_container())
+    smallest = whole.larger_of(smallest, lines[i].minus(lines[i - 1]).least_nonnegative_size())
   }
 
   smallest

@@ -38,7 +38,7 @@ pub fn Length.times(self, factor: Int) -> Length {
 }
 
 // Returns the least whole size of container, from 0 up, at which this isn't negative.
-pub fn Length.smallest_container(self) -> Integer {
+pub fn Length.least_nonnegative_size(self) -> Integer {
   proved require @value() >= (0, 0)
   claim result.value() >= 0
   claim every size: ContainerSize { (@at(size) >= 0) == (size.pixels >= result.value()) }

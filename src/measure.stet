@@ -21,18 +21,20 @@ spec fn position(line: Int, tracks: [Integer], offsets: Offsets, size: Int) -> I
 }
 
 // In a container of this size, line `to` is fewer than this many pixels beyond line `from`.
-pub spec fn is_nearer_than(
-  pixels: Int,
-  from: Int,
-  to: Int,
-  axis: Axis,
-  grid: Grid,
-  size: Int,
-) -> Bool {
+spec fn is_nearer_than(pixels: Int, from: Int, to: Int, axis: Axis, grid: Grid, size: Int) -> Bool {
   tracks = if axis is :x { grid.columns } else { grid.rows }
   offsets = if axis is :x { grid.column_offsets } else { grid.row_offsets }
   position(to, tracks, offsets, size) - position(from, tracks, offsets, size)
     < pixels * total(tracks) * offsets.denominator.value()
+}
+
+// In a container of this size, line `from` has passed line `to`.
+pub spec fn have_crossed(from: Int, to: Int, axis: Axis, grid: Grid, size: Int) -> Bool {
+  is_nearer_than(0, from, to, axis, grid, size)
+}
+
+pub spec fn are_under_a_pixel_apart(from: Int, to: Int, axis: Axis, grid: Grid, size: Int) -> Bool {
+  is_nearer_than(1, from, to, axis, grid, size)
 }
 
 pub spec fn is_measurable(grid: Grid) -> Bool {
@@ -60,9 +62,9 @@ pub fn lines_along(axis: Axis, grid: Grid, size: Integer) -> Lines {
   claim result.positions.size == 1 + if axis is :x { grid.columns.size } else { grid.rows.size }
   claim every from, start in result.positions {
     every to, end in result.positions {
-      (end.value() < start.value()) == is_nearer_than(0, from, to, axis, grid, size.value())
+      (end.value() < start.value()) == have_crossed(from, to, axis, grid, size.value())
         and (end.value() - start.value() < result.pixel.value())
-          == is_nearer_than(1, from, to, axis, grid, size.value())
+          == are_under_a_pixel_apart(from, to, axis, grid, size.value())
     }
   }
 
@@ -92,9 +94,9 @@ pub fn lines_along(axis: Axis, grid: Grid, size: Integer) -> Lines {
   prove pixel.value() * common.value() == total(tracks) * offsets.denominator.value()
   prove every from, start in positions {
     every to, end in positions {
-      (end.value() < start.value()) == is_nearer_than(0, from, to, axis, grid, size.value())
+      (end.value() < start.value()) == have_crossed(from, to, axis, grid, size.value())
         and (end.value() - start.value() < pixel.value())
-          == is_nearer_than(1, from, to, axis, grid, size.value())
+          == are_under_a_pixel_apart(from, to, axis, grid, size.value())
     }
   } by {
     scaling_keeps_order(start.value(), end.value(), pixel.value(), common.value())

@@ -6,13 +6,15 @@ import big { Integer }
 import ./fit { Demands }
 import ./grid { Grid, Placement }
 import ./layout { Axis, Layout }
-import ./measure { is_measurable, is_nearer_than, lines_along, smallest_along, span_along }
+import ./measure {
+  are_under_a_pixel_apart, have_crossed, is_measurable, lines_along, smallest_along, span_along,
+}
 import ./page { FlatLayout }
 import ./requests { requested }
 import ./whole { larger_of }
 
 // No screen is expected to be narrower or shorter than this, in pixels.
-const smallest_screen = 320
+const least_screen_side = 320
 
 // The layout that starts at `min_width` needs a larger container than its parts fit in, to keep an
 // edge of `first_region` from passing an edge of `second_region`.
@@ -51,10 +53,8 @@ pub spec fn describes_stretching(found: Stretching, grid: Grid, demands: Demands
   found.fitting_size == (if axis is :x { demands.x.fitting_size } else { demands.y.fitting_size })
     and found.smallest_size == (if axis is :x { grid.smallest_width } else { grid.smallest_height })
     and any line in 0..(if axis is :x { grid.columns.size } else { grid.rows.size }) {
-      is_nearer_than(0, line, line + 1, axis, grid, below)
-        and (every earlier in 0..line {
-          not is_nearer_than(0, earlier, earlier + 1, axis, grid, below)
-        })
+      have_crossed(line, line + 1, axis, grid, below)
+        and (every earlier in 0..line { not have_crossed(earlier, earlier + 1, axis, grid, below) })
         and is_first_on(found.first_region, line, axis, grid.regions)
         and is_first_on(found.second_region, line + 1, axis, grid.regions)
     }
@@ -84,10 +84,16 @@ spec fn judged_size(axis: Axis, min_width: Int, grid: Grid) -> Int {
 spec fn is_squeezed(at: Int, axis: Axis, min_width: Int, grid: Grid, demands: Demands) -> Bool {
   region = grid.regions.get(at) else return false
   span = if axis is :x { region.columns } else { region.rows }
-  takes_from = if axis is :x { demands.x.takes_from } else { demands.y.takes_from }
-  at < takes_from.size
-    and takes_from[at]
-    and is_nearer_than(1, span.start, span.end, axis, grid, judged_size(axis, min_width, grid))
+  taken_from = if axis is :x { demands.x.taken_from } else { demands.y.taken_from }
+  at < taken_from.size
+    and taken_from[at]
+    and are_under_a_pixel_apart(
+      span.start,
+      span.end,
+      axis,
+      grid,
+      judged_size(axis, min_width, grid),
+    )
 }
 
 // Returns those that are squeezed, of the layout's first `count` regions.
@@ -122,13 +128,15 @@ pub spec fn has_squeezed_region(min_width: Int, grid: Grid, demands: Demands) ->
 pub spec fn can_be_judged(flat: FlatLayout) -> Bool {
   is_measurable(flat.grid)
     and flat.grid.has_separate_regions()
-    and flat.demands.x.takes_from.size == flat.grid.regions.size
-    and flat.demands.y.takes_from.size == flat.grid.regions.size
+    and flat.demands.x.taken_from.size == flat.grid.regions.size
+    and flat.demands.y.taken_from.size == flat.grid.regions.size
 }
 
 // Returns the width or height of the least screen that a layout is used on.
-pub fn least_screen(axis: Axis, flat: FlatLayout) -> Integer {
-  Integer.from_int(if axis is :x { max(flat.min_width, smallest_screen) } else { smallest_screen })
+pub fn least_screen_size(axis: Axis, flat: FlatLayout) -> Integer {
+  Integer.from_int(
+    if axis is :x { max(flat.min_width, least_screen_side) } else { least_screen_side }
+  )
 }
 
 // Returns none if the layout needs no more than its least screen, or no more than it fits in.
@@ -143,7 +151,9 @@ pub fn stretching(axis: Axis, flat: FlatLayout) -> Stretching? {
 
   fitting_size = flat.demands.along(axis).fitting_size
   smallest_size = smallest_along(axis, flat.grid)
-  if smallest_size.compare(larger_of(least_screen(axis, flat), fitting_size)) <= 0 { return none }
+  if smallest_size.compare(larger_of(least_screen_size(axis, flat), fitting_size)) <= 0 {
+    return none
+  }
 
   lines = lines_along(axis, flat.grid, smallest_size.sub_int(1))
   line = lines.first_crossing() else panic("a size that fits is only too small if lines cross")
@@ -177,8 +187,8 @@ pub fn squeezing(flat: FlatLayout) -> Squeezing? {
     found.min_width == flat.min_width and describes_squeezing(found, flat.grid, flat.demands)
   }
 
-  container_width = larger_of(least_screen(:x, flat), flat.grid.smallest_width)
-  container_height = larger_of(least_screen(:y, flat), flat.grid.smallest_height)
+  container_width = larger_of(least_screen_size(:x, flat), flat.grid.smallest_width)
+  container_height = larger_of(least_screen_size(:y, flat), flat.grid.smallest_height)
   narrow = squeezed_along(:x, flat, container_width)
   short = squeezed_along(:y, flat, container_height)
   var regions = List<SqueezedRegion>()
@@ -202,13 +212,13 @@ pub fn squeezing(flat: FlatLayout) -> Squeezing? {
 fn squeezed_along(axis: Axis, flat: FlatLayout, size: Integer) -> List<Bool> {
   proved require can_be_judged(flat)
 
-  takes_from = flat.demands.along(axis).takes_from
+  taken_from = flat.demands.along(axis).taken_from
 
   // Measuring can take very large numbers, which a layout with no fixed part shouldn't pay for.
-  if not takes_from.has(true) { return takes_from }
+  if not taken_from.has(true) { return taken_from }
 
   lines = lines_along(axis, flat.grid, size)
-  List.filled_by(takes_from.size, at => {
-    takes_from[at] and lines.is_under_a_pixel(span_along(axis, flat.grid.regions[at]))
+  List.filled_by(taken_from.size, at => {
+    taken_from[at] and lines.is_under_a_pixel(span_along(axis, flat.grid.regions[at]))
   })
 }

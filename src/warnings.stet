@@ -215,7 +215,7 @@ fn for_layout(page: Page, flat: FlatLayout) -> List<Warning> {
   }
 
   smallest_width = flat.grid.smallest_width
-  if smallest_width.compare(sizing.least_screen(:x, flat)) > 0 {
+  if smallest_width.compare(sizing.least_screen_size(:x, flat)) > 0 {
     warnings.push(:too_wide(Overflow { min_width: flat.min_width, smallest_width }))
   }
 
