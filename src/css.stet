@@ -1,19 +1,20 @@
 // How tracks, spans and names are spelled in CSS.
 
 import big { Integer }
-import ./grid { Offsets, Span }
+import ./grid { Span, Tracks }
 import ./whole
 
 // Browsers hold a number in a float, which a long enough whole number would overflow.
 const max_whole_digits = 9
 
 // Returns a value for grid-template-columns or grid-template-rows.
-pub fn track_list(proportions: [Integer], offsets: Offsets) -> Text {
+pub fn track_list(tracks: Tracks) -> Text {
+  Tracks { proportions, offsets } = tracks
   if offsets.numerators.size != proportions.size { panic("each track has an offset") }
 
   total = whole.sum(proportions)
-  sizes = if are_proportional(proportions, total, offsets.numerators) {
-    proportional_sizes(proportions, offsets)
+  sizes = if are_proportional(tracks, total) {
+    proportional_sizes(tracks)
   } else {
     List.filled_by(proportions.size, i => {
       percent = proportions[i].mul(offsets.denominator).mul_int(100)
@@ -31,25 +32,27 @@ pub fn track_list(proportions: [Integer], offsets: Offsets) -> Text {
 
 // An fr track gets its share of what all the fixed tracks leave. So fr is exact only if each track
 // that grows gives up just its own share of their pixels.
-fn are_proportional(proportions: [Integer], total: Integer, offsets: [Integer]) -> Bool {
-  require offsets.size == proportions.size
+fn are_proportional(tracks: Tracks, total: Integer) -> Bool {
+  require tracks.offsets.numerators.size == tracks.proportions.size
 
+  Tracks { proportions, offsets } = tracks
   var fixed = whole.zero()
   for i, proportion in proportions {
-    if proportion.is_zero() { fixed = fixed.add(offsets[i]) }
+    if proportion.is_zero() { fixed = fixed.add(offsets.numerators[i]) }
   }
 
   for i, proportion in proportions {
     if proportion.is_zero() { continue }
-    if not offsets[i].mul(total).add(proportion.mul(fixed)).is_zero() { return false }
+    if not offsets.numerators[i].mul(total).add(proportion.mul(fixed)).is_zero() { return false }
   }
 
   true
 }
 
-fn proportional_sizes(proportions: [Integer], offsets: Offsets) -> List<Text> {
-  require offsets.numerators.size == proportions.size
+fn proportional_sizes(tracks: Tracks) -> List<Text> {
+  require tracks.offsets.numerators.size == tracks.proportions.size
 
+  Tracks { proportions, offsets } = tracks
   numbers = proportions.map(proportion => proportion.decimal())
   longest = numbers.map(number => number.size).max() else panic("a grid has a track")
   places = max(longest - max_whole_digits, 0)

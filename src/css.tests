@@ -1,3 +1,5 @@
+import ./grid { Offsets }
+
 fn number(digits: Str) -> Integer { Integer.parse_decimal(digits) else panic("not a number") }
 
 fn tracks(numbers: [Str]) -> Text {
@@ -6,7 +8,7 @@ fn tracks(numbers: [Str]) -> Text {
     denominator: whole.one(),
   }
 
-  track_list(numbers.map(digits => number(digits)), offsets)
+  track_list(Tracks { proportions: numbers.map(digits => number(digits)), offsets })
 }
 
 expect tracks(["1", "30"]) == "minmax(0, 1fr) minmax(0, 30fr)"

@@ -4,7 +4,7 @@ part proofs/declarations
 
 import big { Integer }
 import ./cascade
-import ./grid { Offsets, Span }
+import ./grid { Span, Tracks }
 import ./page { Pixels, FlatLayout, are_in_order, are_listed, has_reached }
 import ./rendering {
   draws, has_only_changes, have_no_repeats, is_news, sets, styles_only, value_at,
@@ -24,8 +24,6 @@ pub table Property | css: Str {
   column           | "grid-column"
   row              | "grid-row"
 }
-
-pub data Tracks { proportions: List<Integer>, offsets: Offsets }
 
 // Each region has some of these for every layout, so the large cases are boxed to keep them small.
 pub type Value = grid | hidden | tracks(Box<Tracks>) | pixels(Box<Integer>) | span(Span)
@@ -83,8 +81,8 @@ fn container_declarations(layouts: [FlatLayout]) -> List<Declaration> {
   claim are_called_for(result, layouts) and covers_container(result, layouts)
   claim are_for(result, :container)
 
-  columns = layouts.map(flat => some(tracks(flat.grid.columns, flat.grid.column_offsets)))
-  rows = layouts.map(flat => some(tracks(flat.grid.rows, flat.grid.row_offsets)))
+  columns = layouts.map(flat => some(template(flat.grid.along(:x))))
+  rows = layouts.map(flat => some(template(flat.grid.along(:y))))
   widths = layouts.map(flat => minimum(flat.grid.smallest_width))
   heights = layouts.map(flat => minimum(flat.grid.smallest_height))
   changes(:container, :display, layouts.map(_ => some(Value.grid)), layouts)
@@ -94,9 +92,7 @@ fn container_declarations(layouts: [FlatLayout]) -> List<Declaration> {
     + confined(:container, :min_height, heights, layouts)
 }
 
-fn tracks(proportions: [Integer], offsets: Offsets) -> Value {
-  :tracks(Box.of(Tracks { proportions, offsets }))
-}
+fn template(take tracks: Tracks) -> Value { :tracks(Box.of(tracks)) }
 
 fn minimum(smallest: Integer) -> Value? {
   if smallest.sign() > 0 { :pixels(Box.of(smallest)) } else { none }

@@ -32,6 +32,40 @@ pub data Grid {
   regions: List<Placement>,  // In the order that the layout names them.
 }
 
+// One axis of a grid: its columns or its rows.
+pub data Tracks { proportions: List<Integer>, offsets: Offsets }
+
+// Callers can see a Grid and a Placement, so these methods are internal.
+internal fn Grid.along(self, axis: Axis) -> Tracks {
+  match axis {
+    :x => Tracks { proportions: @columns, offsets: @column_offsets }
+    :y => Tracks { proportions: @rows, offsets: @row_offsets }
+  }
+}
+
+internal fn Grid.smallest_along(self, axis: Axis) -> read Integer {
+  match axis {
+    :x => @smallest_width
+    :y => @smallest_height
+  }
+}
+
+internal fn Placement.along(self, axis: Axis) -> Span {
+  match axis {
+    :x => @columns
+    :y => @rows
+  }
+}
+
+// The specs pick an axis's fields for themselves, to share no helper with the code.
+internal spec fn Grid.tracks_on(self, axis: Axis) -> Tracks {
+  if axis is :x {
+    Tracks { proportions: @columns, offsets: @column_offsets }
+  } else {
+    Tracks { proportions: @rows, offsets: @row_offsets }
+  }
+}
+
 spec fn Span.overlaps(self, other: Span) -> Bool { @start < other.end and other.start < @end }
 
 // Each region covers at least one cell of the grid, and no cell is covered twice.
@@ -48,54 +82,52 @@ pub spec fn Grid.has_separate_regions(self) -> Bool {
     }
 }
 
-pub spec fn total(tracks: [Integer]) -> Int { tracks.sum(track => track.value()) }
+pub spec fn total(numbers: [Integer]) -> Int { numbers.sum(number => number.value()) }
 
 // The tracks add up to the container, and each has some size if that's very large.
-pub spec fn fill_container(tracks: [Integer], offsets: Offsets) -> Bool {
-  total(tracks) > 0
-    and offsets.numerators.size == tracks.size
-    and offsets.denominator.value() > 0
-    and total(offsets.numerators) == 0
-    and every i in 0..tracks.size { (tracks[i].value(), offsets.numerators[i].value()) > (0, 0) }
+pub spec fn Tracks.fill_container(self) -> Bool {
+  total(@proportions) > 0
+    and @offsets.numerators.size == @proportions.size
+    and @offsets.denominator.value() > 0
+    and total(@offsets.numerators) == 0
+    and every i in 0..@proportions.size {
+      (@proportions[i].value(), @offsets.numerators[i].value()) > (0, 0)
+    }
 }
 
 // It's that portion in a container of any size, since the proportions give just the share of the
 // container that was asked for, and the offsets give just the pixels.
-internal spec fn Span.is_portion(
-  self,
-  portion: Portion,
-  tracks: [Integer],
-  offsets: Offsets,
-) -> Bool {
-  pixels = offsets.numerators
-  @start <= @end <= tracks.size == pixels.size
-    and portion.is_met_by(total(tracks[..@start]), total(tracks[..@end]), total(tracks), 0)
+internal spec fn Span.is_portion(self, portion: Portion, tracks: Tracks) -> Bool {
+  shares = tracks.proportions
+  pixels = tracks.offsets.numerators
+  @start <= @end <= shares.size == pixels.size
+    and portion.is_met_by(total(shares[..@start]), total(shares[..@end]), total(shares), 0)
     and portion.is_met_by(
       total(pixels[..@start]),
       total(pixels[..@end]),
       0,
-      offsets.denominator.value(),
+      tracks.offsets.denominator.value(),
     )
 }
 
 // The grid has just the layout's regions, and each one's edges are exactly where it asked for them.
 pub spec fn Grid.is_exactly(self, layout: Layout) -> Bool {
   asked = requested(layout)
-  fill_container(@columns, @column_offsets)
-    and fill_container(@rows, @row_offsets)
+  @tracks_on(:x).fill_container()
+    and @tracks_on(:y).fill_container()
     and @regions.size == asked.size
     and every i in 0..asked.size {
       @regions[i].name == asked[i].name
-        and @regions[i].columns.is_portion(asked[i].x, @columns, @column_offsets)
-        and @regions[i].rows.is_portion(asked[i].y, @rows, @row_offsets)
+        and @regions[i].columns.is_portion(asked[i].x, @tracks_on(:x))
+        and @regions[i].rows.is_portion(asked[i].y, @tracks_on(:y))
     }
 }
 
 // In a container of this size, no track is negative, so no line has passed another.
-spec fn keep_their_order(tracks: [Integer], offsets: Offsets, size: ContainerSize) -> Bool {
-  offsets.numerators.size == tracks.size and every i in 0..tracks.size {
-    tracks[i].value() * size.pixels * offsets.denominator.value()
-        + offsets.numerators[i].value() * total(tracks)
+spec fn Tracks.keep_their_order(self, size: ContainerSize) -> Bool {
+  @offsets.numerators.size == @proportions.size and every i in 0..@proportions.size {
+    @proportions[i].value() * size.pixels * @offsets.denominator.value()
+        + @offsets.numerators[i].value() * total(@proportions)
       >= 0
   }
 }
@@ -103,11 +135,9 @@ spec fn keep_their_order(tracks: [Integer], offsets: Offsets, size: ContainerSiz
 // The fixed parts all fit, and the lines keep their order, at just the sizes from the smallest up.
 pub spec fn Grid.has_smallest_size(self, layout: Layout) -> Bool {
   @smallest_width.value() >= 0 and @smallest_height.value() >= 0 and every size: ContainerSize {
-    (fits(tree_of(layout), :x, size.pixels, 1)
-          and keep_their_order(@columns, @column_offsets, size))
+    (fits(tree_of(layout), :x, size.pixels, 1) and @tracks_on(:x).keep_their_order(size))
         == (size.pixels >= @smallest_width.value())
-      and (fits(tree_of(layout), :y, size.pixels, 1)
-          and keep_their_order(@rows, @row_offsets, size))
+      and (fits(tree_of(layout), :y, size.pixels, 1) and @tracks_on(:y).keep_their_order(size))
         == (size.pixels >= @smallest_height.value())
   }
 }
@@ -125,10 +155,12 @@ pub spec fn Grid.has_no_spare_tracks(self) -> Bool {
 spec fn Span.has_edge(self, line: Int) -> Bool { @start == line or @end == line }
 
 pub spec fn Grid.is_in_lowest_terms(self) -> Bool {
-  whole.are_in_lowest_terms(@columns)
-    and whole.are_in_lowest_terms(@rows)
-    and whole.are_in_lowest_terms(@column_offsets.numerators + [@column_offsets.denominator])
-    and whole.are_in_lowest_terms(@row_offsets.numerators + [@row_offsets.denominator])
+  @tracks_on(:x).are_in_lowest_terms() and @tracks_on(:y).are_in_lowest_terms()
+}
+
+spec fn Tracks.are_in_lowest_terms(self) -> Bool {
+  whole.are_in_lowest_terms(@proportions)
+    and whole.are_in_lowest_terms(@offsets.numerators + [@offsets.denominator])
 }
 
 pub spec fn Grid.has_distinct_names(self) -> Bool {
@@ -182,16 +214,13 @@ pub fn flatten(layout: Layout) -> (Grid, Demands) fails LayoutError {
     rows: span_of(tile.rectangle.y, horizontals),
   })
 
-  (columns, column_offsets) = tracks_between(verticals, scale.x)
-  (rows, row_offsets) = tracks_between(horizontals, scale.y)
+  columns = tracks_between(verticals, scale.x)
+  rows = tracks_between(horizontals, scale.y)
   spec asked = requested(layout)
-  prove every i in 0..regions.size {
-    regions[i].columns.is_portion(asked[i].x, columns, column_offsets)
-  } by {
+  prove every i in 0..regions.size { regions[i].columns.is_portion(asked[i].x, columns) } by {
     span_keeps_portion(
       regions[i].columns,
       columns,
-      column_offsets,
       tiles[i].rectangle.x,
       verticals,
       canvas.x,
@@ -200,13 +229,10 @@ pub fn flatten(layout: Layout) -> (Grid, Demands) fails LayoutError {
     )
   }
 
-  prove every i in 0..regions.size {
-    regions[i].rows.is_portion(asked[i].y, rows, row_offsets)
-  } by {
+  prove every i in 0..regions.size { regions[i].rows.is_portion(asked[i].y, rows) } by {
     span_keeps_portion(
       regions[i].rows,
       rows,
-      row_offsets,
       tiles[i].rectangle.y,
       horizontals,
       canvas.y,
@@ -218,7 +244,15 @@ pub fn flatten(layout: Layout) -> (Grid, Demands) fails LayoutError {
   smallest_width = whole.larger_of(demands.x.fitting_size, least_size_in_order(verticals))
   smallest_height = whole.larger_of(demands.y.fitting_size, least_size_in_order(horizontals))
   (
-    Grid { columns, rows, column_offsets, row_offsets, smallest_width, smallest_height, regions },
+    Grid {
+      columns: columns.proportions,
+      rows: rows.proportions,
+      column_offsets: columns.offsets,
+      row_offsets: rows.offsets,
+      smallest_width,
+      smallest_height,
+      regions,
+    },
     demands,
   )
 }
@@ -282,44 +316,42 @@ fn line_at(position: Length, lines: [Length]) -> Size {
 }
 
 // Returns the distances between neighboring lines, as proportions and offsets in lowest terms.
-fn tracks_between(lines: [Length], pixel: Integer) -> (List<Integer>, Offsets) {
+fn tracks_between(lines: [Length], pixel: Integer) -> Tracks {
   proved require lines.size >= 2, are_rising(lines), pixel.value() > 0
   proved require lines[0].value() == (0, 0), lines[lines.size - 1].value() == (pixel.value(), 0)
-  claim fill_container(result.0, result.1)
-    and are_to_scale(result.0, result.1, lines, pixel.value())
-  claim whole.are_in_lowest_terms(result.0)
-  claim whole.are_in_lowest_terms(result.1.numerators + [result.1.denominator])
+  claim result.fill_container() and result.are_to_scale(lines, pixel.value())
+  claim result.are_in_lowest_terms()
   claim every size: ContainerSize {
-    keep_their_order(result.0, result.1, size) == are_in_order_at(size, lines)
+    result.keep_their_order(size) == are_in_order_at(size, lines)
   }
 
   distances = List.filled_by(lines.size - 1, i => lines[i + 1].minus(lines[i]))
   shares = distances.map(distance => distance.share)
   pixels = distances.map(distance => distance.pixels) + [pixel]
   prove any share in shares { share.value() != 0 } by { some_line_moves(lines.size - 1, lines) }
-  tracks = whole.in_lowest_terms(shares)
+  proportions = whole.in_lowest_terms(shares)
   var numerators = whole.in_lowest_terms(pixels)
   spec lowered = numerators
   denominator = numerators.remove(distances.size)
-  offsets = Offsets { numerators, denominator }
+  tracks = Tracks { proportions, offsets: Offsets { numerators, denominator } }
   prove every share_factor: whole.Factor {
     every pixel_factor: whole.Factor {
-      if whole.are_multiples(shares, share_factor.value, tracks)
+      if whole.are_multiples(shares, share_factor.value, tracks.proportions)
           and whole.are_multiples(pixels, pixel_factor.value, lowered) {
-        fill_container(tracks, offsets) and are_to_scale(tracks, offsets, lines, pixel.value())
+        tracks.fill_container() and tracks.are_to_scale(lines, pixel.value())
       }
     }
   } by {
-    scaled_distances(tracks, share_factor.value, offsets, pixel_factor.value, lines, pixel.value())
+    scaled_distances(tracks, share_factor.value, pixel_factor.value, lines, pixel.value())
   }
 
   prove every size: ContainerSize {
-    keep_their_order(tracks, offsets, size) == are_in_order_at(size, lines)
+    tracks.keep_their_order(size) == are_in_order_at(size, lines)
   } by {
-    tracks_keep_order(size, tracks, offsets, lines, pixel.value())
+    tracks_keep_order(size, tracks, lines, pixel.value())
   }
 
-  (tracks, offsets)
+  tracks
 }
 
 // Returns the least whole size of container from which no line has passed another.

@@ -3,100 +3,73 @@
 part proofs/measure
 
 import big { Integer }
-import ./grid { Grid, Offsets, Placement, Span, fill_container, total }
-import ./layout { Axis }
+import ./grid { Span, Tracks, total }
 import ./requests { Portion }
 import ./whole
 
 // Each line's distance from the container's start, where a pixel is `pixel` long.
 pub data Lines { positions: List<Integer>, pixel: Integer }
 
-// A line's distance from the container's start, in pixels, times the tracks' total and the offsets'
-// denominator.
-spec fn position(line: Int, tracks: [Integer], offsets: Offsets, size: Int) -> Int {
-  if not (0 <= line <= tracks.size == offsets.numerators.size) { return 0 }
+// A line's distance from the container's start, in pixels, times the proportions' total and the
+// offsets' denominator.
+spec fn position(line: Int, tracks: Tracks, size: Int) -> Int {
+  Tracks { proportions, offsets } = tracks
+  if not (0 <= line <= proportions.size == offsets.numerators.size) { return 0 }
 
-  total(tracks[..line]) * size * offsets.denominator.value()
-    + total(offsets.numerators[..line]) * total(tracks)
-}
-
-// In a container of this size, line `to` is fewer than this many pixels beyond line `from`.
-spec fn is_nearer_than(pixels: Int, from: Int, to: Int, axis: Axis, grid: Grid, size: Int) -> Bool {
-  tracks = if axis is :x { grid.columns } else { grid.rows }
-  offsets = if axis is :x { grid.column_offsets } else { grid.row_offsets }
-  position(to, tracks, offsets, size) - position(from, tracks, offsets, size)
-    < pixels * total(tracks) * offsets.denominator.value()
+  total(proportions[..line]) * size * offsets.denominator.value()
+    + total(offsets.numerators[..line]) * total(proportions)
 }
 
 // In a container of this size, line `from` has passed line `to`.
-pub spec fn have_crossed(from: Int, to: Int, axis: Axis, grid: Grid, size: Int) -> Bool {
-  is_nearer_than(0, from, to, axis, grid, size)
+pub spec fn have_crossed(from: Int, to: Int, tracks: Tracks, size: Int) -> Bool {
+  position(to, tracks, size) < position(from, tracks, size)
 }
 
-pub spec fn are_under_a_pixel_apart(from: Int, to: Int, axis: Axis, grid: Grid, size: Int) -> Bool {
-  is_nearer_than(1, from, to, axis, grid, size)
+// In a container of this size, line `to` is less than a pixel beyond line `from`.
+pub spec fn are_under_a_pixel_apart(from: Int, to: Int, tracks: Tracks, size: Int) -> Bool {
+  position(to, tracks, size) - position(from, tracks, size)
+    < total(tracks.proportions) * tracks.offsets.denominator.value()
 }
 
-pub spec fn is_measurable(grid: Grid) -> Bool {
-  fill_container(grid.columns, grid.column_offsets) and fill_container(grid.rows, grid.row_offsets)
-}
-
-fn tracks_along(axis: Axis, grid: Grid) -> [Integer] {
-  if axis is :x { grid.columns } else { grid.rows }
-}
-
-fn offsets_along(axis: Axis, grid: Grid) -> read Offsets {
-  if axis is :x { grid.column_offsets } else { grid.row_offsets }
-}
-
-pub fn smallest_along(axis: Axis, grid: Grid) -> read Integer {
-  if axis is :x { grid.smallest_width } else { grid.smallest_height }
-}
-
-pub fn span_along(axis: Axis, region: Placement) -> Span {
-  if axis is :x { region.columns } else { region.rows }
-}
-
-pub fn lines_along(axis: Axis, grid: Grid, size: Integer) -> Lines {
-  proved require is_measurable(grid)
-  claim result.positions.size == 1 + if axis is :x { grid.columns.size } else { grid.rows.size }
+pub fn lines_of(tracks: Tracks, size: Integer) -> Lines {
+  proved require tracks.fill_container()
+  claim result.positions.size == tracks.proportions.size + 1
   claim every from, start in result.positions {
     every to, end in result.positions {
-      (end.value() < start.value()) == have_crossed(from, to, axis, grid, size.value())
+      (end.value() < start.value()) == have_crossed(from, to, tracks, size.value())
         and (end.value() - start.value() < result.pixel.value())
-          == are_under_a_pixel_apart(from, to, axis, grid, size.value())
+          == are_under_a_pixel_apart(from, to, tracks, size.value())
     }
   }
 
-  tracks = tracks_along(axis, grid)
-  offsets = offsets_along(axis, grid)
-  all_tracks = whole.sum(tracks)
+  Tracks { proportions, offsets } = tracks
+  all_shares = whole.sum(proportions)
 
   // These two often have most of their digits as a common factor. Leaving that out keeps the
   // multipliers below small, which saves seconds on a grid with very long numbers.
-  common = whole.gcd(all_tracks, offsets.denominator)
+  common = whole.gcd(all_shares, offsets.denominator)
   per_share = size.mul(whole.exact_quotient(offsets.denominator, common))
-  per_offset = whole.exact_quotient(all_tracks, common)
+  per_offset = whole.exact_quotient(all_shares, common)
   var positions: List<Integer> = [whole.zero()]
-  for at, track in tracks {
+  for at, proportion in proportions {
     invariant positions.size == at + 1 and every line in 0..=at {
-      positions[line].value() * common.value() == position(line, tracks, offsets, size.value())
+      positions[line].value() * common.value() == position(line, tracks, size.value())
     }
 
-    length = track.mul(per_share).add(offsets.numerators[at].mul(per_offset))
-    proof one_more_track(at, tracks, offsets, size.value())
+    length = proportion.mul(per_share).add(offsets.numerators[at].mul(per_offset))
+    proof one_more_track(at, tracks, size.value())
     prove (positions[at].value() + length.value()) * common.value()
-      == position(at + 1, tracks, offsets, size.value())
+      == position(at + 1, tracks, size.value())
     positions.push(positions[at].add(length))
   }
 
   pixel = offsets.denominator.mul(per_offset)
-  prove pixel.value() * common.value() == total(tracks) * offsets.denominator.value()
+  prove pixel.value() * common.value() == total(proportions) * offsets.denominator.value()
   prove every from, start in positions {
     every to, end in positions {
-      (end.value() < start.value()) == have_crossed(from, to, axis, grid, size.value())
+      (end.value() < start.value()) == have_crossed(from, to, tracks, size.value())
         and (end.value() - start.value() < pixel.value())
-          == are_under_a_pixel_apart(from, to, axis, grid, size.value())
+          == are_under_a_pixel_apart(from, to, tracks, size.value())
     }
   } by {
     scaling_keeps_order(start.value(), end.value(), pixel.value(), common.value())

@@ -3,7 +3,7 @@
 
 import big { Integer }
 import ./declarations { Declaration, Element, Property, Value }
-import ./grid { Grid, Offsets }
+import ./grid { Grid, Tracks }
 import ./layout { Layout }
 import ./page { Page }
 
@@ -31,8 +31,10 @@ pub spec fn value_at(
   value_at(width, sheet[..sheet.size - 1], element, property)
 }
 
-spec fn are_tracks(value: Value?, proportions: [Integer], offsets: Offsets) -> Bool {
-  value is some(:tracks(tracks)) and tracks.proportions == proportions and tracks.offsets == offsets
+spec fn are_tracks(value: Value?, tracks: Tracks) -> Bool {
+  value is some(:tracks(declared))
+    and declared.proportions == tracks.proportions
+    and declared.offsets == tracks.offsets
 }
 
 // A size above 0 is the minimum. For one of 0, the sheet leaves the page's own styles alone.
@@ -48,12 +50,8 @@ spec fn is_minimum(value: Value?, smallest: Integer) -> Bool {
 // their own `display`, and the page's other regions are hidden.
 pub spec fn draws(sheet: [Declaration], width: Int, grid: Grid, names: [Text]) -> Bool {
   value_at(width, sheet, :container, :display) == :grid
-    and are_tracks(
-      value_at(width, sheet, :container, :template_columns),
-      grid.columns,
-      grid.column_offsets,
-    )
-    and are_tracks(value_at(width, sheet, :container, :template_rows), grid.rows, grid.row_offsets)
+    and are_tracks(value_at(width, sheet, :container, :template_columns), grid.tracks_on(:x))
+    and are_tracks(value_at(width, sheet, :container, :template_rows), grid.tracks_on(:y))
     and is_minimum(value_at(width, sheet, :container, :min_width), grid.smallest_width)
     and is_minimum(value_at(width, sheet, :container, :min_height), grid.smallest_height)
     and (every region in grid.regions {

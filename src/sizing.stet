@@ -6,9 +6,7 @@ import big { Integer }
 import ./fit { Demands }
 import ./grid { Grid, Placement }
 import ./layout { Axis, Layout }
-import ./measure {
-  are_under_a_pixel_apart, have_crossed, is_measurable, lines_along, smallest_along, span_along,
-}
+import ./measure { are_under_a_pixel_apart, have_crossed }
 import ./page { FlatLayout }
 import ./requests { requested }
 import ./whole { larger_of }
@@ -49,12 +47,12 @@ pub spec fn is_stretched(axis: Axis, min_width: Int, grid: Grid, demands: Demand
 // It has the layout's sizes, and names the first two lines that cross just below the smallest.
 pub spec fn describes_stretching(found: Stretching, grid: Grid, demands: Demands) -> Bool {
   axis = found.axis
-  below = found.smallest_size.value() - 1
+  (tracks, below) = (grid.tracks_on(axis), found.smallest_size.value() - 1)
   found.fitting_size == (if axis is :x { demands.x.fitting_size } else { demands.y.fitting_size })
     and found.smallest_size == (if axis is :x { grid.smallest_width } else { grid.smallest_height })
-    and any line in 0..(if axis is :x { grid.columns.size } else { grid.rows.size }) {
-      have_crossed(line, line + 1, axis, grid, below)
-        and (every earlier in 0..line { not have_crossed(earlier, earlier + 1, axis, grid, below) })
+    and any line in 0..tracks.proportions.size {
+      have_crossed(line, line + 1, tracks, below)
+        and (every earlier in 0..line { not have_crossed(earlier, earlier + 1, tracks, below) })
         and is_first_on(found.first_region, line, axis, grid.regions)
         and is_first_on(found.second_region, line + 1, axis, grid.regions)
     }
@@ -90,8 +88,7 @@ spec fn is_squeezed(at: Int, axis: Axis, min_width: Int, grid: Grid, demands: De
     and are_under_a_pixel_apart(
       span.start,
       span.end,
-      axis,
-      grid,
+      grid.tracks_on(axis),
       judged_size(axis, min_width, grid),
     )
 }
@@ -126,7 +123,8 @@ pub spec fn has_squeezed_region(min_width: Int, grid: Grid, demands: Demands) ->
 }
 
 pub spec fn can_be_judged(flat: FlatLayout) -> Bool {
-  is_measurable(flat.grid)
+  flat.grid.tracks_on(:x).fill_container()
+    and flat.grid.tracks_on(:y).fill_container()
     and flat.grid.has_separate_regions()
     and flat.demands.x.taken_from.size == flat.grid.regions.size
     and flat.demands.y.taken_from.size == flat.grid.regions.size
@@ -150,12 +148,12 @@ pub fn stretching(axis: Axis, flat: FlatLayout) -> Stretching? {
   }
 
   fitting_size = flat.demands.along(axis).fitting_size
-  smallest_size = smallest_along(axis, flat.grid)
+  smallest_size = flat.grid.smallest_along(axis)
   if smallest_size.compare(larger_of(least_screen_size(axis, flat), fitting_size)) <= 0 {
     return none
   }
 
-  lines = lines_along(axis, flat.grid, smallest_size.sub_int(1))
+  lines = measure.lines_of(flat.grid.along(axis), smallest_size.sub_int(1))
   line = lines.first_crossing() else panic("a size that fits is only too small if lines cross")
   Stretching {
     min_width: flat.min_width,
@@ -172,7 +170,7 @@ fn first_region_on(line: Int, axis: Axis, grid: Grid) -> Text {
   claim is_first_on(result, line, axis, grid.regions)
 
   for region in grid.regions {
-    span = span_along(axis, region)
+    span = region.along(axis)
     if span.start == line or span.end == line { return region.name }
   }
 
@@ -217,8 +215,8 @@ fn squeezed_along(axis: Axis, flat: FlatLayout, size: Integer) -> List<Bool> {
   // Measuring can take very large numbers, which a layout with no fixed part shouldn't pay for.
   if not taken_from.has(true) { return taken_from }
 
-  lines = lines_along(axis, flat.grid, size)
+  lines = measure.lines_of(flat.grid.along(axis), size)
   List.filled_by(taken_from.size, at => {
-    taken_from[at] and lines.is_under_a_pixel(span_along(axis, flat.grid.regions[at]))
+    taken_from[at] and lines.is_under_a_pixel(flat.grid.regions[at].along(axis))
   })
 }

@@ -55,7 +55,7 @@ fn spelled(value: Value) -> Text {
     // It's important because a region that its own styles kept showing would overlap another, or
     // add a track.
     :hidden => "none !important"
-    :tracks(tracks) => css.track_list(tracks.proportions, tracks.offsets)
+    :tracks(tracks) => css.track_list(tracks)
     :pixels(size) => "{size}px"
     :span(span) => css.line_range(span)
   }

@@ -8,8 +8,8 @@ spec fn need(flat: FlatLayout, element: Element, property: Property) -> Value? {
   match element {
     :container => match property {
       :display => :grid
-      :template_columns => tracks(flat.grid.columns, flat.grid.column_offsets)
-      :template_rows => tracks(flat.grid.rows, flat.grid.row_offsets)
+      :template_columns => template(flat.grid.tracks_on(:x))
+      :template_rows => template(flat.grid.tracks_on(:y))
       else => none
     }
     :region(name) => {

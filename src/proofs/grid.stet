@@ -36,13 +36,13 @@ spec fn run_across(lines: [Length], side: Interval) -> Bool {
 }
 
 // The tracks put each line where it is in `lines`, in which a pixel is `pixel` long.
-spec fn are_to_scale(tracks: [Integer], offsets: Offsets, lines: [Length], pixel: Int) -> Bool {
-  tracks.size == lines.size - 1
-    and offsets.numerators.size == tracks.size
+spec fn Tracks.are_to_scale(self, lines: [Length], pixel: Int) -> Bool {
+  @proportions.size == lines.size - 1
+    and @offsets.numerators.size == @proportions.size
     and every i in 0..lines.size {
-      total(tracks[..i]) * pixel == lines[i].share.value() * total(tracks)
-        and total(offsets.numerators[..i]) * pixel
-          == lines[i].pixels.value() * offsets.denominator.value()
+      total(@proportions[..i]) * pixel == lines[i].share.value() * total(@proportions)
+        and total(@offsets.numerators[..i]) * pixel
+          == lines[i].pixels.value() * @offsets.denominator.value()
     }
 }
 
@@ -53,8 +53,7 @@ spec fn are_in_order_at(size: ContainerSize, lines: [Length]) -> Bool {
 // Going from lines to tracks doesn't change a region's portion.
 proof fn span_keeps_portion(
   span: Span,
-  tracks: [Integer],
-  offsets: Offsets,
+  tracks: Tracks,
   interval: Interval,
   lines: [Length],
   side: Interval,
@@ -62,11 +61,12 @@ proof fn span_keeps_portion(
   portion: Portion,
 ) {
   require side.is_whole_side(pixel), span.start <= span.end, span.matches(interval, lines)
-  require are_to_scale(tracks, offsets, lines, pixel.value()),
+  require tracks.are_to_scale(lines, pixel.value()),
     interval.is_portion(portion, side, pixel.value())
-  claim span.is_portion(portion, tracks, offsets)
+  claim span.is_portion(portion, tracks)
 
   // Each term of each edge is the same fraction in the lines as it is in the tracks.
+  Tracks { proportions, offsets } = tracks
   (start, end, units) = (interval.start.value(), interval.end.value(), pixel.value())
   (pixels, denominator) = (offsets.numerators, offsets.denominator.value())
   rescaled(
@@ -74,10 +74,17 @@ proof fn span_keeps_portion(
     units,
     portion.start.share,
     portion.whole,
-    total(tracks[..span.start]),
-    total(tracks),
+    total(proportions[..span.start]),
+    total(proportions),
   )
-  rescaled(end.0, units, portion.end.share, portion.whole, total(tracks[..span.end]), total(tracks))
+  rescaled(
+    end.0,
+    units,
+    portion.end.share,
+    portion.whole,
+    total(proportions[..span.end]),
+    total(proportions),
+  )
   rescaled(
     start.1,
     units,
@@ -97,60 +104,60 @@ proof fn some_line_moves(last: Int, lines: [Length]) {
 
 // Distances whose terms are each divided by one factor keep their proportions.
 proof fn scaled_distances(
-  tracks: [Integer],
+  tracks: Tracks,
   share_factor: Int,
-  offsets: Offsets,
   pixel_factor: Int,
   lines: [Length],
   pixel: Int,
 ) {
+  spec (proportions, offsets) = (tracks.proportions, tracks.offsets)
+
   require lines.size >= 2, are_rising(lines), pixel > 0, share_factor > 0, pixel_factor > 0
   require lines[0].value() == (0, 0), lines[lines.size - 1].value() == (pixel, 0)
-  require tracks.size == lines.size - 1, offsets.numerators.size == tracks.size
+  require proportions.size == lines.size - 1, offsets.numerators.size == proportions.size
   require offsets.denominator.value() * pixel_factor == pixel
-  require every i in 0..tracks.size {
-    tracks[i].value() * share_factor == lines[i + 1].share.value() - lines[i].share.value()
+  require every i in 0..proportions.size {
+    proportions[i].value() * share_factor == lines[i + 1].share.value() - lines[i].share.value()
   }
 
-  require every i in 0..tracks.size {
+  require every i in 0..proportions.size {
     offsets.numerators[i].value() * pixel_factor
       == lines[i + 1].pixels.value() - lines[i].pixels.value()
   }
 
-  claim fill_container(tracks, offsets) and are_to_scale(tracks, offsets, lines, pixel)
+  claim tracks.fill_container() and tracks.are_to_scale(lines, pixel)
 
-  prove every i in 0..lines.size { total(tracks[..i]) * share_factor == lines[i].share.value() }
+  prove every i in 0..lines.size {
+    total(proportions[..i]) * share_factor == lines[i].share.value()
+  }
+
   prove every i in 0..lines.size {
     total(offsets.numerators[..i]) * pixel_factor == lines[i].pixels.value()
   }
 
-  prove total(tracks) * share_factor == pixel
+  prove total(proportions) * share_factor == pixel
   prove total(offsets.numerators) * pixel_factor == 0
 }
 
 // A track is negative just where the line after it has passed the one before it.
-proof fn tracks_keep_order(
-  size: ContainerSize,
-  tracks: [Integer],
-  offsets: Offsets,
-  lines: [Length],
-  pixel: Int,
-) {
-  require pixel > 0, fill_container(tracks, offsets), are_to_scale(tracks, offsets, lines, pixel)
-  claim keep_their_order(tracks, offsets, size) == are_in_order_at(size, lines)
+proof fn tracks_keep_order(size: ContainerSize, tracks: Tracks, lines: [Length], pixel: Int) {
+  require pixel > 0, tracks.fill_container(), tracks.are_to_scale(lines, pixel)
+  claim tracks.keep_their_order(size) == are_in_order_at(size, lines)
 
+  Tracks { proportions, offsets } = tracks
   denominator = offsets.denominator.value()
-  prove every i in 0..tracks.size {
-    (tracks[i].value() * size.pixels * denominator + offsets.numerators[i].value() * total(tracks)
+  prove every i in 0..proportions.size {
+    (proportions[i].value() * size.pixels * denominator
+          + offsets.numerators[i].value() * total(proportions)
         >= 0)
       == (lines[i].at(size) <= lines[i + 1].at(size))
   } by {
-    prove total(tracks[..i + 1]) == total(tracks[..i]) + tracks[i].value()
+    prove total(proportions[..i + 1]) == total(proportions[..i]) + proportions[i].value()
     prove total(offsets.numerators[..i + 1])
       == total(offsets.numerators[..i]) + offsets.numerators[i].value()
     same_sign(
-      tracks[i].value(),
-      total(tracks),
+      proportions[i].value(),
+      total(proportions),
       offsets.numerators[i].value(),
       denominator,
       lines[i + 1].share.value() - lines[i].share.value(),

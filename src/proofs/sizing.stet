@@ -16,23 +16,8 @@ pub proof fn no_region_vanishes_silently(at: Int, axis: Axis, layout: Layout, fl
     }
   }
 
-  match axis {
-    :x => measure.measures_portion(
-      grid.regions[at].columns,
-      portion,
-      grid.columns,
-      grid.column_offsets,
-      size,
-    )
-    :y => measure.measures_portion(
-      grid.regions[at].rows,
-      portion,
-      grid.rows,
-      grid.row_offsets,
-      size,
-    )
-  }
-
+  span = if axis is :x { grid.regions[at].columns } else { grid.regions[at].rows }
+  measure.measures_portion(span, portion, grid.tracks_on(axis), size)
   if portion.share() * size + portion.pixels() <= 0 {
     prove portion.taken > 0
     prove is_squeezed(at, axis, min_width, grid, demands)
