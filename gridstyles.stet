@@ -90,6 +90,5 @@ pub fn flatten(layout: Layout) -> Grid fails LayoutError {
   claim if is_too_deep(layout) { fails } else { never fails :too_deep }
   claim if is_crowded(layout) { fails } else { never fails :no_room }
 
-  (flat, _) = grid.flatten(layout)
-  flat
+  grid.flatten(layout).grid
 }

@@ -179,22 +179,15 @@ pub spec fn Grid.is_flattened(self, layout: Layout) -> Bool {
     and @is_in_lowest_terms()
 }
 
-// Returns the grid with the fewest tracks that gives every region exactly its share, and what
-// the layout's fixed parts demand.
-pub fn flatten(layout: Layout) -> (Grid, Demands) fails LayoutError {
+// A layout's grid, and what its fixed parts demand.
+pub data Flattening { grid: Grid, demands: Demands }
+
+// Its grid is the one with the fewest tracks that gives every region exactly its share.
+pub fn flatten(layout: Layout) -> Flattening fails LayoutError {
   claim if succeeds {
-    result.0.has_distinct_names() and result.0.has_separate_regions()
+    result.grid.is_flattened(layout) and result.demands.are_of(tree_of(layout))
   }
 
-  claim if succeeds {
-    result.0.is_exactly(layout) and result.0.has_smallest_size(layout)
-  }
-
-  claim if succeeds {
-    result.0.has_no_spare_tracks() and result.0.is_in_lowest_terms()
-  }
-
-  claim if succeeds { result.1.are_of(tree_of(layout)) }
   claim if have_distinct_names(requested(layout)) and not is_crowded(layout) {
     succeeds or fails :too_deep
   }
@@ -206,55 +199,91 @@ pub fn flatten(layout: Layout) -> (Grid, Demands) fails LayoutError {
   demands = Demands { x: fit.demand(tree, :x), y: fit.demand(tree, :y) }
   (canvas, scale) = geometry.canvas(tree)
   tiles = geometry.tiles(tree, canvas, scale)
-  verticals = dividing_lines(canvas.x, tiles, :x)
-  horizontals = dividing_lines(canvas.y, tiles, :y)
-  regions = tiles.map(tile => Placement {
-    name: tile.name,
-    columns: span_of(tile.rectangle.x, verticals),
-    rows: span_of(tile.rectangle.y, horizontals),
+  x = flatten_along(:x, tiles, canvas.x, scale.x, demands.x.fitting_size)
+  y = flatten_along(:y, tiles, canvas.y, scale.y, demands.y.fitting_size)
+  regions = List.filled_by(tiles.size, i => Placement {
+    name: tiles[i].name,
+    columns: x.spans[i],
+    rows: y.spans[i],
   })
 
-  columns = tracks_between(verticals, scale.x)
-  rows = tracks_between(horizontals, scale.y)
-  spec asked = requested(layout)
-  prove every i in 0..regions.size { regions[i].columns.is_portion(asked[i].x, columns) } by {
+  grid = Grid {
+    columns: take x.tracks.proportions,
+    rows: take y.tracks.proportions,
+    column_offsets: take x.tracks.offsets,
+    row_offsets: take y.tracks.offsets,
+    smallest_width: take x.smallest_size,
+    smallest_height: take y.smallest_size,
+    regions,
+  }
+
+  Flattening { grid, demands }
+}
+
+// All of a grid that's along one axis. There's a span for each tile.
+data FlatAxis { tracks: Tracks, spans: List<Span>, smallest_size: Integer }
+
+// The tiles lie along `side`, where a pixel is `pixel` long.
+fn flatten_along(
+  axis: Axis,
+  tiles: [Tile],
+  side: Interval,
+  pixel: Integer,
+  fitting_size: Integer,
+) -> FlatAxis {
+  proved require side.is_whole_side(pixel)
+  proved require every tile in tiles { tile.rectangle.along(axis).is_within(side) }
+  claim result.tracks.fill_container() and result.tracks.are_in_lowest_terms()
+  claim result.spans.size == tiles.size
+  claim every span in result.spans { span.start < span.end <= result.tracks.proportions.size }
+  claim every line in 1..result.tracks.proportions.size {
+    any span in result.spans { span.has_edge(line) }
+  }
+
+  claim every i in 0..tiles.size {
+    every j in 0..tiles.size {
+      if tiles[i].rectangle.along(axis).is_apart_from(tiles[j].rectangle.along(axis)) {
+        not result.spans[i].overlaps(result.spans[j])
+      }
+    }
+  }
+
+  claim every i in 0..tiles.size {
+    every portion: Portion {
+      if tiles[i].rectangle.along(axis).is_portion(portion, side, pixel.value()) {
+        result.spans[i].is_portion(portion, result.tracks)
+      }
+    }
+  }
+
+  claim result.smallest_size.value() >= 0 and every size: ContainerSize {
+    (size.pixels >= fitting_size.value() and result.tracks.keep_their_order(size))
+      == (size.pixels >= result.smallest_size.value())
+  }
+
+  lines = dividing_lines(side, tiles, axis)
+  spans = tiles.map(tile => span_of(tile.rectangle.along(axis), lines))
+  tracks = tracks_between(lines, pixel)
+  prove every i in 0..tiles.size {
+    every portion: Portion {
+      if tiles[i].rectangle.along(axis).is_portion(portion, side, pixel.value()) {
+        spans[i].is_portion(portion, tracks)
+      }
+    }
+  } by {
     span_keeps_portion(
-      regions[i].columns,
-      columns,
-      tiles[i].rectangle.x,
-      verticals,
-      canvas.x,
-      scale.x,
-      asked[i].x,
+      spans[i],
+      tracks,
+      tiles[i].rectangle.along(axis),
+      lines,
+      side,
+      pixel,
+      portion,
     )
   }
 
-  prove every i in 0..regions.size { regions[i].rows.is_portion(asked[i].y, rows) } by {
-    span_keeps_portion(
-      regions[i].rows,
-      rows,
-      tiles[i].rectangle.y,
-      horizontals,
-      canvas.y,
-      scale.y,
-      asked[i].y,
-    )
-  }
-
-  smallest_width = whole.larger_of(demands.x.fitting_size, least_size_in_order(verticals))
-  smallest_height = whole.larger_of(demands.y.fitting_size, least_size_in_order(horizontals))
-  (
-    Grid {
-      columns: columns.proportions,
-      rows: rows.proportions,
-      column_offsets: columns.offsets,
-      row_offsets: rows.offsets,
-      smallest_width,
-      smallest_height,
-      regions,
-    },
-    demands,
-  )
+  smallest_size = whole.larger_of(fitting_size, least_size_in_order(lines))
+  FlatAxis { tracks, spans, smallest_size }
 }
 
 // Returns the edges of the canvas and of every tile, in order and without repeats.
@@ -289,10 +318,11 @@ fn sorted_without_repeats(take positions: List<Length>) -> List<Length> {
     every i in 0..j { positions[i].value() <= positions[j].value() }
   }
 
+  spec sorted = positions
   var lines = List<Length>()
-  for at, position in positions {
-    invariant every line in lines { at > 0 and line.value() <= positions[at - 1].value() }
-    invariant every i in 0..at { has_line(lines, positions[i]) }
+  for at, position in take positions {
+    invariant every line in lines { at > 0 and line.value() <= sorted[at - 1].value() }
+    invariant every i in 0..at { has_line(lines, sorted[i]) }
 
     if lines.last() is some(last) and last.compare(position) == 0 { continue }
     lines.push(position)
@@ -325,14 +355,14 @@ fn tracks_between(lines: [Length], pixel: Integer) -> Tracks {
     result.keep_their_order(size) == are_in_order_at(size, lines)
   }
 
-  distances = List.filled_by(lines.size - 1, i => lines[i + 1].minus(lines[i]))
-  shares = distances.map(distance => distance.share)
-  pixels = distances.map(distance => distance.pixels) + [pixel]
-  prove any share in shares { share.value() != 0 } by { some_line_moves(lines.size - 1, lines) }
+  count = lines.size - 1
+  shares = List.filled_by(count, i => lines[i + 1].share.sub(lines[i].share))
+  pixels = List.filled_by(count, i => lines[i + 1].pixels.sub(lines[i].pixels)) + [pixel]
+  prove any share in shares { share.value() != 0 } by { some_line_moves(count, lines) }
   proportions = whole.in_lowest_terms(shares)
   var numerators = whole.in_lowest_terms(pixels)
   spec lowered = numerators
-  denominator = numerators.remove(distances.size)
+  denominator = numerators.remove(count)
   tracks = Tracks { proportions, offsets: Offsets { numerators, denominator } }
   prove every share_factor: whole.Factor {
     every pixel_factor: whole.Factor {

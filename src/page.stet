@@ -2,7 +2,7 @@
 
 import ./css
 import ./fit { Demands }
-import ./grid { Grid, Placement }
+import ./grid { Flattening, Grid, Placement, flatten }
 import ./layout { Layout, LayoutError, in_quotes }
 import ./requests { have_distinct_names, is_crowded, is_too_deep, requested, tree_of }
 
@@ -250,15 +250,15 @@ fn flat_layout_of(min_width: Pixels, layout: Layout, listed: Set<Text>) -> FlatL
     every region in result.grid.regions { listed.has(region.name) }
   }
 
-  (flattened, demands) = grid.flatten(layout) catch problem {
+  Flattening { grid, demands } = flatten(layout) catch problem {
     fail PageError.bad_layout(min_width, problem)
   }
 
   // This is most likely a misspelling, which would otherwise hide the region that was meant.
-  if flattened.regions.first_where(region => not listed.has(region.name)) is some(unlisted) {
+  if grid.regions.first_where(region => not listed.has(region.name)) is some(unlisted) {
     fail PageError.unlisted_region(min_width, unlisted.name)
   }
 
-  placements = Map.of(flattened.regions, region => (region.name, region))
-  FlatLayout { min_width, grid: flattened, demands, placements }
+  placements = Map.of(grid.regions, region => (region.name, region))
+  FlatLayout { min_width, grid, demands, placements }
 }
