@@ -14,7 +14,7 @@ proof fn portions_nest(
   require inner.is_portion(of_middle, middle, pixel), middle.is_portion(of_side, side, pixel)
   claim inner.is_portion(of_middle.inside(of_side), side, pixel)
 
-  requests.portions_nest(
+  requests.nested_portion_is_met(
     of_side,
     middle.start.share.value() - side.start.share.value(),
     middle.end.share.value() - side.start.share.value(),
@@ -24,7 +24,7 @@ proof fn portions_nest(
     inner.end.share.value() - middle.start.share.value(),
     0,
   )
-  requests.portions_nest(
+  requests.nested_portion_is_met(
     of_side,
     middle.start.pixels.value() - side.start.pixels.value(),
     middle.end.pixels.value() - side.start.pixels.value(),
