@@ -10,9 +10,10 @@ import ./src/layout as layouts
 import ./src/page as pages
 import ./src/rendering
 import ./src/requests { have_distinct_names, is_crowded, is_too_deep, requested }
-import ./src/sizing
 import ./src/stylesheet
 import ./src/warnings
+import ./src/warnings/squeezed
+import ./src/warnings/stretched
 
 pub type Layout = layouts.Layout
 pub type Weight = layouts.Weight
@@ -30,10 +31,10 @@ pub type PageError = pages.PageError
 pub type Warning = warnings.Warning
 pub type OrderMismatch = warnings.OrderMismatch
 pub type Overflow = warnings.Overflow
-pub type Stretching = sizing.Stretching
+pub type Stretching = stretched.Stretching
 pub type Axis = layouts.Axis
-pub type Squeezing = sizing.Squeezing
-pub type SqueezedRegion = sizing.SqueezedRegion
+pub type Squeezing = squeezed.Squeezing
+pub type SqueezedRegion = squeezed.SqueezedRegion
 
 pub type Grid = grid.Grid
 pub type Offsets = grid.Offsets

@@ -37,6 +37,8 @@ pub data Tracks { proportions: List<Integer>, offsets: Offsets }
 
 // Callers can see a Grid and a Placement, so these methods are internal.
 internal fn Grid.along(self, axis: Axis) -> Tracks {
+  claim identical(result, @tracks_on(axis))
+
   match axis {
     :x => Tracks { proportions: @columns, offsets: @column_offsets }
     :y => Tracks { proportions: @rows, offsets: @row_offsets }

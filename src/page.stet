@@ -144,6 +144,15 @@ pub spec fn FlatLayout.is_of(self, min_width: Int, layout: Layout) -> Bool {
   @min_width == min_width and @grid.is_flattened(layout) and @demands.are_of(tree_of(layout))
 }
 
+// It has what it takes to find a region's size in a container, and whether that was taken from.
+pub spec fn FlatLayout.can_be_measured(self) -> Bool {
+  @grid.tracks_on(:x).fill_container()
+    and @grid.tracks_on(:y).fill_container()
+    and @grid.has_separate_regions()
+    and @demands.x.taken_from.size == @grid.regions.size
+    and @demands.y.taken_from.size == @grid.regions.size
+}
+
 // The names include each region of each layout, and have no repeats.
 pub spec fn are_listed(layouts: [FlatLayout], names: [Text]) -> Bool {
   names.all_distinct(name => name) and every flat in layouts {

@@ -3,12 +3,12 @@
 part proofs/warnings
 
 import big { Integer }
-import ./fit { Demands }
 import ./grid { Grid, Placement }
-import ./layout { Axis, Layout, in_quotes }
+import ./layout { Layout }
 import ./page { Page, FlatLayout, are_in_order, are_listed, are_layouts_of }
-import ./requests { tree_of }
-import ./sizing { Squeezing, Stretching }
+import ./warnings/least_screen
+import ./warnings/squeezed { Squeezing }
+import ./warnings/stretched { Stretching }
 
 // CSS only asks browsers to handle this many lines, and lets them pile up whatever lies beyond.
 const portable_lines = 10_000
@@ -39,24 +39,8 @@ Warning is Shown {
       :too_wide(Overflow { min_width, smallest_width }) => {
         "the layout from {min_width}px scrolls sideways, since it needs {smallest_width}px"
       }
-      :stretched(Stretching {
-        min_width,
-        axis,
-        fitting_size,
-        smallest_size,
-        first_region,
-        second_region,
-      }) => {
-        side: LogLine = if axis is :x { "width" } else { "height" }
-        sizes: LogLine = "fits a {side} of {fitting_size}px, but needs {smallest_size}px"
-        edges: LogLine = "the edges of {in_quotes(first_region)} and {in_quotes(second_region)}"
-        "the layout from {min_width}px {sizes} to keep {edges} in order"
-      }
-      :squeezed(Squeezing { min_width, container_width, container_height, regions }) => {
-        names = regions.map(region => region.name)
-        container: LogLine = "a container of {container_width}px by {container_height}px"
-        "the layout from {min_width}px leaves {names} under a pixel in {container}"
-      }
+      :stretched(found) => stretched.sentence(found)
+      :squeezed(found) => squeezed.sentence(found)
     }
   }
 }
@@ -91,46 +75,9 @@ spec fn jumps_back(regions: [Placement], page: Page) -> Bool {
   }
 }
 
-spec fn are_right_about_stretching(
-  warnings: [Warning],
-  axis: Axis,
-  min_width: Int,
-  grid: Grid,
-  demands: Demands,
-) -> Bool {
-  (any warning in warnings {
-    warning is :stretched(found) and found.min_width == min_width and found.axis == axis
-  }) == sizing.is_stretched(axis, min_width, grid, demands)
-    and every warning in warnings {
-      if warning is :stretched(found) and found.min_width == min_width {
-        sizing.describes_stretching(found, grid, demands)
-      }
-    }
-}
-
-spec fn are_right_about_squeezing(
-  warnings: [Warning],
-  min_width: Int,
-  grid: Grid,
-  demands: Demands,
-) -> Bool {
-  (any warning in warnings { warning is :squeezed(found) and found.min_width == min_width })
-      == sizing.has_squeezed_region(min_width, grid, demands)
-    and every warning in warnings {
-      if warning is :squeezed(found) and found.min_width == min_width {
-        sizing.describes_squeezing(found, grid, demands)
-      }
-    }
-}
-
-// The grid that starts at this width has each kind of warning exactly if it deserves it.
-spec fn are_right_about(
-  warnings: [Warning],
-  min_width: Int,
-  grid: Grid,
-  demands: Demands,
-  page: Page,
-) -> Bool {
+// The layout has each kind of warning exactly if it deserves it.
+spec fn are_right_about(warnings: [Warning], flat: FlatLayout, page: Page) -> Bool {
+  (min_width, grid) = (flat.min_width, flat.grid)
   (any warning in warnings {
     warning is :out_of_order(mismatch) and mismatch.min_width == min_width
   }) == jumps_back(grid.regions, page)
@@ -144,18 +91,14 @@ spec fn are_right_about(
         overflow.smallest_width == grid.smallest_width
       }
     }
-    and are_right_about_stretching(warnings, :x, min_width, grid, demands)
-    and are_right_about_stretching(warnings, :y, min_width, grid, demands)
-    and are_right_about_squeezing(warnings, min_width, grid, demands)
+    and stretched.is_right_in(warnings, :x, flat)
+    and stretched.is_right_in(warnings, :y, flat)
+    and squeezed.is_right_in(warnings, flat)
 }
 
 spec fn cover(warnings: [Warning], min_width: Int, layout: Layout, page: Page) -> Bool {
-  any grid: Grid {
-    any demands: Demands {
-      grid.is_flattened(layout)
-        and demands.are_of(tree_of(layout))
-        and are_right_about(warnings, min_width, grid, demands, page)
-    }
+  any flat: FlatLayout {
+    flat.is_of(min_width, layout) and are_right_about(warnings, flat, page)
   }
 }
 
@@ -179,9 +122,7 @@ pub fn for_page(page: Page, layouts: [FlatLayout]) -> List<Warning> {
 
   var warnings = List<Warning>()
   for at, flat in layouts {
-    invariant every done in layouts[..at] {
-      are_right_about(warnings, done.min_width, done.grid, done.demands, page)
-    }
+    invariant every done in layouts[..at] { are_right_about(warnings, done, page) }
 
     invariant every warning in warnings {
       any done in layouts[..at] { done.min_width == width_of(warning) }
@@ -195,9 +136,9 @@ pub fn for_page(page: Page, layouts: [FlatLayout]) -> List<Warning> {
 
 fn for_layout(page: Page, flat: FlatLayout) -> List<Warning> {
   proved require flat.grid.has_separate_regions(), flat.grid.has_distinct_names()
-  proved require are_listed([flat], page.keyboard_order), sizing.can_be_judged(flat)
+  proved require are_listed([flat], page.keyboard_order), flat.can_be_measured()
   claim every warning in result { width_of(warning) == flat.min_width }
-  claim are_right_about(result, flat.min_width, flat.grid, flat.demands, page)
+  claim are_right_about(result, flat, page)
 
   var warnings = List<Warning>()
   visual = visual_order(flat.grid, page)
@@ -215,13 +156,13 @@ fn for_layout(page: Page, flat: FlatLayout) -> List<Warning> {
   }
 
   smallest_width = flat.grid.smallest_width
-  if smallest_width.compare(sizing.least_screen_size(:x, flat)) > 0 {
+  if smallest_width.compare(least_screen.size_along(:x, flat)) > 0 {
     warnings.push(:too_wide(Overflow { min_width: flat.min_width, smallest_width }))
   }
 
-  if sizing.stretching(:x, flat) is some(width) { warnings.push(:stretched(width)) }
-  if sizing.stretching(:y, flat) is some(height) { warnings.push(:stretched(height)) }
-  if sizing.squeezing(flat) is some(squeezing) { warnings.push(:squeezed(squeezing)) }
+  if stretched.find(:x, flat) is some(width) { warnings.push(:stretched(width)) }
+  if stretched.find(:y, flat) is some(height) { warnings.push(:stretched(height)) }
+  if squeezed.find(flat) is some(squeezing) { warnings.push(:squeezed(squeezing)) }
 
   warnings
 }
