@@ -12,8 +12,10 @@ import ./src/rendering
 import ./src/requests { have_distinct_names, is_crowded, is_too_deep, requested }
 import ./src/stylesheet
 import ./src/warnings
+import ./src/warnings/out_of_order
 import ./src/warnings/squeezed
 import ./src/warnings/stretched
+import ./src/warnings/too_wide
 
 pub type Layout = layouts.Layout
 pub type Weight = layouts.Weight
@@ -29,8 +31,8 @@ pub type Selectors = pages.Selectors
 pub type PageError = pages.PageError
 
 pub type Warning = warnings.Warning
-pub type OrderMismatch = warnings.OrderMismatch
-pub type Overflow = warnings.Overflow
+pub type OrderMismatch = out_of_order.OrderMismatch
+pub type Overflow = too_wide.Overflow
 pub type Stretching = stretched.Stretching
 pub type Axis = layouts.Axis
 pub type Squeezing = squeezed.Squeezing

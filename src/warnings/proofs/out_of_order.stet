@@ -1,6 +1,6 @@
 // Why comparing two lists of names finds every jump back, and nothing else.
 
-part of warnings
+part of out_of_order
 
 spec fn follows_keyboard(names: [Text], page: Page) -> Bool {
   every j in 0..names.size {
