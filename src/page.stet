@@ -1,6 +1,6 @@
 // A page: its regions, and a layout for each range of screen widths.
 
-import ./css
+import ./css_names
 import ./fit { Demands }
 import ./grid { Flattening, Grid, Placement, flatten }
 import ./layout { Layout, LayoutError, in_quotes }
@@ -207,10 +207,10 @@ fn check_classes(page: Page) {
   claim succeeds == has_valid_classes(page)
   claim never fails :bad_layout(_, _)
 
-  if not css.can_be_class(page.name) { fail PageError.not_a_class(page.name) }
+  if not css_names.can_be_class(page.name) { fail PageError.not_a_class(page.name) }
 
   for name in page.keyboard_order {
-    if not css.can_be_class(name) { fail PageError.not_a_class(name) }
+    if not css_names.can_be_class(name) { fail PageError.not_a_class(name) }
 
     // The container's selector would match this region too, and make it a grid.
     if name == page.name { fail PageError.shares_page_class(name) }
@@ -228,7 +228,7 @@ fn listed_names(page: Page) -> Set<Text> {
     every name in page.keyboard_order { result.has(name) }
   }
 
-  if not css.can_quote(page.name) { fail PageError.nul_in_name(page.name) }
+  if not css_names.can_quote(page.name) { fail PageError.nul_in_name(page.name) }
 
   var listed = Set<Text>()
   for at, name in page.keyboard_order {
@@ -236,7 +236,7 @@ fn listed_names(page: Page) -> Set<Text> {
       any i in 0..at { page.keyboard_order[i] == earlier }
     }
 
-    if not css.can_quote(name) { fail PageError.nul_in_name(name) }
+    if not css_names.can_quote(name) { fail PageError.nul_in_name(name) }
     if listed.has(name) { fail PageError.listed_twice(name) }
     listed.add(name)
   }

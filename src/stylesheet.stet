@@ -1,6 +1,7 @@
 // Writes declarations as CSS, in the order that they're given.
 
-import ./css
+import ./css_names
+import ./css_tracks
 import ./declarations { Declaration, Element, Value, Widths }
 import ./page { Selectors }
 
@@ -42,10 +43,10 @@ fn rules(selectors: Selectors, grid_name: Str, block: [Declaration], indent: Str
 
 fn selector(selectors: Selectors, grid_name: Str, element: Element) -> Text {
   match (selectors, element) {
-    (:attributes, :container) => css.grid_selector(grid_name)
-    (:attributes, :region(name)) => css.region_selector(grid_name, name)
-    (:classes, :container) => css.grid_class_selector(grid_name)
-    (:classes, :region(name)) => css.region_class_selector(grid_name, name)
+    (:attributes, :container) => css_names.grid_attribute_selector(grid_name)
+    (:attributes, :region(name)) => css_names.region_attribute_selector(grid_name, name)
+    (:classes, :container) => css_names.grid_class_selector(grid_name)
+    (:classes, :region(name)) => css_names.region_class_selector(grid_name, name)
   }
 }
 
@@ -55,8 +56,8 @@ fn spelled(value: Value) -> Text {
     // It's important because a region that its own styles kept showing would overlap another, or
     // add a track.
     :hidden => "none !important"
-    :tracks(tracks) => css.track_list(tracks)
+    :tracks(tracks) => css_tracks.track_list(tracks)
     :pixels(size) => "{size}px"
-    :span(span) => css.line_range(span)
+    :span(span) => css_tracks.line_range(span)
   }
 }

@@ -1,247 +1,0 @@
-// How tracks, spans and names are spelled in CSS.
-
-import big { Integer }
-import ./grid { Span, Tracks }
-import ./whole
-
-// Browsers hold a number in a float, which a long enough whole number would overflow.
-const max_whole_digits = 9
-
-// Returns a value for grid-template-columns or grid-template-rows.
-pub fn track_list(tracks: Tracks) -> Text {
-  Tracks { proportions, offsets } = tracks
-  if offsets.numerators.size != proportions.size { panic("each track has an offset") }
-
-  total = whole.sum(proportions)
-  sizes = if are_proportional(tracks, total) {
-    proportional_sizes(tracks)
-  } else {
-    List.filled_by(proportions.size, i => {
-      percent = proportions[i].mul(offsets.denominator).mul_int(100)
-      exact_size(percent, offsets.numerators[i].mul(total), offsets.denominator.mul(total))
-    })
-  }
-
-  var words = List<Text>()
-  for run in sizes.chunks_by(size => size[..]) {
-    words.push(if run.size == 1 { run[0] } else { "repeat({run.size}, {run[0]})" })
-  }
-
-  words.join(" ")
-}
-
-// An fr track gets its share of what all the fixed tracks leave. So fr is exact only if each track
-// that grows gives up just its own share of their pixels.
-fn are_proportional(tracks: Tracks, total: Integer) -> Bool {
-  require tracks.offsets.numerators.size == tracks.proportions.size
-
-  Tracks { proportions, offsets } = tracks
-  var fixed = whole.zero()
-  for i, proportion in proportions {
-    if proportion.is_zero() { fixed = fixed.add(offsets.numerators[i]) }
-  }
-
-  for i, proportion in proportions {
-    if proportion.is_zero() { continue }
-    if not offsets.numerators[i].mul(total).add(proportion.mul(fixed)).is_zero() { return false }
-  }
-
-  true
-}
-
-fn proportional_sizes(tracks: Tracks) -> List<Text> {
-  require tracks.offsets.numerators.size == tracks.proportions.size
-
-  Tracks { proportions, offsets } = tracks
-  numbers = proportions.map(proportion => proportion.decimal())
-  longest = numbers.map(number => number.size).max() else panic("a grid has a track")
-  places = max(longest - max_whole_digits, 0)
-  List.filled_by(proportions.size, i => {
-    if proportions[i].is_zero() {
-      exact_size(whole.zero(), offsets.numerators[i], offsets.denominator)
-    } else {
-      // A plain `1fr` grows to fit its content, which would take from the other tracks' shares.
-      "minmax(0, {with_decimal_places(numbers[i], places)}fr)"
-    }
-  })
-}
-
-// Spells a percentage of the container plus some pixels, all over a divisor.
-fn exact_size(percent: Integer, pixels: Integer, divisor: Integer) -> Text {
-  if divisor.sign() <= 0 { panic("a track's divisor is positive") }
-
-  [top, extra, bottom] = whole.in_lowest_terms([percent, pixels, divisor]) else {
-    panic("lowering numbers loses none")
-  }
-
-  if top.is_zero() and exact_decimal(extra, bottom) is some(decimal) { return "{decimal}px" }
-
-  places = max(bottom.decimal().size - max_whole_digits, 0)
-  var terms = List<Text>()
-  if not top.is_zero() { terms.push("{with_decimal_places(top.decimal(), places)}%") }
-  if not extra.is_zero() {
-    terms.push("{with_decimal_places(extra.abs().decimal(), places)}px")
-  }
-
-  sum = terms.join(if extra.sign() < 0 { " - " } else { " + " })
-  if bottom == whole.one() {
-    return if terms.size == 1 { sum } else { "calc({sum})" }
-  }
-
-  dividend = if terms.size == 1 { sum } else { "({sum})" }
-  "calc({dividend} / {with_decimal_places(bottom.decimal(), places)})"
-}
-
-// Returns none if the decimal would never end.
-fn exact_decimal(numerator: Integer, denominator: Integer) -> Text? {
-  // Each factor of 2 or 5 needs at most one place, and adds at least one bit.
-  places = Size.of(denominator.magnitude.bit_length() - 1) else panic("a denominator isn't 0")
-  division = try numerator.mul(Integer.from_int(10).pow(places)).div_rem_floor(denominator)
-  if not division.remainder.is_zero() { return none }
-  with_decimal_places(division.quotient.decimal(), places)
-}
-
-// Divides by a power of ten by moving the point, so no digit is lost.
-fn with_decimal_places(digits: Str, places: Size) -> Text {
-  proved require digits.is_ascii()
-
-  if places == 0 { return digits }
-
-  padded = digits.pad_start(places + 1, '0')
-  point = padded.size - places
-  "{padded[..point]}.{padded[point..]}".without_trailing_zeros()
-}
-
-// Returns a value for grid-column or grid-row, whose lines are counted from 1.
-pub fn line_range(span: Span) -> Text { "{span.start + 1} / {span.end + 1}" }
-
-pub fn grid_selector(grid_name: Str) -> Text {
-  claim result == "[data-grid=" + quoted(grid_name) + "]"
-
-  "[data-grid={quoted(grid_name)}]"
-}
-
-// It matches only children, so a grid inside a region may use the same names.
-pub fn region_selector(grid_name: Str, region_name: Str) -> Text {
-  claim result == grid_selector(grid_name) + " > [data-region=" + quoted(region_name) + "]"
-
-  "{grid_selector(grid_name)} > [data-region={quoted(region_name)}]"
-}
-
-pub fn grid_class_selector(grid_name: Str) -> Text {
-  claim result == "." + identifier(grid_name)
-
-  ".{identifier(grid_name)}"
-}
-
-pub fn region_class_selector(grid_name: Str, region_name: Str) -> Text {
-  claim result == grid_class_selector(grid_name) + " > ." + identifier(region_name)
-
-  "{grid_class_selector(grid_name)} > .{identifier(region_name)}"
-}
-
-// CSS reads a NUL as U+FFFD even if it's escaped, so two names could select the same element.
-pub fn can_quote(name: Str) -> Bool { not name.has(0) }
-
-// HTML splits a class attribute at ASCII whitespace, so no escape would make such a name match.
-pub fn can_be_class(name: Str) -> Bool {
-  name != "" and not name.bytes.any(byte => byte.is_space())
-}
-
-// It's one CSS string. Nothing inside it could end the string, its line or a <style> element, and
-// its last quote isn't escaped.
-spec fn is_one_string(text: [u8]) -> Bool {
-  text.size >= 2
-    and text[0] == '"'
-    and text[text.size - 1] == '"'
-    and stays_inside(text[1..text.size - 1])
-}
-
-spec fn stays_inside(inside: [u8]) -> Bool {
-  (every byte in inside { byte is not '"' | '<' | '\n' | '\r' | 12 })
-    and (inside.size == 0 or inside[inside.size - 1] != '\\')
-}
-
-// Returns a CSS string. "<" is escaped too, so that a name can't close a <style> element.
-fn quoted(name: Str) -> Text {
-  claim is_one_string(result)
-
-  var text = "\""
-  for char in name.chars {
-    // The string is open, and a quote would close it.
-    invariant text.size >= 1 and text[0] == '"' and stays_inside(text.bytes[1..])
-
-    if char is '"' | '\\' | '<' or char.is_unsafe_to_print() {
-      text.add(escaped(char))
-    } else {
-      text.push_char(char)
-    }
-  }
-
-  text + "\""
-}
-
-// It's one CSS identifier, so nothing in it could end the selector, its line or a <style> element.
-spec fn is_one_identifier(text: [u8]) -> Bool {
-  text.size > 0 and text != "-" and not starts_as_a_number(text) and has_only_name_parts(text)
-}
-
-spec fn starts_as_a_number(text: [u8]) -> Bool {
-  (text.size >= 1 and text[0] is '0'..='9')
-    or (text.size >= 2 and text[0] == '-' and text[1] is '0'..='9')
-}
-
-// Each byte may be in an identifier as it is, or is part of a whole escape.
-spec fn has_only_name_parts(text: [u8]) -> Bool {
-  every at in 0..text.size {
-    text[at] is 'a'..='z' | 'A'..='Z' | '0'..='9' | '-' | '_' | 128..=255 or any start in 0..=at {
-      any end in at + 1..=text.size { is_escape(text, start, end) }
-    }
-  }
-}
-
-// From `start` up to `end`, there's a backslash, one to six digits and a space.
-spec fn is_escape(text: [u8], start: Int, end: Int) -> Bool {
-  0 <= start
-    and end <= text.size
-    and 3 <= end - start <= 8
-    and text[start] == '\\'
-    and text[end - 1] == ' '
-    and every at in start + 1..end - 1 { text[at] is '0'..='9' | 'a'..='f' }
-}
-
-// Returns a CSS identifier. One can't be a lone hyphen, or start as a number does.
-fn identifier(name: Str) -> Text {
-  claim name == "" or is_one_identifier(result)
-
-  if name == "-" { return escaped('-') }
-
-  var text = ""
-  for char in name.chars {
-    invariant has_only_name_parts(text) and not starts_as_a_number(text)
-
-    // So the result is empty, or a lone hyphen, only if the name is.
-    invariant if text == "" or text == "-" { text + _rest == name }
-
-    starts_a_number = char.is_digit() and (text == "" or text == "-")
-    if is_name_char(char) and not starts_a_number {
-      text.push_char(char)
-    } else {
-      text.add(escaped(char))
-    }
-  }
-
-  text
-}
-
-fn is_name_char(char: Char) -> Bool {
-  char is 'a'..='z' | 'A'..='Z' | '0'..='9' | '-' | '_'
-    or (Int(char) >= 128 and not char.is_unsafe_to_print())
-}
-
-// The space ends the escape, and CSS reads it as part of it.
-fn escaped(char: Char) -> Text {
-  claim is_escape(result, 0, result.size)
-
-  "\\{Int(char).to_radix(16, 1)} "
-}
