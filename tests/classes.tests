@@ -1,11 +1,12 @@
 // Checks pages that select their elements by class.
 
 import gridstyles { Breakpoint, Layout, Page, PageError, styles }
-import ./browser
-import ./cases { fixed, weighted }
-import ./model { Cuts, Fixing, Narrow }
+import ./helpers/browser
+import ./helpers/cases { fixed, weighted }
+import ./helpers/generated { Cuts, Fixing, Narrow }
+import ./helpers/pages
 
-fn home(base: Layout) -> Page { Page { ..cases.page_of(base), name: "home" } }
+fn home(base: Layout) -> Page { Page { ..pages.page_of(base), name: "home" } }
 fn with_classes(page: Page) -> Page { Page { ..page, selectors: :classes } }
 fn header_and_main() -> Layout { :rows([(1, :region("header")), (9, :region("main"))]) }
 
@@ -79,7 +80,7 @@ test "classes are used at every breakpoint, for placing and for hiding" {
 
 test "a class is the name as it's written" {
   base = Layout.sized_columns([fixed(240, "side-bar"), weighted(3, "chart2"), weighted(1, "Notes")])
-  page = Page { ..cases.page_of(base), name: "Sales_Board", selectors: :classes }
+  page = Page { ..pages.page_of(base), name: "Sales_Board", selectors: :classes }
   expect selectors_of(page) == [
     ".Sales_Board",
     ".Sales_Board > .side-bar",
@@ -106,7 +107,7 @@ test "only the selectors depend on the choice" (
   wider: List<(Narrow, Cuts)>,
   fixings: List<Fixing>,
 ) {
-  page = model.fixed_page_from(base, wider, fixings)
+  page = generated.fixed_page_from(base, wider, fixings)
   by_attribute = styles(page)
   by_class = styles(with_classes(page))
   expect browser.parse(by_class.css, :classes) == browser.parse(by_attribute.css, :attributes)

@@ -1,9 +1,11 @@
 // Checks the grids of layouts that have fixed parts.
 
 import gridstyles { Breakpoint, Layout, Page, flatten, styles }
-import ./cases { fixed, inside_fixed, weighted }
-import ./drawn
-import ./model { Cuts, Fixing, Fraction, Seen, Share, whole }
+import ./helpers/cases { fixed, inside_fixed, weighted }
+import ./helpers/drawn
+import ./helpers/fractions { Fraction, whole }
+import ./helpers/generated { Cuts, Fixing }
+import ./helpers/model { Seen, Share }
 
 fn columns_at(width: Int, layout: Layout) -> List<Fraction> {
   grid = flatten(layout)
@@ -83,7 +85,7 @@ test "a layout is refused if it's crowded, and otherwise is exact at any size" (
   width: u32,
   height: u32,
 ) {
-  layout = model.fixed_layout_from(cuts, fixings, model.numbered(50))
+  layout = generated.fixed_layout_from(cuts, fixings, generated.numbered(50))
   if model.is_crowded(layout) {
     expect flatten(layout) fails :no_room
     return
@@ -120,19 +122,19 @@ test "the smallest size is the least from which all parts fit and no lines cross
   fixings: List<Fixing>,
   extra: u32,
 ) {
-  layout = model.fixed_layout_from(cuts, fixings, model.numbered(50))
+  layout = generated.fixed_layout_from(cuts, fixings, generated.numbered(50))
   if model.is_crowded(layout) { return }
 
   grid = flatten(layout)
   is_vertical = each(false, true)
-  least = model.of(if is_vertical { grid.smallest_height } else { grid.smallest_width })
+  least = fractions.of(if is_vertical { grid.smallest_height } else { grid.smallest_width })
   expect model.is_large_enough(least, is_vertical, layout)
   expect model.is_large_enough(least.plus(whole(extra)), is_vertical, layout)
   expect least == whole(0) or not model.is_large_enough(least.minus(whole(1)), is_vertical, layout)
 }
 
 test "with no fixed part, there are no offsets and no smallest size" (cuts: Cuts) {
-  layout = model.layout_from(cuts, model.numbered(50))
+  layout = generated.layout_from(cuts, generated.numbered(50))
   grid = flatten(layout)
   expect (grid.column_offsets.numerators + grid.row_offsets.numerators).all(n => n.is_zero())
   expect smallest(layout) == "0 by 0"

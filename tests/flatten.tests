@@ -1,7 +1,8 @@
 import big { Integer }
 import gridstyles { Grid, Layout, Placement, Span, Weight, flatten }
-import ./drawn
-import ./model { Cut, Seen }
+import ./helpers/drawn
+import ./helpers/generated { Cut }
+import ./helpers/model { Seen }
 
 fn described(grid: Grid) -> Text {
   regions = grid.regions.map(r => {
@@ -39,7 +40,7 @@ test "a name that's used twice is refused" {
 fn seen(grid: Grid) -> List<Seen> { drawn.regions(grid, model.sized(1, 1)) }
 
 test "every region is where it was asked to be, at exactly its size" (cuts: List<Cut>) {
-  layout = model.layout_from(cuts, model.numbered(50))
+  layout = generated.layout_from(cuts, generated.numbered(50))
   expect seen(flatten(layout)) == model.requested(layout)
 }
 
@@ -65,7 +66,7 @@ test "the deepest layout that's allowed is flattened" {
 
 test "no cell belongs to two regions, and each region has a cell" (cuts: List<Cut>) {
   var taken = Set<(Int, Int)>()
-  for region in flatten(model.layout_from(cuts, model.numbered(50))).regions {
+  for region in flatten(generated.layout_from(cuts, generated.numbered(50))).regions {
     expect region.rows.start < region.rows.end and region.columns.start < region.columns.end
     for row in region.rows.start..region.rows.end {
       for column in region.columns.start..region.columns.end {
@@ -87,7 +88,7 @@ fn is_minimal(tracks: [Integer], spans: [Span]) -> Bool {
 }
 
 test "every line is some region's edge, and proportions are in lowest terms" (cuts: List<Cut>) {
-  grid = flatten(model.layout_from(cuts, model.numbered(50)))
+  grid = flatten(generated.layout_from(cuts, generated.numbered(50)))
   expect is_minimal(grid.columns, grid.regions.map(region => region.columns))
   expect is_minimal(grid.rows, grid.regions.map(region => region.rows))
 }

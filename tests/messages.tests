@@ -2,7 +2,8 @@
 
 import gridstyles { Layout, LayoutError, Page, PageError, Warning, Weight, styles }
 import system { FakeLog }
-import ./cases { fixed, page_of, weighted }
+import ./helpers/cases { fixed, weighted }
+import ./helpers/pages { page_of }
 
 fn logged<T: Shown>(message: T) -> Text {
   with Log = FakeLog.new() {

@@ -1,8 +1,8 @@
 // Checks that no name can break the stylesheet, or style some other element.
 
 import gridstyles { Breakpoint, Layout, Page, Selectors, styles }
-import ./browser { Element }
-import ./model
+import ./helpers/browser { Element }
+import ./helpers/model
 
 // The page has base styles, overrides and a hidden region, so a name is written in each of them.
 fn expect_only_its_own_elements(

@@ -1,8 +1,8 @@
 // Checks that a mistake is refused wherever it is in a page, and that the error says where.
 
 import gridstyles { Breakpoint, Layout, Page, flatten, styles }
-import ./cases { fixed, weighted }
-import ./model { Cuts, Narrow }
+import ./helpers/cases { fixed, weighted }
+import ./helpers/generated { Cuts, Narrow }
 
 // Puts `added` beside one of the page's layouts, and returns the width at which that one starts.
 fn add_to_a_layout(edit page: Page, choice: u8, added: Layout) -> Int {
@@ -22,7 +22,7 @@ test "an unlisted region is refused in any layout" (
   wider: List<(Narrow, Cuts)>,
   choice: u8,
 ) {
-  var page = model.page_from(base, wider)
+  var page = generated.page_from(base, wider)
   width = add_to_a_layout(edit page, choice, :region("A"))
   expect styles(page) fails :unlisted_region(at, "A") and at == width
 }
@@ -32,7 +32,7 @@ test "a repeated region is refused in any layout, even if its boxes touch" (
   wider: List<(Narrow, Cuts)>,
   choice: u8,
 ) {
-  var page = model.page_from(base, wider)
+  var page = generated.page_from(base, wider)
   page.keyboard_order.push("z")
   width = add_to_a_layout(edit page, choice, :columns([(1, :region("z")), (1, :region("z"))]))
   expect styles(page) fails :bad_layout(at, :repeated_region("z")) and at == width

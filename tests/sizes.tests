@@ -3,8 +3,10 @@
 import big { Integer }
 import gridstyles { Layout, Page, flatten, styles }
 import random
-import ./cases { warnings_of }
-import ./model { Container, Cuts, Fixing, Fraction, Narrow, Share, whole }
+import ./helpers/fractions { Fraction, whole }
+import ./helpers/generated { Cuts, Fixing, Narrow }
+import ./helpers/model { Container, Share }
+import ./helpers/pages { warnings_of }
 
 fn larger(a: Fraction, b: Fraction) -> Fraction {
   if a.is_below(b) { b } else { a }
@@ -31,7 +33,7 @@ fn least_fit(enough: Integer, is_vertical: Bool, layout: Layout) -> Integer {
   var low = Integer.from_int(0), high = enough
   while low != high {
     middle = low.add(high).shr(1)
-    if model.fits(model.of(middle), is_vertical, layout) {
+    if model.fits(fractions.of(middle), is_vertical, layout) {
       high = middle
     } else {
       low = middle.add_int(1)
@@ -87,8 +89,8 @@ fn listed(names: [Text]) -> Text { `["` + names.join(`", "`) + `"]` }
 fn deserved(page: Page, min_width: Int, layout: Layout) -> List<Text> {
   grid = flatten(layout)
   smallest = Container {
-    width: model.of(grid.smallest_width),
-    height: model.of(grid.smallest_height),
+    width: fractions.of(grid.smallest_width),
+    height: fractions.of(grid.smallest_height),
   }
 
   screen = model.sized(max(320, min_width), 320)
@@ -122,12 +124,12 @@ fn deserved(page: Page, min_width: Int, layout: Layout) -> List<Text> {
 
 fn expect_deserved_warnings(page: Page) {
   expect warnings_of(page)
-    == model.layouts_of(page).flat_map(((min_width, layout)) => deserved(page, min_width, layout))
+    == pages.layouts_of(page).flat_map(((min_width, layout)) => deserved(page, min_width, layout))
 }
 
 test "each layout has just the warnings about sizes that it deserves" (seed: u64) {
   var rng = random.new(seed)
-  for _ in 0..5 { expect_deserved_warnings(model.life_size_page(edit rng)) }
+  for _ in 0..5 { expect_deserved_warnings(generated.life_size_page(edit rng)) }
 }
 
 test "so does one with tiny or enormous parts" (
@@ -135,9 +137,10 @@ test "so does one with tiny or enormous parts" (
   wider: List<(Narrow, Cuts)>,
   fixings: List<Fixing>,
 ) {
-  expect_deserved_warnings(model.fixed_page_from(base, wider, fixings))
+  expect_deserved_warnings(generated.fixed_page_from(base, wider, fixings))
 }
 
 test "a layout with no fixed part has none" (base: Cuts, wider: List<(Narrow, Cuts)>) {
-  expect styles(model.page_from(base, wider)).warnings.all(warning => warning is :out_of_order(_))
+  expect styles(generated.page_from(base, wider)).warnings
+    .all(warning => warning is :out_of_order(_))
 }

@@ -2,7 +2,8 @@
 
 import big { Integer }
 import gridstyles { Layout, SqueezedRegion, Squeezing, styles }
-import ./cases { fixed, page_of, starting_at, warnings_of, weighted }
+import ./helpers/cases { fixed, weighted }
+import ./helpers/pages { page_of, starting_at, warnings_of }
 
 fn between_sidebars(aside: gridstyles.FixedSize) -> Layout {
   :sized_columns([fixed(160, "menu"), weighted(1, "main"), fixed(aside, "aside")])

@@ -2,7 +2,8 @@
 
 import big { Integer }
 import gridstyles { FixedSize, Layout, Page, Stretching, styles }
-import ./cases { fixed, page_of, starting_at, warnings_of, weighted }
+import ./helpers/cases { fixed, weighted }
+import ./helpers/pages { page_of, starting_at, warnings_of }
 
 fn beside_a_tenth(height: FixedSize) -> Layout {
   left = Layout.sized_rows([fixed(height, "a"), weighted(1, "b")])

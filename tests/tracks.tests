@@ -2,10 +2,13 @@
 
 import gridstyles { Layout, flatten, styles }
 import random
-import ./browser { Element }
-import ./cases { fixed, page_of, weighted }
-import ./drawn
-import ./model { Container, Cut, Cuts, Fixing, Fraction, whole }
+import ./helpers/browser { Element }
+import ./helpers/cases { fixed, weighted }
+import ./helpers/drawn
+import ./helpers/fractions { Fraction, whole }
+import ./helpers/generated { Cut, Cuts, Fixing }
+import ./helpers/model { Container }
+import ./helpers/pages { page_of }
 
 fn template(property: Str, layout: Layout) -> Text {
   values = browser.cascade(browser.parse(styles(page_of(layout)).css), 0.0)
@@ -69,7 +72,7 @@ test "from the smallest size up, a browser gives each region exactly its size" (
   wider: u16,
   taller: u16,
 ) {
-  layout = model.fixed_layout_from(cuts, fixings, model.numbered(50))
+  layout = generated.fixed_layout_from(cuts, fixings, generated.numbered(50))
   if not model.is_crowded(layout) { expect_exact_sizes(layout, wider, taller) }
 }
 
@@ -88,7 +91,7 @@ test "a browser gives exact sizes in busy layouts too" {
       if rng.below(4) == 0 { :several(1 + rng.below(12)) } else { :weighted }
     })
 
-    layout = model.fixed_layout_from(cuts, fixings, model.numbered(7))
+    layout = generated.fixed_layout_from(cuts, fixings, generated.numbered(7))
     if model.is_crowded(layout) { continue }
     expect_exact_sizes(layout, rng.below(1_000), rng.below(1_000))
     accepted += 1
@@ -101,8 +104,8 @@ test "a browser gives exact sizes in busy layouts too" {
 fn expect_exact_sizes(layout: Layout, wider: Int, taller: Int) {
   grid = flatten(layout)
   size = Container {
-    width: model.of(grid.smallest_width).plus(whole(wider).over(whole(3))),
-    height: model.of(grid.smallest_height).plus(whole(taller).over(whole(3))),
+    width: fractions.of(grid.smallest_width).plus(whole(wider).over(whole(3))),
+    height: fractions.of(grid.smallest_height).plus(whole(taller).over(whole(3))),
   }
 
   page = page_of(layout)
@@ -119,14 +122,14 @@ fn could_be_proportional(sizes_at: fn(Fraction) -> List<Fraction>) -> Bool {
     if size == larger[i] { fixed_sizes.push(size) }
   }
 
-  sizes_at(model.total(fixed_sizes)).filter(size => size != whole(0)) == fixed_sizes
+  sizes_at(fractions.total(fixed_sizes)).filter(size => size != whole(0)) == fixed_sizes
 }
 
 test "percentages are used only where pixels and fr wouldn't be exact" (
   cuts: Cuts,
   fixings: List<Fixing>,
 ) {
-  layout = model.fixed_layout_from(cuts, fixings, model.numbered(50))
+  layout = generated.fixed_layout_from(cuts, fixings, generated.numbered(50))
   if model.is_crowded(layout) { return }
 
   grid = flatten(layout)

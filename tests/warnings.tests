@@ -3,8 +3,10 @@ import gridstyles {
   Breakpoint, Layout, OrderMismatch, Overflow, Page, Reading, Warning, Weight, styles,
 }
 import random
-import ./cases { fixed, page_of, starting_at }
-import ./model { Cut, Cuts, Narrow, Seen }
+import ./helpers/cases { fixed }
+import ./helpers/generated { Cut, Cuts, Narrow }
+import ./helpers/model { Seen }
+import ./helpers/pages { page_of, starting_at }
 
 fn messages(page: Page) -> List<Text> { styles(page).warnings.map(warning => "{warning}") }
 
@@ -47,8 +49,8 @@ fn is_read_before(a: Seen, b: Seen) -> Bool {
 }
 
 test "there's a warning exactly when the keyboard jumps back" (cuts: List<Cut>) {
-  keyboard_order = model.numbered(each(2, 3, 6))
-  base = model.layout_from(cuts, keyboard_order)
+  keyboard_order = generated.numbered(each(2, 3, 6))
+  base = generated.layout_from(cuts, keyboard_order)
   shown = model.requested(base)
   visited = keyboard_order.filter_map(name => shown.first_where(region => region.name == name))
 
@@ -77,10 +79,10 @@ test "each layout that's out of order has its own warning, from the narrowest to
   reading: Reading,
   seed: u64,
 ) {
-  var page = Page { ..model.page_from(base, wider), reading }, rng = random.new(seed)
+  var page = Page { ..generated.page_from(base, wider), reading }, rng = random.new(seed)
   rng.shuffle(edit page.keyboard_order)
 
-  expect styles(page).warnings == model.layouts_of(page)
+  expect styles(page).warnings == pages.layouts_of(page)
     .filter_map(((min_width, layout)) => order_warning(page, min_width, layout))
 }
 
@@ -89,7 +91,7 @@ fn in_a_row(names: [Text]) -> Layout {
 }
 
 test "a layout can earn both warnings, and each names that layout's width" {
-  keyboard_order = model.numbered(10_000)
+  keyboard_order = generated.numbered(10_000)
   backward = keyboard_order.reversed()
   page = Page {
     name: "p",
@@ -115,7 +117,7 @@ test "a layout can earn both warnings, and each names that layout's width" {
 
 test "a grid with more lines than a browser has to handle is warned about" {
   count = each(9_999, 10_000)
-  keyboard_order = model.numbered(count)
+  keyboard_order = generated.numbered(count)
   parts = List<(Weight, Layout)>.filled_by(count, i => (1, :region(keyboard_order[i])))
   base: Layout = if each(true, false) { :rows(parts) } else { :columns(parts) }
   warning = "the layout from 0px has more than the 10000 grid lines that every browser can place"
@@ -125,7 +127,7 @@ test "a grid with more lines than a browser has to handle is warned about" {
 
 test "the blank after a row of fixed parts is a track too, and may be one too many" {
   count = each(9_998, 9_999)
-  page = page_of(:sized_columns(model.numbered(count).map(name => fixed(1, name))))
+  page = page_of(:sized_columns(generated.numbered(count).map(name => fixed(1, name))))
   too_wide = Warning.too_wide(Overflow { min_width: 0, smallest_width: Integer.from_int(count) })
   expected: List<Warning> = if count == 9_999 {
     [:too_many_tracks(0), too_wide]

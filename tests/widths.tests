@@ -1,9 +1,12 @@
 // Checks generated pages by what a browser would make of their CSS.
 
 import gridstyles { Breakpoint, Layout, Page, Weight, flatten, styles }
-import ./browser { Element }
-import ./cases { fixed, weighted }
-import ./model { Container, Cuts, Fixing, Narrow, page_from }
+import ./helpers/browser { Element }
+import ./helpers/cases { fixed, weighted }
+import ./helpers/fractions
+import ./helpers/generated { Cuts, Fixing, Narrow, page_from }
+import ./helpers/model { Container }
+import ./helpers/pages
 
 fn layout_at(page: Page, width: F64) -> Layout {
   reached = page.breakpoints.filter(breakpoint => F64(breakpoint.min_width) <= width)
@@ -31,7 +34,7 @@ test "nor could one of a page with fixed parts" (
   wider: List<(Narrow, Cuts)>,
   fixings: List<Fixing>,
 ) {
-  expect_no_spare_declaration(model.fixed_page_from(base, wider, fixings))
+  expect_no_spare_declaration(generated.fixed_page_from(base, wider, fixings))
 }
 
 fn expect_no_spare_declaration(page: Page) {
@@ -48,7 +51,7 @@ test "shares stay exact in the CSS when the proportions are too long for a float
     (1, :columns([(1, :region("r{i}")), (1_000 + i, :empty)]))
   }))
 
-  keyboard_order = model.numbered(40)
+  keyboard_order = generated.numbered(40)
   css = styles(Page { name: "p", keyboard_order, base }).css
   expect browser.render(browser.parse(css), "p", keyboard_order, 0.0) == model.requested(base)
 }
@@ -83,7 +86,7 @@ test "the widest breakpoint that an Int holds is spelled in full" {
 }
 
 test "the last region of a long row is in the last track" {
-  keyboard_order = model.numbered(9_999)
+  keyboard_order = generated.numbered(9_999)
   parts = List<(Weight, Layout)>.filled_by(9_999, i => (1, :region(keyboard_order[i])))
   css = styles(Page { name: "p", keyboard_order, base: :columns(parts) }).css
   expect css.contains("grid-template-columns: repeat(9999, minmax(0, 1fr));")
@@ -130,7 +133,7 @@ fn declared_minimums(page: Page) -> List<Text> {
 
 test "each minimum is declared once for each stretch of widths where it's the same" {
   page = Page {
-    ..cases.page_of(cases.toolbar()),
+    ..pages.page_of(cases.toolbar()),
     breakpoints: [Breakpoint { min_width: 900, layout: :sized_rows([fixed(64, "logo")]) }],
   }
 
@@ -140,7 +143,7 @@ test "each minimum is declared once for each stretch of widths where it's the sa
 test "a minimum that comes back at a wider screen is declared again" {
   base = Layout.sized_rows([fixed(64, "a"), weighted(1, "b")])
   page = Page {
-    ..cases.page_of(base),
+    ..pages.page_of(base),
     breakpoints: [
       Breakpoint { min_width: 720, layout: :sized_rows([fixed(200, "a"), weighted(1, "b")]) },
       Breakpoint { min_width: 1200, layout: base },
@@ -159,14 +162,14 @@ test "in a tiny window, each width shows its own layout at its smallest size" (
   wider: List<(Narrow, Cuts)>,
   fixings: List<Fixing>,
 ) {
-  page = model.fixed_page_from(base, wider, fixings)
+  page = generated.fixed_page_from(base, wider, fixings)
   declarations = browser.parse(styles(page).css)
   for width in widths() {
     layout = layout_at(page, width)
     grid = flatten(layout)
     size = Container {
-      width: model.of(grid.smallest_width),
-      height: model.of(grid.smallest_height),
+      width: fractions.of(grid.smallest_width),
+      height: fractions.of(grid.smallest_height),
     }
 
     expect browser.render_in(model.sized(0, 0), declarations, "p", page.keyboard_order, width)

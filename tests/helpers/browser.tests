@@ -3,7 +3,8 @@
 
 import big { Integer }
 import gridstyles { Selectors }
-import ./model { Container, Fraction, Seen, Share, whole }
+import ./fractions { Fraction, whole }
+import ./model { Container, Seen, Share }
 
 // What a selector matches: a grid's container, or one of its regions.
 pub data Element { grid: Text, region: Text? }
@@ -144,7 +145,7 @@ pub fn cascade(declarations: [Declaration], width: F64) -> Map<(Element, Text), 
 fn decimal(text: Str) -> Fraction {
   (_, places) = text.cut('.')
   digits = Integer.parse_decimal(text.replace(".", "")) else panic("{text} isn't a number")
-  model.fraction(digits, Integer.from_int(10).pow((places else "").size))
+  fractions.fraction(digits, Integer.from_int(10).pow((places else "").size))
 }
 
 // Splits at each space that isn't inside parentheses.

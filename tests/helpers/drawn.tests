@@ -2,17 +2,18 @@
 
 import big { Integer }
 import gridstyles { Grid, Offsets }
-import ./model { Container, Fraction, Seen }
+import ./fractions { Fraction }
+import ./model { Container, Seen }
 
 pub fn track_sizes(
   proportions: [Integer],
   offsets: Offsets,
   container: Fraction,
 ) -> List<Fraction> {
-  all = model.total(proportions.map(proportion => model.of(proportion)))
+  all = fractions.total(proportions.map(proportion => fractions.of(proportion)))
   List.filled_by(proportions.size, i => {
-    offset = model.fraction(offsets.numerators[i], offsets.denominator)
-    container.times(model.of(proportions[i])).over(all).plus(offset)
+    offset = fractions.fraction(offsets.numerators[i], offsets.denominator)
+    container.times(fractions.of(proportions[i])).over(all).plus(offset)
   })
 }
 

@@ -1,7 +1,6 @@
 // Layouts with fixed parts, which several tests share.
 
-import gridstyles { Breakpoint, Extent, FixedSize, Layout, Page, Weight, Width, styles }
-import ./model
+import gridstyles { Extent, FixedSize, Layout, Weight }
 
 pub fn fixed(size: FixedSize, name: Str) -> (Extent, Layout) { (:pixels(size), :region(name)) }
 pub fn weighted(weight: Weight, name: Str) -> (Extent, Layout) { (:weight(weight), :region(name)) }
@@ -45,20 +44,4 @@ pub fn inside_fixed(take parts: List<(Extent, Layout)>) -> Layout {
 pub fn two_stacks() -> Layout {
   left = Layout.sized_rows([fixed(100, "a"), weighted(1, "b")])
   :columns([(1, left), (1, :rows([(1, :region("c")), (1, :region("d"))]))])
-}
-
-// The keyboard visits the regions in the order that the layout names them.
-pub fn page_of(base: Layout) -> Page {
-  Page { name: "p", keyboard_order: model.requested(base).map(region => region.name), base }
-}
-
-pub fn starting_at(min_width: Width, layout: Layout) -> Page {
-  Page { ..page_of(layout), base: :empty, breakpoints: [Breakpoint { min_width, layout }] }
-}
-
-// All of the page's warnings if it's read by nesting, which have to be the same with classes.
-pub fn warnings_of(page: Page) -> List<Text> {
-  warnings = styles(Page { ..page, reading: :by_nesting }).warnings
-  expect styles(Page { ..page, reading: :by_nesting, selectors: :classes }).warnings == warnings
-  warnings.map(warning => "{warning}")
 }
