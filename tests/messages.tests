@@ -1,8 +1,8 @@
 // Checks what a person reads when a warning or an error is logged, as the README does, or printed.
 
-import gridstyles { Layout, LayoutError, Page, PageError, Warning, Weight, styles }
+import gridstyles { Layout, LayoutError, Page, PageError, Warning, styles }
 import system { FakeLog }
-import ./helpers/cases { fixed, weighted }
+import ./helpers/cases { fixed, in_a_line, weighted }
 import ./helpers/pages { page_of }
 
 fn logged<T: Shown>(message: T) -> Text {
@@ -12,15 +12,10 @@ fn logged<T: Shown>(message: T) -> Text {
   }
 }
 
-// The page shows these regions from top to bottom, and its keyboard visits them from the bottom up.
-fn upside_down(names: [Text]) -> Page {
-  parts = List<(Weight, Layout)>.filled_by(names.size, i => (1, :region(names[i])))
-  Page { name: "p", keyboard_order: names.reversed(), base: :rows(parts) }
-}
-
 test "the warning about a large dashboard is logged with both of its orders" {
   names = List.filled_by(each(80, 9_999), i => "dashboard-tile-{i}")
-  (visual, keyboard) = logged(styles(upside_down(names)).warnings[0]).cut_text("a keyboard visits")
+  page = Page { name: "p", keyboard_order: names.reversed(), base: in_a_line(:y, names) }
+  (visual, keyboard) = logged(styles(page).warnings[0]).cut_text("a keyboard visits")
   expect visual.count("dashboard-tile-") == names.size
   expect (keyboard else "").count("dashboard-tile-") == names.size
 }
@@ -31,8 +26,9 @@ test "an error is logged as a sentence" {
 }
 
 test "a name can't add a line of its own to a printed warning" {
-  warning = styles(upside_down(["a", "b\nerror: the disk is full"])).warnings[0]
-  expect "{warning}".lines().size == 1
+  names: List<Text> = ["a", "b\nerror: the disk is full"]
+  page = Page { name: "p", keyboard_order: names.reversed(), base: in_a_line(:y, names) }
+  expect "{styles(page).warnings[0]}".lines().size == 1
 }
 
 test "a warning about sizes quotes, escapes and shortens a name as an error does" {

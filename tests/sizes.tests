@@ -3,14 +3,11 @@
 import big { Integer }
 import gridstyles { Layout, Page, flatten, styles }
 import random
-import ./helpers/fractions { Fraction, whole }
+import ./helpers/drawn
+import ./helpers/fractions { Fraction, larger, whole }
 import ./helpers/generated { Cuts, Fixing, Narrow }
 import ./helpers/model { Container, Share }
 import ./helpers/pages { warnings_of }
-
-fn larger(a: Fraction, b: Fraction) -> Fraction {
-  if a.is_below(b) { b } else { a }
-}
 
 fn is_squeezed(side: Share, with_nothing_taken: Share) -> Bool {
   side.size.is_below(whole(1)) and side.size.is_below(with_nothing_taken.size)
@@ -87,12 +84,7 @@ fn listed(names: [Text]) -> Text { `["` + names.join(`", "`) + `"]` }
 
 // Only the smallest size comes from the package, and fixed.tests checks that.
 fn deserved(page: Page, min_width: Int, layout: Layout) -> List<Text> {
-  grid = flatten(layout)
-  smallest = Container {
-    width: fractions.of(grid.smallest_width),
-    height: fractions.of(grid.smallest_height),
-  }
-
+  smallest = drawn.smallest_container(flatten(layout))
   screen = model.sized(max(320, min_width), 320)
   var faults = List<Text>()
 
@@ -123,7 +115,7 @@ fn deserved(page: Page, min_width: Int, layout: Layout) -> List<Text> {
 }
 
 fn expect_deserved_warnings(page: Page) {
-  expect warnings_of(page)
+  expect warnings_of(Page { ..page, reading: :by_nesting })
     == pages.layouts_of(page).flat_map(((min_width, layout)) => deserved(page, min_width, layout))
 }
 

@@ -10,31 +10,32 @@ fn between_sidebars(aside: gridstyles.FixedSize) -> Layout {
 }
 
 test "a region that fixed parts leave no width is warned about" {
-  expect warnings_of(page_of(between_sidebars(160)))
+  expect warnings_of(page_of(between_sidebars(160), :by_nesting))
     == [`the layout from 0px leaves ["main"] under a pixel in a container of 320px by 320px`]
 }
 
 test "one pixel on the layout's least screen is enough" {
-  expect warnings_of(page_of(between_sidebars(159))) == []
-  expect warnings_of(starting_at(321, between_sidebars(160))) == []
+  expect warnings_of(page_of(between_sidebars(159), :by_nesting)) == []
+  expect warnings_of(starting_at(321, between_sidebars(160), :by_nesting)) == []
 }
 
 test "regions that fixed parts leave no height share one warning" {
   body = Layout.sized_columns([weighted(3, "main"), weighted(1, "aside")])
-  expect warnings_of(page_of(:sized_rows([fixed(400, "hero"), (:weight(1), body)]))) == [
-    `the layout from 0px leaves ["main", "aside"] under a pixel in a container of 320px by 400px`,
-  ]
+  expect warnings_of(page_of(:sized_rows([fixed(400, "hero"), (:weight(1), body)]), :by_nesting))
+    == [
+      `the layout from 0px leaves ["main", "aside"] under a pixel in a container of 320px by 400px`,
+    ]
 }
 
 test "a fixed header gets no warning, and keeps its minimum" {
-  page = page_of(:sized_rows([fixed(64, "header"), weighted(1, "main")]))
+  page = page_of(:sized_rows([fixed(64, "header"), weighted(1, "main")]), :by_nesting)
   expect warnings_of(page) == []
   expect styles(page).css.contains("min-height: 64px;")
 }
 
 test "a fraction of a pixel is too little, in a container that's enlarged to the smallest width" {
   left = Layout.sized_columns([fixed(400, "a"), weighted(1, "b")])
-  expect warnings_of(page_of(:columns([(3, left), (4, :region("c"))]))) == [
+  expect warnings_of(page_of(:columns([(3, left), (4, :region("c"))]), :by_nesting)) == [
     "the layout from 0px scrolls sideways, since it needs 934px",
     `the layout from 0px leaves ["b"] under a pixel in a container of 934px by 320px`,
   ]
@@ -42,7 +43,7 @@ test "a fraction of a pixel is too little, in a container that's enlarged to the
 
 test "a thin region isn't squeezed if fixed parts only took from its height" {
   body = Layout.sized_columns([weighted(1, "b"), weighted(999, "c")])
-  expect warnings_of(page_of(:sized_rows([fixed(64, "a"), (:weight(1), body)]))) == []
+  expect warnings_of(page_of(:sized_rows([fixed(64, "a"), (:weight(1), body)]), :by_nesting)) == []
 }
 
 fn squeezed_names(layout: Layout) -> List<Text> {
@@ -61,8 +62,9 @@ test "inside a fixed part, a region of exactly one pixel isn't squeezed, but its
   halves: Layout = :columns([(1, :region("b")), (1, :region("c"))])
   left_over: Layout = :rows([(1, halves), (1, :region("d"))])
   inner = Layout.sized_columns([fixed(99, "a"), (:weight(1), left_over)])
-  expect warnings_of(page_of(:sized_columns([(:pixels(100), inner), weighted(1, "e")])))
-    == [`the layout from 0px leaves ["b", "c"] under a pixel in a container of 320px by 320px`]
+  expect warnings_of(
+    page_of(:sized_columns([(:pixels(100), inner), weighted(1, "e")]), :by_nesting)
+  ) == [`the layout from 0px leaves ["b", "c"] under a pixel in a container of 320px by 320px`]
 }
 
 test "a region that only shares a tiny fixed part has had nothing taken from it" {

@@ -11,7 +11,7 @@ fn beside_a_tenth(height: FixedSize) -> Layout {
 }
 
 test "a layout that's made taller than it fits in is warned about, and keeps its minimum" {
-  page = page_of(beside_a_tenth(300))
+  page = page_of(beside_a_tenth(300), :by_nesting)
   expect styles(page).css.contains("min-height: 3000px;")
   expect warnings_of(page) == [
     `the layout from 0px fits a height of 300px, but needs 3000px to keep the edges of "a" and "c" in order`,
@@ -19,9 +19,9 @@ test "a layout that's made taller than it fits in is warned about, and keeps its
 }
 
 test "a layout may need as much as its least screen, or as much as it fits in" {
-  expect warnings_of(page_of(beside_a_tenth(32))) == []
-  expect warnings_of(page_of(:sized_rows([fixed(2000, "a"), fixed(1000, "b")]))) == []
-  expect warnings_of(starting_at(4816, with_gutters())) == []
+  expect warnings_of(page_of(beside_a_tenth(32), :by_nesting)) == []
+  expect warnings_of(page_of(:sized_rows([fixed(2000, "a"), fixed(1000, "b")]), :by_nesting)) == []
+  expect warnings_of(starting_at(4816, with_gutters(), :by_nesting)) == []
 }
 
 fn with_gutters() -> Layout {
@@ -31,7 +31,7 @@ fn with_gutters() -> Layout {
 }
 
 test "a layout that's made too wide is told which regions to change, in the grid's order" {
-  expect warnings_of(page_of(with_gutters())) == [
+  expect warnings_of(page_of(with_gutters(), :by_nesting)) == [
     "the layout from 0px scrolls sideways, since it needs 4816px",
     `the layout from 0px fits a width of 16px, but needs 4816px to keep the edges of "d" and "a" in order`,
   ]
@@ -42,7 +42,7 @@ test "a breakpoint is judged by the width where it starts" {
   details = Layout.sized_columns([weighted(1, "table"), fixed(320, "feed")])
   layout =
     Layout.sized_columns([fixed(240, "menu"), (:weight(1), :rows([(1, cards), (3, details)]))])
-  expect warnings_of(starting_at(1200, layout)) == [
+  expect warnings_of(starting_at(1200, layout, :by_nesting)) == [
     "the layout from 1200px scrolls sideways, since it needs 1520px",
     `the layout from 1200px fits a width of 560px, but needs 1520px to keep the edges of "c" and "table" in order`,
   ]
@@ -51,7 +51,7 @@ test "a breakpoint is judged by the width where it starts" {
 test "of two pairs of lines that pass each other, the first is named" {
   top = Layout.sized_columns([fixed(200, "a"), weighted(1, "b"), fixed(200, "c")])
   bottom = Layout.sized_columns([weighted(1, "d"), weighted(2, "e"), weighted(1, "f")])
-  expect warnings_of(page_of(:rows([(1, top), (1, bottom)]))) == [
+  expect warnings_of(page_of(:rows([(1, top), (1, bottom)]), :by_nesting)) == [
     "the layout from 0px scrolls sideways, since it needs 800px",
     `the layout from 0px fits a width of 400px, but needs 800px to keep the edges of "a" and "d" in order`,
   ]
@@ -60,13 +60,13 @@ test "of two pairs of lines that pass each other, the first is named" {
 test "one pixel more than it fits in is enough for a warning" {
   left = Layout.sized_rows([fixed(400, "a"), weighted(1, "b")])
   right = Layout.sized_rows([weighted(1, "c"), fixed(1, "d")])
-  expect warnings_of(page_of(:columns([(1, left), (1, right)]))) == [
+  expect warnings_of(page_of(:columns([(1, left), (1, right)]), :by_nesting)) == [
     `the layout from 0px fits a height of 400px, but needs 401px to keep the edges of "a" and "c" in order`,
   ]
 }
 
 test "a program can read the direction, the sizes and the names" {
-  page = Page { ..starting_at(5000, beside_a_tenth(300)), reading: :by_nesting }
+  page = starting_at(5000, beside_a_tenth(300), :by_nesting)
   expect styles(page).warnings == [
     :stretched(Stretching {
       min_width: 5000,

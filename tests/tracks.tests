@@ -102,10 +102,10 @@ test "a browser gives exact sizes in busy layouts too" {
 
 // The container is larger than the smallest by these many thirds of a pixel.
 fn expect_exact_sizes(layout: Layout, wider: Int, taller: Int) {
-  grid = flatten(layout)
+  smallest = drawn.smallest_container(flatten(layout))
   size = Container {
-    width: fractions.of(grid.smallest_width).plus(whole(wider).over(whole(3))),
-    height: fractions.of(grid.smallest_height).plus(whole(taller).over(whole(3))),
+    width: smallest.width.plus(whole(wider).over(whole(3))),
+    height: smallest.height.plus(whole(taller).over(whole(3))),
   }
 
   page = page_of(layout)

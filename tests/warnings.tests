@@ -1,14 +1,10 @@
 import big { Integer }
-import gridstyles {
-  Breakpoint, Layout, OrderMismatch, Overflow, Page, Reading, Warning, Weight, styles,
-}
+import gridstyles { Breakpoint, Layout, OrderMismatch, Overflow, Page, Reading, Warning, styles }
 import random
-import ./helpers/cases { fixed }
+import ./helpers/cases { fixed, in_a_line }
 import ./helpers/generated { Cut, Cuts, Narrow }
 import ./helpers/model { Seen }
-import ./helpers/pages { page_of, starting_at }
-
-fn messages(page: Page) -> List<Text> { styles(page).warnings.map(warning => "{warning}") }
+import ./helpers/pages { page_of, starting_at, warnings_of }
 
 test "only the layout that reorders the regions is warned about" {
   page = Page {
@@ -21,7 +17,7 @@ test "only the layout that reorders the regions is warned about" {
     ],
   }
 
-  expect messages(page)
+  expect warnings_of(page)
     == [`the layout from 600px shows ["nav", "main"], but a keyboard visits ["main", "nav"]`]
 }
 
@@ -33,12 +29,16 @@ test "a stacked sidebar is read by rows, unless the page asks for its nesting" {
     base: :columns([(1, sidebar), (3, :region("main"))]),
   }
 
-  expect messages(page) == [
+  expect warnings_of(page) == [
     `the layout from 0px shows ["nav", "main", "filters"], but a keyboard visits ["nav", "filters", "main"]`,
   ]
 
-  expect messages(Page { ..page, reading: :by_nesting }) == []
-  expect messages(Page { ..page, reading: :by_nesting, keyboard_order: ["nav", "main", "filters"] })
+  expect warnings_of(Page { ..page, reading: :by_nesting }) == []
+  expect warnings_of(Page {
+    ..page,
+    reading: :by_nesting,
+    keyboard_order: ["nav", "main", "filters"],
+  })
     == [
       `the layout from 0px shows ["nav", "filters", "main"], but a keyboard visits ["nav", "main", "filters"]`,
     ]
@@ -86,21 +86,17 @@ test "each layout that's out of order has its own warning, from the narrowest to
     .filter_map(((min_width, layout)) => order_warning(page, min_width, layout))
 }
 
-fn in_a_row(names: [Text]) -> Layout {
-  :columns(List<(Weight, Layout)>.filled_by(names.size, i => (1, :region(names[i]))))
-}
-
 test "a layout can earn both warnings, and each names that layout's width" {
   keyboard_order = generated.numbered(10_000)
   backward = keyboard_order.reversed()
   page = Page {
     name: "p",
     keyboard_order,
-    base: in_a_row(["r1", "r0"]),
+    base: in_a_line(:x, ["r1", "r0"]),
     breakpoints: [
-      Breakpoint { min_width: 1200, layout: in_a_row(keyboard_order) },
-      Breakpoint { min_width: 900, layout: in_a_row(["r0", "r1"]) },
-      Breakpoint { min_width: 600, layout: in_a_row(backward) },
+      Breakpoint { min_width: 1200, layout: in_a_line(:x, keyboard_order) },
+      Breakpoint { min_width: 900, layout: in_a_line(:x, ["r0", "r1"]) },
+      Breakpoint { min_width: 600, layout: in_a_line(:x, backward) },
     ],
   }
 
@@ -118,10 +114,9 @@ test "a layout can earn both warnings, and each names that layout's width" {
 test "a grid with more lines than a browser has to handle is warned about" {
   count = each(9_999, 10_000)
   keyboard_order = generated.numbered(count)
-  parts = List<(Weight, Layout)>.filled_by(count, i => (1, :region(keyboard_order[i])))
-  base: Layout = if each(true, false) { :rows(parts) } else { :columns(parts) }
+  base = in_a_line(each(:y, :x), keyboard_order)
   warning = "the layout from 0px has more than the 10000 grid lines that every browser can place"
-  expect messages(Page { name: "p", keyboard_order, base }).join("")
+  expect warnings_of(Page { name: "p", keyboard_order, base }).join("")
     == if count == 9_999 { "" } else { warning }
 }
 
@@ -138,39 +133,39 @@ test "the blank after a row of fixed parts is a track too, and may be one too ma
   expect styles(page).warnings == expected
 }
 
-expect messages(page_of(cases.dashboard())) == []
+expect warnings_of(page_of(cases.dashboard())) == []
 
-expect messages(page_of(cases.toolbar())) == [
+expect warnings_of(page_of(cases.toolbar())) == [
   "the layout from 0px scrolls sideways, since it needs 336px",
   `the layout from 0px fits a width of 240px, but needs 336px to keep the edges of "left" and "search" in order`,
 ]
 
-expect messages(starting_at(720, cases.toolbar())) == []
+expect warnings_of(starting_at(720, cases.toolbar())) == []
 
-expect messages(starting_at(959, cases.growing_logo())) == [
+expect warnings_of(starting_at(959, cases.growing_logo())) == [
   "the layout from 959px scrolls sideways, since it needs 960px",
   `the layout from 959px fits a width of 240px, but needs 960px to keep the edges of "menu" and "logo" in order`,
 ]
 
-expect messages(starting_at(960, cases.growing_logo())) == []
+expect warnings_of(starting_at(960, cases.growing_logo())) == []
 
 test "a layout that fits in 320 pixels isn't too wide, however tall it is" {
   start = each(1, 319, 320)
-  expect messages(starting_at(start, :sized_columns([fixed(320, "a")]))) == []
-  expect messages(starting_at(start, :sized_columns([fixed(321, "a")]))).size == 1
-  expect messages(starting_at(start, :sized_rows([fixed(5_000, "a")]))) == []
+  expect warnings_of(starting_at(start, :sized_columns([fixed(320, "a")]))) == []
+  expect warnings_of(starting_at(start, :sized_columns([fixed(321, "a")]))).size == 1
+  expect warnings_of(starting_at(start, :sized_rows([fixed(5_000, "a")]))) == []
 }
 
 test "a smallest width is given in full, however large it is" {
   most = Int.max_value()
-  expect messages(page_of(:sized_columns([fixed(most, "a"), fixed(most, "b")])))
+  expect warnings_of(page_of(:sized_columns([fixed(most, "a"), fixed(most, "b")])))
     == ["the layout from 0px scrolls sideways, since it needs 18446744073709551614px"]
 }
 
 test "the order by rows is that of a very large container" {
   page = page_of(cases.two_stacks())
-  expect messages(Page { ..page, keyboard_order: ["a", "c", "b", "d"] }) == []
-  expect messages(Page { ..page, keyboard_order: ["a", "c", "d", "b"] }) == [
+  expect warnings_of(Page { ..page, keyboard_order: ["a", "c", "b", "d"] }) == []
+  expect warnings_of(Page { ..page, keyboard_order: ["a", "c", "d", "b"] }) == [
     `the layout from 0px shows ["a", "c", "b", "d"], but a keyboard visits ["a", "c", "d", "b"]`,
   ]
 }

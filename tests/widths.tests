@@ -2,10 +2,10 @@
 
 import gridstyles { Breakpoint, Layout, Page, Weight, flatten, styles }
 import ./helpers/browser { Element }
-import ./helpers/cases { fixed, weighted }
-import ./helpers/fractions
+import ./helpers/cases { fixed, in_a_line, weighted }
+import ./helpers/drawn
 import ./helpers/generated { Cuts, Fixing, Narrow, page_from }
-import ./helpers/model { Container }
+import ./helpers/model
 import ./helpers/pages
 
 fn layout_at(page: Page, width: F64) -> Layout {
@@ -87,8 +87,7 @@ test "the widest breakpoint that an Int holds is spelled in full" {
 
 test "the last region of a long row is in the last track" {
   keyboard_order = generated.numbered(9_999)
-  parts = List<(Weight, Layout)>.filled_by(9_999, i => (1, :region(keyboard_order[i])))
-  css = styles(Page { name: "p", keyboard_order, base: :columns(parts) }).css
+  css = styles(Page { name: "p", keyboard_order, base: in_a_line(:x, keyboard_order) }).css
   expect css.contains("grid-template-columns: repeat(9999, minmax(0, 1fr));")
   expect css.contains("[data-region=\"r9998\"] \{\n  grid-column: 9999 / 10000;")
 }
@@ -166,12 +165,7 @@ test "in a tiny window, each width shows its own layout at its smallest size" (
   declarations = browser.parse(styles(page).css)
   for width in widths() {
     layout = layout_at(page, width)
-    grid = flatten(layout)
-    size = Container {
-      width: fractions.of(grid.smallest_width),
-      height: fractions.of(grid.smallest_height),
-    }
-
+    size = drawn.smallest_container(flatten(layout))
     expect browser.render_in(model.sized(0, 0), declarations, "p", page.keyboard_order, width)
       == model.requested_in(size, layout).sorted_by(region => region.name[..])
   }

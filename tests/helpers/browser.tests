@@ -3,7 +3,7 @@
 
 import big { Integer }
 import gridstyles { Selectors }
-import ./fractions { Fraction, whole }
+import ./fractions { Fraction, larger, whole }
 import ./model { Container, Seen, Share }
 
 // What a selector matches: a grid's container, or one of its regions.
@@ -174,17 +174,13 @@ fn length(text: Str, container: Fraction) -> Fraction {
 
 type Track = flexible(Fraction) | fixed(Fraction)
 
-fn at_least(least: Fraction, size: Fraction) -> Fraction {
-  if size.is_below(least) { least } else { size }
-}
-
 fn track(text: Str, container: Fraction) -> Track {
   if text.starts_with("minmax") {
     return :flexible(decimal(between("minmax(0, ", text, "fr)")))
   }
 
   if text.starts_with("(") { panic("a sum outside a calc(): {text}") }
-  :fixed(at_least(whole(0), length(text.trim_prefix("calc"), container)))
+  :fixed(larger(whole(0), length(text.trim_prefix("calc"), container)))
 }
 
 fn track_sizes(list: Str, container: Fraction) -> List<Fraction> {
@@ -207,7 +203,7 @@ fn track_sizes(list: Str, container: Fraction) -> List<Fraction> {
   }
 
   // Factors that add up to less than 1 don't take all that's left.
-  one_fr = at_least(whole(0), left).over(at_least(whole(1), factors))
+  one_fr = larger(whole(0), left).over(larger(whole(1), factors))
   tracks.map(each => match each {
     :flexible(factor) => factor.times(one_fr)
     :fixed(size) => size
@@ -236,11 +232,8 @@ pub fn render_in(
   container = Element { grid, region: none }
   if values[(container, "display")] != "grid" { panic("not a grid") }
   inner = Container {
-    width: at_least(
-      length(values.get((container, "min-width")) else "0px", size.width),
-      size.width,
-    ),
-    height: at_least(
+    width: larger(length(values.get((container, "min-width")) else "0px", size.width), size.width),
+    height: larger(
       length(values.get((container, "min-height")) else "0px", size.height),
       size.height,
     ),

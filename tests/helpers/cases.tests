@@ -1,9 +1,15 @@
-// Layouts with fixed parts, which several tests share.
+// Layouts that several tests share.
 
-import gridstyles { Extent, FixedSize, Layout, Weight }
+import gridstyles { Axis, Extent, FixedSize, Layout, Weight }
 
 pub fn fixed(size: FixedSize, name: Str) -> (Extent, Layout) { (:pixels(size), :region(name)) }
 pub fn weighted(weight: Weight, name: Str) -> (Extent, Layout) { (:weight(weight), :region(name)) }
+
+// These regions have equal shares, from left to right for :x, or from top to bottom for :y.
+pub fn in_a_line(axis: Axis, names: [Text]) -> Layout {
+  parts = List<(Weight, Layout)>.filled_by(names.size, i => (1, :region(names[i])))
+  if axis is :x { :columns(parts) } else { :rows(parts) }
+}
 
 // A fixed header above a fixed menu, with main and aside in these proportions.
 pub fn dashboard(main: Weight = 3, aside: Weight = 1) -> Layout {

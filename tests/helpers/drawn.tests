@@ -26,3 +26,7 @@ pub fn regions(grid: Grid, container: Container) -> List<Seen> {
     y: model.share_of(rows, region.rows.start, region.rows.end),
   })
 }
+
+pub fn smallest_container(grid: Grid) -> Container {
+  Container { width: fractions.of(grid.smallest_width), height: fractions.of(grid.smallest_height) }
+}

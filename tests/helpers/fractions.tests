@@ -39,3 +39,7 @@ pub fn total(sizes: [Fraction]) -> Fraction {
   for size in sizes { sum = sum.plus(size) }
   sum
 }
+
+pub fn larger(a: Fraction, b: Fraction) -> Fraction {
+  if a.is_below(b) { b } else { a }
+}

@@ -1,21 +1,22 @@
 // Puts a layout on a page, and reads a page's layouts and warnings.
 
-import gridstyles { Breakpoint, Layout, Page, Width, styles }
+import gridstyles { Breakpoint, Layout, Page, Reading, Width, styles }
 import ./model
 
 // The keyboard visits the regions in the order that the layout names them.
-pub fn page_of(base: Layout) -> Page {
-  Page { name: "p", keyboard_order: model.requested(base).map(region => region.name), base }
+pub fn page_of(base: Layout, reading: Reading = :by_rows) -> Page {
+  keyboard_order = model.requested(base).map(region => region.name)
+  Page { name: "p", keyboard_order, base, reading }
 }
 
-pub fn starting_at(min_width: Width, layout: Layout) -> Page {
-  Page { ..page_of(layout), base: :empty, breakpoints: [Breakpoint { min_width, layout }] }
+pub fn starting_at(min_width: Width, layout: Layout, reading: Reading = :by_rows) -> Page {
+  Page { ..page_of(layout, reading), base: :empty, breakpoints: [Breakpoint { min_width, layout }] }
 }
 
-// All of the page's warnings if it's read by nesting, which have to be the same with classes.
+// All of the page's warnings as they print. It expects them to be the same with classes.
 pub fn warnings_of(page: Page) -> List<Text> {
-  warnings = styles(Page { ..page, reading: :by_nesting }).warnings
-  expect styles(Page { ..page, reading: :by_nesting, selectors: :classes }).warnings == warnings
+  warnings = styles(page).warnings
+  expect styles(Page { ..page, selectors: :classes }).warnings == warnings
   warnings.map(warning => "{warning}")
 }
 
