@@ -51,3 +51,10 @@ pub fn two_stacks() -> Layout {
   left = Layout.sized_rows([fixed(100, "a"), weighted(1, "b")])
   :columns([(1, left), (1, :rows([(1, :region("c")), (1, :region("d"))]))])
 }
+
+// Fixed blanks part two rows, whose weights are nearly in the same proportions.
+pub fn with_gutters() -> Layout {
+  top = Layout.sized_columns([weighted(1, "a"), (:pixels(16), :empty), weighted(2, "b")])
+  bottom = Layout.sized_columns([weighted(33, "c"), (:pixels(16), :empty), weighted(67, "d")])
+  :rows([(1, top), (1, bottom)])
+}

@@ -1,13 +1,15 @@
-// Compares each layout's warnings about sizes with ones that are worked out with plain fractions.
+// Checks all of a page's warnings at once: their order, and that they're just the ones that are
+// worked out with plain fractions.
 
 import big { Integer }
-import gridstyles { Layout, Page, flatten, styles }
+import gridstyles { Breakpoint, Layout, OrderMismatch, Page, flatten, styles }
 import random
-import ./helpers/drawn
-import ./helpers/fractions { Fraction, larger, whole }
-import ./helpers/generated { Cuts, Fixing, Narrow }
-import ./helpers/model { Container, Share }
-import ./helpers/pages { warnings_of }
+import ../helpers/cases { in_a_line, weighted }
+import ../helpers/drawn
+import ../helpers/fractions { Fraction, larger, whole }
+import ../helpers/generated { Cuts, Fixing, Narrow }
+import ../helpers/model { Container, Share }
+import ../helpers/pages { page_of, warnings_of }
 
 fn is_squeezed(side: Share, with_nothing_taken: Share) -> Bool {
   side.size.is_below(whole(1)) and side.size.is_below(with_nothing_taken.size)
@@ -82,7 +84,7 @@ fn stretching(smallest: Fraction, screen: Fraction, is_vertical: Bool, layout: L
 
 fn listed(names: [Text]) -> Text { `["` + names.join(`", "`) + `"]` }
 
-// Only the smallest size comes from the package, and fixed.tests checks that.
+// Only the smallest size comes from the package, and ../fixed.tests checks that.
 fn deserved(page: Page, min_width: Int, layout: Layout) -> List<Text> {
   smallest = drawn.smallest_container(flatten(layout))
   screen = model.sized(max(320, min_width), 320)
@@ -119,12 +121,12 @@ fn expect_deserved_warnings(page: Page) {
     == pages.layouts_of(page).flat_map(((min_width, layout)) => deserved(page, min_width, layout))
 }
 
-test "each layout has just the warnings about sizes that it deserves" (seed: u64) {
+test "each layout of a life-size page has just the warnings that it deserves" (seed: u64) {
   var rng = random.new(seed)
   for _ in 0..5 { expect_deserved_warnings(generated.life_size_page(edit rng)) }
 }
 
-test "so does one with tiny or enormous parts" (
+test "each layout with tiny or enormous parts has just the warnings that it deserves" (
   base: Cuts,
   wider: List<(Narrow, Cuts)>,
   fixings: List<Fixing>,
@@ -132,7 +134,45 @@ test "so does one with tiny or enormous parts" (
   expect_deserved_warnings(generated.fixed_page_from(base, wider, fixings))
 }
 
-test "a layout with no fixed part has none" (base: Cuts, wider: List<(Narrow, Cuts)>) {
+test "a layout with no fixed part gets no warning about its size" (
+  base: Cuts,
+  wider: List<(Narrow, Cuts)>,
+) {
   expect styles(generated.page_from(base, wider)).warnings
     .all(warning => warning is :out_of_order(_))
+}
+
+test "a layout can be out of order and have too many tracks, and each warning has its width" {
+  keyboard_order = generated.numbered(10_000)
+  backward = keyboard_order.reversed()
+  page = Page {
+    name: "p",
+    keyboard_order,
+    base: in_a_line(:x, ["r1", "r0"]),
+    breakpoints: [
+      Breakpoint { min_width: 1200, layout: in_a_line(:x, keyboard_order) },
+      Breakpoint { min_width: 900, layout: in_a_line(:x, ["r0", "r1"]) },
+      Breakpoint { min_width: 600, layout: in_a_line(:x, backward) },
+    ],
+  }
+
+  warnings = styles(page).warnings
+  expect warnings == [
+    :out_of_order(OrderMismatch { min_width: 0, visual: ["r1", "r0"], keyboard: ["r0", "r1"] }),
+    :out_of_order(OrderMismatch { min_width: 600, visual: backward, keyboard: keyboard_order }),
+    :too_many_tracks(600),
+    :too_many_tracks(1200),
+  ]
+
+  expect "{warnings[3]}".starts_with("the layout from 1200px has more")
+}
+
+test "warnings come as out of order, too wide, stretched width, stretched height and squeezed" {
+  left =
+    Layout.sized_rows([(:pixels(300), cases.with_gutters()), weighted(1, "e"), weighted(9999, "f")])
+  layout: Layout = :columns([(1, left), (1, :sized_rows([weighted(1, "g"), weighted(9, "h")]))])
+  page = page_of(layout)
+  expect styles(Page { ..page, keyboard_order: page.keyboard_order.reversed() }).warnings
+      is [:out_of_order(_), :too_wide(_), :stretched(width), :stretched(height), :squeezed(_)]
+    and (width.axis, height.axis) == (:x, :y)
 }

@@ -1,9 +1,9 @@
 // Checks the warning about a layout that needs more than it fits in, to keep its lines in order.
 
 import big { Integer }
-import gridstyles { FixedSize, Layout, Page, Stretching, styles }
-import ./helpers/cases { fixed, weighted }
-import ./helpers/pages { page_of, starting_at, warnings_of }
+import gridstyles { FixedSize, Layout, Stretching, styles }
+import ../helpers/cases { fixed, weighted }
+import ../helpers/pages { page_of, starting_at, warnings_of }
 
 fn beside_a_tenth(height: FixedSize) -> Layout {
   left = Layout.sized_rows([fixed(height, "a"), weighted(1, "b")])
@@ -18,26 +18,20 @@ test "a layout that's made taller than it fits in is warned about, and keeps its
   ]
 }
 
-test "a layout may need as much as its least screen, or as much as it fits in" {
+test "a layout isn't stretched if it needs no more than its least screen, or than it fits in" {
   expect warnings_of(page_of(beside_a_tenth(32), :by_nesting)) == []
   expect warnings_of(page_of(:sized_rows([fixed(2000, "a"), fixed(1000, "b")]), :by_nesting)) == []
-  expect warnings_of(starting_at(4816, with_gutters(), :by_nesting)) == []
-}
-
-fn with_gutters() -> Layout {
-  top = Layout.sized_columns([weighted(1, "a"), (:pixels(16), :empty), weighted(2, "b")])
-  bottom = Layout.sized_columns([weighted(33, "c"), (:pixels(16), :empty), weighted(67, "d")])
-  :rows([(1, top), (1, bottom)])
+  expect warnings_of(starting_at(4816, cases.with_gutters(), :by_nesting)) == []
 }
 
 test "a layout that's made too wide is told which regions to change, in the grid's order" {
-  expect warnings_of(page_of(with_gutters(), :by_nesting)) == [
+  expect warnings_of(page_of(cases.with_gutters(), :by_nesting)) == [
     "the layout from 0px scrolls sideways, since it needs 4816px",
     `the layout from 0px fits a width of 16px, but needs 4816px to keep the edges of "d" and "a" in order`,
   ]
 }
 
-test "a breakpoint is judged by the width where it starts" {
+test "a breakpoint's layout is stretched if it needs more than the width where it starts" {
   cards = Layout.sized_columns(["a", "b", "c", "d"].map(name => weighted(1, name)))
   details = Layout.sized_columns([weighted(1, "table"), fixed(320, "feed")])
   layout =
@@ -57,7 +51,7 @@ test "of two pairs of lines that pass each other, the first is named" {
   ]
 }
 
-test "one pixel more than it fits in is enough for a warning" {
+test "a layout that needs one pixel more than it fits in is stretched" {
   left = Layout.sized_rows([fixed(400, "a"), weighted(1, "b")])
   right = Layout.sized_rows([weighted(1, "c"), fixed(1, "d")])
   expect warnings_of(page_of(:columns([(1, left), (1, right)]), :by_nesting)) == [
@@ -65,7 +59,7 @@ test "one pixel more than it fits in is enough for a warning" {
   ]
 }
 
-test "a program can read the direction, the sizes and the names" {
+test "a program can read a stretched layout's direction, sizes and names" {
   page = starting_at(5000, beside_a_tenth(300), :by_nesting)
   expect styles(page).warnings == [
     :stretched(Stretching {
@@ -77,13 +71,4 @@ test "a program can read the direction, the sizes and the names" {
       second_region: "c",
     }),
   ]
-}
-
-test "the order is the older warnings, and then width, height and squeezed regions" {
-  left = Layout.sized_rows([(:pixels(300), with_gutters()), weighted(1, "e"), weighted(9999, "f")])
-  layout: Layout = :columns([(1, left), (1, :sized_rows([weighted(1, "g"), weighted(9, "h")]))])
-  page = page_of(layout)
-  expect styles(Page { ..page, keyboard_order: page.keyboard_order.reversed() }).warnings
-      is [:out_of_order(_), :too_wide(_), :stretched(width), :stretched(height), :squeezed(_)]
-    and (width.axis, height.axis) == (:x, :y)
 }

@@ -2,8 +2,8 @@
 
 import big { Integer }
 import gridstyles { Layout, SqueezedRegion, Squeezing, styles }
-import ./helpers/cases { fixed, weighted }
-import ./helpers/pages { page_of, starting_at, warnings_of }
+import ../helpers/cases { fixed, weighted }
+import ../helpers/pages { page_of, starting_at, warnings_of }
 
 fn between_sidebars(aside: gridstyles.FixedSize) -> Layout {
   :sized_columns([fixed(160, "menu"), weighted(1, "main"), fixed(aside, "aside")])
@@ -14,7 +14,7 @@ test "a region that fixed parts leave no width is warned about" {
     == [`the layout from 0px leaves ["main"] under a pixel in a container of 320px by 320px`]
 }
 
-test "one pixel on the layout's least screen is enough" {
+test "a region with one pixel on its layout's least screen isn't squeezed" {
   expect warnings_of(page_of(between_sidebars(159), :by_nesting)) == []
   expect warnings_of(starting_at(321, between_sidebars(160), :by_nesting)) == []
 }
