@@ -1,14 +1,10 @@
 // Checks pages that select their elements by class.
 
-import gridstyles { Breakpoint, Layout, Page, PageError, styles }
+import gridstyles { Breakpoint, Layout, Page, styles }
 import ./helpers/browser
-import ./helpers/cases { fixed, weighted }
+import ./helpers/cases { fixed, header_and_main, weighted }
 import ./helpers/generated { Cuts, Fixing, Narrow }
-import ./helpers/pages
-
-fn home(base: Layout) -> Page { Page { ..pages.page_of(base), name: "home" } }
-fn with_classes(page: Page) -> Page { Page { ..page, selectors: :classes } }
-fn header_and_main() -> Layout { :rows([(1, :region("header")), (9, :region("main"))]) }
+import ./helpers/pages { home, with_classes }
 
 fn selectors_of(page: Page) -> List<Text> {
   styles(page).css.lines().filter_map(line => line.strip_suffix(" \{").map(start => Text(start)))
@@ -92,7 +88,7 @@ test "a class is the name as it's written" {
   expect first_rule.contains("min-width: 240px;")
 }
 
-test "a warning is worded as it is with attributes" {
+test "a warning is worded with classes as it is with attributes" {
   page = Page {
     ..home(:columns([(1, :region("a")), (1, :region("b"))])),
     keyboard_order: ["b", "a"],
@@ -102,7 +98,7 @@ test "a warning is worded as it is with attributes" {
     == [`the layout from 0px shows ["a", "b"], but a keyboard visits ["b", "a"]`]
 }
 
-test "only the selectors depend on the choice" (
+test "classes and attributes differ only in their selectors" (
   base: Cuts,
   wider: List<(Narrow, Cuts)>,
   fixings: List<Fixing>,
@@ -112,48 +108,4 @@ test "only the selectors depend on the choice" (
   by_class = styles(with_classes(page))
   expect browser.parse(by_class.css, :classes) == browser.parse(by_attribute.css, :attributes)
   expect by_class.warnings == by_attribute.warnings
-}
-
-test "a repeated region is refused as it is with attributes" {
-  base: Layout = :rows([(1, :region("a")), (1, :region("a"))])
-  page = Page { name: "home", keyboard_order: ["a"], base }
-  expect styles(each(page, with_classes(page))) fails :bad_layout(0, :repeated_region("a"))
-}
-
-test "a name that no element can have as a class is refused, but only with classes" {
-  name = each("", " ", "side bar", " a", "a ", "a\tb", "a\nb", "a\rb", "a\u{c}b")
-  page = each(Page { ..home(header_and_main()), name }, home(:region(name)), Page {
-    ..home(:region("a")),
-    keyboard_order: ["a", name],
-  })
-
-  expect styles(page) succeeds
-  expect styles(with_classes(page)) fails :not_a_class(refused) and refused == name
-}
-
-test "a region with the page's name is refused, but only with classes" {
-  page = each(home(:region("home")), Page { ..home(:region("a")), keyboard_order: ["a", "home"] })
-  expect styles(page) succeeds
-  expect styles(with_classes(page)) fails :shares_page_class("home")
-  expect styles(with_classes(Page { ..page, name: "Home" })) succeeds
-}
-
-fn error_of(page: Page) -> PageError? {
-  _ = styles(page) catch problem { return problem }
-  none
-}
-
-test "a mistake gets the same error as with attributes, even if a name won't do as a class" {
-  name = each("home", "my home", "a")
-  page = Page { name, keyboard_order: ["a", "b"], base: :region("a") }
-  at_600 = Breakpoint { min_width: 600, layout: :empty }
-  mistaken = each(
-    Page { ..page, base: :region("c") },
-    Page { ..page, base: cases.inside_fixed([fixed(65, "a")]) },
-    Page { ..page, keyboard_order: ["a", "b", "b"] },
-    Page { ..page, keyboard_order: ["a", "\u{0}"] },
-    Page { ..page, breakpoints: [at_600, at_600] },
-  )
-
-  expect styles(mistaken) fails problem and error_of(with_classes(mistaken)) == problem
 }

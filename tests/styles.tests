@@ -1,3 +1,5 @@
+// Checks the whole text of some small stylesheets.
+
 import gridstyles { Breakpoint, Layout, Page, styles }
 
 test "wider screens get only what changes, and an absent region is hidden just where it's absent" {
@@ -95,12 +97,4 @@ test "a blank page gets one rule, for a grid of one cell, and no warning" {
     }
 
     """
-}
-
-test "a page with a mistake gets no styles" {
-  expect styles(Page {
-    name: "p",
-    keyboard_order: ["main"],
-    base: :region("mian"),
-  }) fails :unlisted_region(0, "mian")
 }

@@ -1,9 +1,9 @@
-// Checks how the tracks of layouts with fixed parts are written, and what a browser makes of them.
+// Checks how a layout's tracks are written, and what a browser makes of them.
 
-import gridstyles { Layout, flatten, styles }
+import gridstyles { Layout, Page, Weight, flatten, styles }
 import random
 import ./helpers/browser { Element }
-import ./helpers/cases { fixed, weighted }
+import ./helpers/cases { fixed, in_a_line, weighted }
 import ./helpers/drawn
 import ./helpers/fractions { Fraction, whole }
 import ./helpers/generated { Cut, Cuts, Fixing }
@@ -77,7 +77,7 @@ test "from the smallest size up, a browser gives each region exactly its size" (
 }
 
 // Generated lists are mostly short, so this tries layouts that are all as large as those get.
-test "a browser gives exact sizes in busy layouts too" {
+test "a browser gives each region of a busy layout exactly its size" {
   var rng = random.new(1), accepted = 0
   for _ in 0..400 {
     cuts = List.filled_by(8, i => Cut {
@@ -135,4 +135,21 @@ test "percentages are used only where pixels and fr wouldn't be exact" (
   grid = flatten(layout)
   expect template("columns", layout).contains("%")
     != could_be_proportional(size => drawn.track_sizes(grid.columns, grid.column_offsets, size))
+}
+
+test "shares stay exact in the CSS when the proportions are too long for a float" {
+  base = Layout.rows(List<(Weight, Layout)>.filled_by(40, i => {
+    (1, :columns([(1, :region("r{i}")), (1_000 + i, :empty)]))
+  }))
+
+  keyboard_order = generated.numbered(40)
+  css = styles(Page { name: "p", keyboard_order, base }).css
+  expect browser.render(browser.parse(css), "p", keyboard_order, 0.0) == model.requested(base)
+}
+
+test "the last region of a long row is in the last track" {
+  keyboard_order = generated.numbered(9_999)
+  css = styles(Page { name: "p", keyboard_order, base: in_a_line(:x, keyboard_order) }).css
+  expect css.contains("grid-template-columns: repeat(9999, minmax(0, 1fr));")
+  expect css.contains("[data-region=\"r9998\"] \{\n  grid-column: 9999 / 10000;")
 }

@@ -1,8 +1,8 @@
 // Checks generated pages by what a browser would make of their CSS.
 
-import gridstyles { Breakpoint, Layout, Page, Weight, flatten, styles }
+import gridstyles { Breakpoint, Layout, Page, flatten, styles }
 import ./helpers/browser { Element }
-import ./helpers/cases { fixed, in_a_line, weighted }
+import ./helpers/cases { fixed, weighted }
 import ./helpers/drawn
 import ./helpers/generated { Cuts, Fixing, Narrow, page_from }
 import ./helpers/model
@@ -25,11 +25,14 @@ test "each width shows exactly its own layout" (base: Cuts, wider: List<(Narrow,
   }
 }
 
-test "no declaration could be left out" (base: Cuts, wider: List<(Narrow, Cuts)>) {
+test "no declaration of a page with only weights could be left out" (
+  base: Cuts,
+  wider: List<(Narrow, Cuts)>,
+) {
   expect_no_spare_declaration(page_from(base, wider))
 }
 
-test "nor could one of a page with fixed parts" (
+test "no declaration of a page with fixed parts could be left out" (
   base: Cuts,
   wider: List<(Narrow, Cuts)>,
   fixings: List<Fixing>,
@@ -44,16 +47,6 @@ fn expect_no_spare_declaration(page: Page) {
     _ = others.remove(i)
     expect widths().any(w => browser.cascade(others, w) != browser.cascade(declarations, w))
   }
-}
-
-test "shares stay exact in the CSS when the proportions are too long for a float" {
-  base = Layout.rows(List<(Weight, Layout)>.filled_by(40, i => {
-    (1, :columns([(1, :region("r{i}")), (1_000 + i, :empty)]))
-  }))
-
-  keyboard_order = generated.numbered(40)
-  css = styles(Page { name: "p", keyboard_order, base }).css
-  expect browser.render(browser.parse(css), "p", keyboard_order, 0.0) == model.requested(base)
 }
 
 // The model browser holds a width in a float, which has room for these and their halves.
@@ -83,13 +76,6 @@ test "the widest breakpoint that an Int holds is spelled in full" {
   css = styles(Page { name: "p", keyboard_order: ["a"], base: :empty, breakpoints }).css
   expect css.contains("(width < 9223372036854775807px)")
   expect css.contains("(width >= 9223372036854775807px)")
-}
-
-test "the last region of a long row is in the last track" {
-  keyboard_order = generated.numbered(9_999)
-  css = styles(Page { name: "p", keyboard_order, base: in_a_line(:x, keyboard_order) }).css
-  expect css.contains("grid-template-columns: repeat(9999, minmax(0, 1fr));")
-  expect css.contains("[data-region=\"r9998\"] \{\n  grid-column: 9999 / 10000;")
 }
 
 fn minimums(page: Page, width: F64) -> (Text?, Text?) {
@@ -130,7 +116,7 @@ fn declared_minimums(page: Page) -> List<Text> {
     .map(line => "{line.query else "always"}, {line.property}: {line.value}")
 }
 
-test "each minimum is declared once for each stretch of widths where it's the same" {
+test "each minimum is declared once for each range of widths where it's the same" {
   page = Page {
     ..pages.page_of(cases.toolbar()),
     breakpoints: [Breakpoint { min_width: 900, layout: :sized_rows([fixed(64, "logo")]) }],

@@ -58,3 +58,5 @@ pub fn with_gutters() -> Layout {
   bottom = Layout.sized_columns([weighted(33, "c"), (:pixels(16), :empty), weighted(67, "d")])
   :rows([(1, top), (1, bottom)])
 }
+
+pub fn header_and_main() -> Layout { :rows([(1, :region("header")), (9, :region("main"))]) }

@@ -26,3 +26,6 @@ pub fn layouts_of(page: Page) -> List<(Int, Layout)> {
     .sorted_by(later => later.min_width)
     .map(later => (Int(later.min_width), later.layout))
 }
+
+pub fn home(base: Layout) -> Page { Page { ..page_of(base), name: "home" } }
+pub fn with_classes(page: Page) -> Page { Page { ..page, selectors: :classes } }

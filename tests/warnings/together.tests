@@ -84,7 +84,7 @@ fn stretching(smallest: Fraction, screen: Fraction, is_vertical: Bool, layout: L
 
 fn listed(names: [Text]) -> Text { `["` + names.join(`", "`) + `"]` }
 
-// Only the smallest size comes from the package, and ../fixed.tests checks that.
+// Only the smallest size comes from the package, and ../smallest_size.tests checks that.
 fn deserved(page: Page, min_width: Int, layout: Layout) -> List<Text> {
   smallest = drawn.smallest_container(flatten(layout))
   screen = model.sized(max(320, min_width), 320)
