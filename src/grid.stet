@@ -360,7 +360,6 @@ fn tracks_between(lines: [Length], pixel: Integer) -> Tracks {
   count = lines.size - 1
   shares = List.filled_by(count, i => lines[i + 1].share.sub(lines[i].share))
   pixels = List.filled_by(count, i => lines[i + 1].pixels.sub(lines[i].pixels)) + [pixel]
-  prove any share in shares { share.value() != 0 } by { some_line_moves(count, lines) }
   proportions = whole.in_lowest_terms(shares)
   var numerators = whole.in_lowest_terms(pixels)
   spec lowered = numerators

@@ -186,7 +186,6 @@ pub fn flat_layouts_of(page: Page) -> List<FlatLayout> fails PageError {
     layouts.push(flat_layout_of(breakpoint.min_width, breakpoint.layout, listed))
   }
 
-  prove every i, breakpoint in page.breakpoints { layouts[i + 1].min_width == breakpoint.min_width }
   prove every i in 1..layouts.size { layouts[i].min_width == page.breakpoints[i - 1].min_width }
   spec are_distinct = page.breakpoints.all_distinct(breakpoint => breakpoint.min_width)
   prove layouts.all_distinct(flat => flat.min_width) == are_distinct

@@ -14,6 +14,7 @@ proof fn portions_nest(
   require inner.is_portion(of_middle, middle, pixel), middle.is_portion(of_side, side, pixel)
   claim inner.is_portion(of_middle.inside(of_side), side, pixel)
 
+  // It holds for each term of a Length by itself: first the shares, and then the pixels.
   requests.nested_portion_is_met(
     of_side,
     middle.start.share.value() - side.start.share.value(),

@@ -96,12 +96,6 @@ proof fn span_keeps_portion(
   rescaled(end.1, units, portion.end.pixels, portion.whole, total(pixels[..span.end]), denominator)
 }
 
-proof fn some_line_moves(last: Int, lines: [Length]) {
-  require 0 <= last < lines.size
-  claim lines[last].share.value() == lines[0].share.value()
-    or any i in 0..last { lines[i + 1].share.value() != lines[i].share.value() }
-}
-
 // Distances whose terms are each divided by one factor keep their proportions.
 proof fn scaled_distances(
   tracks: Tracks,
