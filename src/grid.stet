@@ -303,8 +303,12 @@ fn dividing_lines(side: Interval, tiles: [Tile], axis: Axis) -> List<Length> {
     invariant every line in lines { side.start.value() <= line.value() <= side.end.value() }
     invariant every done in tiles[..at] { has_edges(lines, done.rectangle.along(axis)) }
 
-    lines.push(tile.rectangle.along(axis).start)
-    lines.push(tile.rectangle.along(axis).end)
+    // A tile often has the edges of the one before it, and repeats would only slow the sort.
+    interval = tile.rectangle.along(axis)
+    if at > 0 and interval == tiles[at - 1].rectangle.along(axis) { continue }
+
+    lines.push(interval.start)
+    lines.push(interval.end)
   }
 
   sorted_without_repeats(lines)
